@@ -1,0 +1,12 @@
+// The words that every other module shares.
+
+pub type Side = buy | sell
+
+// A price in whole ticks. It may be negative, as a spread's can be. With 18 digits at most, the
+// distance between any two prices fits in an Int.
+pub type Price = Int where -max_price <= it <= max_price
+pub const max_price = 999_999_999_999_999_999
+
+pub type Quantity = Int where it >= 1
+
+pub data Order { side: Side, price: Price, quantity: Quantity }
