@@ -1,0 +1,83 @@
+// Follows the sequence numbers, to find the times at which the replayed book can't be trusted.
+import ./session_time { Time }
+
+// It starts at the last message before the loss, since the lost ones may have come at any time
+// after that, and it ends at the next snapshot. Further losses before then belong to the same gap.
+pub data Gap { start: Time, end: Time, first_lost: Int, lost_count: Int }
+
+// A gap that no snapshot has ended yet.
+data OpenGap { start: Time, first_lost: Int, lost_count: Int }
+
+pub type Tracker { closed: List<Gap>, open: OpenGap?, sequence: Int, time: Time }
+  claim every gap in @closed { gap.end <= @time }
+  claim if @open is some(gap) { gap.start <= @time }
+
+pub fn Tracker.new(sequence: Int, time: Time, is_snapshot: Bool) -> Tracker {
+  // A log that joins the session late has lost what came before, unless it begins with a snapshot.
+  claim every at: Time {
+    result.doubts(at) == (sequence > 1 and not is_snapshot and at >= time)
+  }
+
+  if sequence <= 1 or is_snapshot { return Tracker { closed: [], open: none, sequence, time } }
+  open = OpenGap { start: time, first_lost: 1, lost_count: sequence - 1 }
+  Tracker { closed: [], open, sequence, time }
+}
+
+spec fn Tracker.doubts(self, at: Time) -> Bool {
+  (@open is some(open) and open.start <= at) or any gap in @closed { gap.start <= at < gap.end }
+}
+
+pub type OutOfOrder = sequence | time
+
+// Takes the next message, and returns whether the book was complete when that arrived.
+pub fn Tracker.advance(edit self, sequence: Int, time: Time, is_snapshot: Bool) -> Bool {
+  claim fails == (sequence <= old @sequence or time < old @time)
+  claim if succeeds { @sequence == sequence and @time == time }
+  claim if succeeds {
+    result == (sequence == old @sequence + 1 and not (old self).doubts(old @time))
+  }
+
+  claim if succeeds {
+    every at: Time {
+      @doubts(at)
+        == if at < old @time {
+          (old self).doubts(at)
+        } else if at < time {
+          not result
+        } else {
+          not result and not is_snapshot
+        }
+    }
+  }
+
+  if sequence <= @sequence { fail OutOfOrder.sequence }
+  if time < @time { fail OutOfOrder.time }
+
+  lost_count = sequence - @sequence - 1
+  if edit @open is some(open) {
+    open.lost_count += lost_count
+  } else if lost_count > 0 {
+    @open = OpenGap { start: @time, first_lost: @sequence + 1, lost_count }
+  }
+
+  was_complete = @open is none
+  @sequence = sequence
+  @time = time
+  if is_snapshot and @open.take() is some(open) { @closed.push(open.ending(time)) }
+  was_complete
+}
+
+fn OpenGap.ending(self, end: Time) -> Gap {
+  Gap { start: @start, end, first_lost: @first_lost, lost_count: @lost_count }
+}
+
+pub fn Tracker.is_in_gap(self) -> Bool { @open is not none }
+
+// The gaps in order of time. One that no snapshot ended lasts until `end`.
+pub fn Tracker.gaps(self, end: Time) -> List<Gap> {
+  claim every at: Time {
+    if at < end { @doubts(at) == result.any(gap => gap.start <= at < gap.end) }
+  }
+
+  if @open is some(open) { @closed + [open.ending(end)] } else { @closed }
+}

@@ -1,0 +1,42 @@
+// Each message is a sequence number, a time and whether it's a snapshot.
+fn gaps_in(messages: [(Int, Time, Bool)]) -> List<Gap> {
+  var tracker = Tracker.new(messages[0].0, messages[0].1, messages[0].2)
+  for (sequence, time, is_snapshot) in messages[1..] {
+    _ = tracker.advance(sequence, time, is_snapshot)
+  }
+
+  tracker.gaps(100)
+}
+
+test "a gap runs from the last message before it to the next snapshot" {
+  messages: List<(Int, Time, Bool)> = [
+    (1, 10, false),
+    (4, 20, false),
+    (6, 30, false),
+    (7, 40, true),
+    (8, 50, false),
+  ]
+  expect gaps_in(messages) == [Gap { start: 10, end: 40, first_lost: 2, lost_count: 3 }]
+}
+
+test "a snapshot that follows a loss ends the gap that it reveals" {
+  expect gaps_in([(1, 10, false), (3, 20, true)])
+    == [Gap { start: 10, end: 20, first_lost: 2, lost_count: 1 }]
+}
+
+test "with no snapshot, a gap lasts to the end" {
+  expect gaps_in([(1, 10, false), (Int.max_value(), 20, false)])
+    == [Gap { start: 10, end: 100, first_lost: 2, lost_count: Int.max_value() - 2 }]
+}
+
+test "a log that joins late starts in a gap, unless it begins with a snapshot" {
+  expect gaps_in([(5, 10, false), (6, 20, true)])
+    == [Gap { start: 10, end: 20, first_lost: 1, lost_count: 4 }]
+  expect gaps_in([(5, 10, true), (6, 20, false)]).is_empty()
+  expect gaps_in([(each(0, 1), 10, false)]).is_empty()
+}
+
+test "messages that are out of order are refused" {
+  expect gaps_in([(2, 10, true), (each(1, 2), 10, false)]) fails :sequence
+  expect gaps_in([(1, 10, false), (2, 9, false)]) fails :time
+}
