@@ -1,0 +1,78 @@
+import ./book { Level }
+import ./market { Side }
+import ./session { ConflictKind, Period, waiting_at }
+import ./test_logs { Line, is_doubtful_at, log_of, orders_at, session_of }
+
+test "the session agrees with a plain model at every nanosecond" (lines: List<Line>) {
+  replayed = session_of(log_of(lines))
+  end = lines.sum(line => line.pause) + 1
+  expect replayed.period == Period { start: 0, end }
+  expect replayed.trades.map(trade => trade.traded.quantity)
+    == lines.filter_map(line => if line.action is :fill(held) { held.quantity } else { none })
+
+  for time in 0..end {
+    orders = orders_at(lines, time)
+    [stretch] = replayed.stretches_in(Period { start: time, end: time + 1 })
+      else panic("each nanosecond is in one stretch")
+    expect stretch.waiting == orders.sum(order => order.quantity)
+    expect stretch.is_in_gap == is_doubtful_at(lines, time)
+    expect replayed.gaps.any(gap => gap.start <= time < gap.end) == is_doubtful_at(lines, time)
+    for side in Side.all {
+      on_side = orders.filter(order => order.side == side)
+      prices = on_side.map(order => Int(order.price))
+      expect stretch.best(side) == if side == :buy { prices.max() } else { prices.min() }
+      for price in -2..=4 {
+        steps = replayed.levels.get(Level { side, price })
+        expect (steps.map(found => waiting_at(found, time)) else 0)
+          == on_side.filter(order => order.price == price).sum(order => order.quantity)
+      }
+    }
+  }
+}
+
+fn conflicts_after_an_add(line: Str) -> List<ConflictKind> {
+  session_of("1 09:00:00 add a buy 10 5\n{line}").conflicts.map(conflict => conflict.kind)
+}
+
+test "a message that contradicts the book is a conflict" {
+  expect conflicts_after_an_add("2 09:00:01 add a buy 10 5") == [:id_in_use]
+  expect conflicts_after_an_add(
+    "2 09:00:01 {each("cancel b", "fill b buy 1 1", "change b buy 1 1")}"
+  ) == [:unknown_order]
+  expect conflicts_after_an_add("2 09:00:01 {each("fill", "change")} a sell 10 5") == [:wrong_side]
+  expect conflicts_after_an_add("2 09:00:01 fill a buy 10 6") == [:overfill]
+  expect conflicts_after_an_add("2 09:00:01 snapshot 0") == [:snapshot_differs]
+  expect session_of("1 09:00:00 cancel a").conflicts.size == 1
+}
+
+test "a message that agrees with the book, or that a gap explains, is no conflict" {
+  line = each(
+    "2 09:00:01 fill a buy 9 5",
+    "2 09:00:01 snapshot 1\norder a buy 10 5",
+    "3 09:00:01 cancel b\n4 09:00:02 fill a buy 10 6",
+    "3 09:00:01 snapshot 0",
+  )
+  expect conflicts_after_an_add(line).is_empty()
+  expect session_of("7 09:00:00 cancel a").conflicts.is_empty()
+}
+
+test "a bad log is refused with its line's number" {
+  most = Int.max_value()
+  second_line = each(
+    "1 09:00:01 cancel a",
+    "2 08:59:59 cancel a",
+    "2 09:00:01 fill a buy 1 1",
+    "2 09:00:01 snapshot 1",
+  )
+  expect session_of("1 09:00:00 fill a buy 1 {most}\n{second_line}") fails BadLog {
+    line_number: some(2),
+    ..,
+  }
+
+  expect session_of("1 09:00:00 add a buy 1 {most}\n2 09:00:00 add b buy 1 1") fails BadLog {
+    line_number: some(2),
+    ..,
+  }
+
+  expect session_of("# Nothing happened.") fails BadLog { line_number: none, .. }
+}
