@@ -10,3 +10,10 @@ pub const max_price = 999_999_999_999_999_999
 pub type Quantity = Int where it >= 1
 
 pub data Order { side: Side, price: Price, quantity: Quantity }
+
+// From `low` to `high`, including both.
+pub data PriceRange { low: Price, high: Price } where low <= high
+
+pub fn PriceRange.has(self, price: Int) -> Bool { @low <= price <= @high }
+
+pub fn PriceRange.ticks(self) -> Int { @high - @low + 1 }
