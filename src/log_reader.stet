@@ -7,6 +7,10 @@ import ./session { Session }
 
 pub data BadLog { line_number: Int?, message: LogLine }
 
+pub fn BadLog.text(self) -> Text {
+  if @line_number is some(number) { "line {number}: {@message}" } else { "{@message}" }
+}
+
 pub type LogReader { parser: Parser, replay: Replay? = none, line_number: Int = 0 }
 
 pub fn LogReader.new() -> LogReader { LogReader { parser: Parser() } }

@@ -63,6 +63,12 @@ pub fn waiting_at(steps: [Step], time: Time) -> Int {
   if begun == 0 { 0 } else { steps[begun - 1].quantity }
 }
 
+// Whether anything waited at a level during the period.
+pub fn waited_in(steps: [Step], period: Period) -> Bool {
+  waiting_at(steps, period.start) > 0
+    or steps.any(step => period.has(step.time) and step.quantity > 0)
+}
+
 pub fn Session.stretches_in(self, period: Period) -> [Stretch] {
   first = @stretches.partition_point(stretch => stretch.period.end <= period.start)
   end = @stretches.partition_point(stretch => stretch.period.start < period.end)

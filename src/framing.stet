@@ -1,0 +1,62 @@
+// Chooses which prices a panel shows.
+import ./market { PriceRange, Side, max_price }
+import ./session { Period, Session, Stretch, waited_in }
+
+const nearest_prices = 20
+const wide_jump_ticks = 50
+
+// The range that has every trade, the usual best prices and the orders that wait near them. An
+// order that's parked far from the market is left out, or it would flatten all the rest.
+pub fn prices_for(history: Session, period: Period) -> PriceRange {
+  var action = history.trades_in(period).map(trade => Int(trade.traded.price))
+  for side in Side.all {
+    action.append(usual_best_prices(history.stretches_in(period), side))
+  }
+
+  low = action.min() else return PriceRange { low: 0, high: 0 }  // Nothing waited or traded.
+  high = action.max() else low
+
+  var below = Set<Int>(), above = Set<Int>()
+  for level, steps in history.levels {
+    if not waited_in(steps, period) { continue }
+    if level.price < low { below.add(low - level.price) }
+    if level.price > high { above.add(level.price - high) }
+  }
+
+  // One empty tick on each side keeps the outermost orders off the panel's edge.
+  PriceRange {
+    low: max(low - margin(below, high - low) - 1, -max_price),
+    high: min(high + margin(above, high - low) + 1, max_price),
+  }
+}
+
+// How far to look beyond the action, given how far from it orders waited. It takes in those within
+// half the action's span, and the nearest few in any case, up to the first wide jump.
+fn margin(distances: Set<Int>, action_span: Int) -> Int {
+  var reach = 0
+  for count, distance in distances.keys().sorted() {
+    is_wide_jump = distance - reach > max(action_span + reach, wide_jump_ticks)
+    if distance > action_span / 2 and (count >= nearest_prices or is_wide_jump) { break }
+    reach = distance
+  }
+
+  reach
+}
+
+// A side's best prices, without the highest and the lowest that held for 2% of the time.
+fn usual_best_prices(stretches: [Stretch], side: Side) -> List<Int> {
+  var held = Map<Int, Int>()
+  for stretch in stretches {
+    if stretch.best(side) is some(price) { held.get_or_insert(price, 0) += stretch.period.length() }
+  }
+
+  whole = held.values().sum()
+  var usual = List<Int>(), below = 0
+  for price in held.keys().sorted() {
+    above = whole - below - held[price]
+    if max(below, above) * 50 < whole * 49 { usual.push(price) }
+    below += held[price]
+  }
+
+  usual
+}

@@ -1,0 +1,37 @@
+import ./test_logs { session_of }
+
+fn framed(log: Str) -> PriceRange {
+  history = session_of(log)
+  prices_for(history, history.period)
+}
+
+const parked = """
+  1 09:00:00 snapshot 4
+  order stub buy 1 5
+  order near buy 990 5
+  order a buy 1000 5
+  order b sell 1002 5
+
+  """
+
+test "an order far from the market is left out, even if it's briefly the best" {
+  expect framed(
+    parked + """
+      2 09:00:10 cancel a
+      3 09:00:10 cancel near
+      4 09:00:11 add a buy 1000 5
+      5 09:10:00 cancel a
+      """
+  ) == PriceRange { low: 989, high: 1003 }
+}
+
+test "a trade is always in the frame" {
+  expect framed(parked + "2 09:00:10 fill b sell 5000 1").high == 5001
+}
+
+test "a deep book is shown near the market, however far apart its prices are" {
+  spacing = each(1, 25)
+  var log = "1 09:00:00 snapshot 100\n"
+  for n in 0..100 { log.add("order {n} buy {5000 - n * spacing} 5\n") }
+  expect framed(log) == PriceRange { low: 5000 - 20 * spacing - 1, high: 5001 }
+}

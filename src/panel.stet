@@ -1,0 +1,104 @@
+// A rectangle of the picture that shows a period and a range of prices. Its coordinates are pixels
+// from its own top left corner.
+import markup
+import ./heat { Grid }
+import ./market { PriceRange }
+import ./session { Period }
+import ./session_time { Time, hour, minute, second }
+
+pub data Panel { width: Int, height: Int, period: Period, prices: PriceRange }
+
+const min_cell_pixels = 4
+
+pub fn Panel.grid(self) -> Grid {
+  Grid {
+    period: @period,
+    prices: @prices,
+    max_slices: @width / min_cell_pixels,
+    max_rows: @height / min_cell_pixels,
+  }
+}
+
+pub fn Panel.x(self, time: Time) -> F64 {
+  F64(time - @period.start) * F64(@width) / F64(@period.length())
+}
+
+// Each tick is a band, and this is the lower edge of one. Prices are subtracted as whole numbers
+// first, since a float can't tell large ones apart.
+pub fn Panel.y_below(self, price: Int) -> F64 {
+  F64(@prices.high + 1 - price) * F64(@height) / F64(@prices.ticks())
+}
+
+// The middle of a tick's band.
+pub fn Panel.y(self, price: Int) -> F64 { (@y_below(price) + @y_below(price + 1)) / 2.0 }
+
+// A coordinate, to a tenth of a pixel.
+pub fn px(value: F64) -> Text { value.to_fixed(1).trim_suffix(".0") }
+
+// The smallest of 1, 2, 5, 10, 20, 50 and so on that's at least this large.
+fn round_step(at_least: Int) -> Int {
+  var power = 1
+  while power * 5 < at_least { power *= 10 }
+  [power, power * 2].first_where(step => step >= at_least) else power * 5
+}
+
+fn time_step(at_least: Int) -> Int {
+  if at_least <= second { return round_step(at_least) }
+  for unit in [second, minute] {
+    count = [2, 5, 10, 15, 30, 60].first_where(n => n * unit >= at_least) else continue
+    return count * unit
+  }
+
+  round_step(at_least.ceil_div(hour)) * hour
+}
+
+fn multiples(step: Int, low: Int, high: Int) -> List<Int> {
+  first = -(-low).floor_div(step)
+  List.filled_by(high.floor_div(step) - first + 1, index => (first + index) * step)
+}
+
+// Whole ticks, to the left of the panel.
+pub fn Panel.price_axis(self) -> Html {
+  step = round_step(@prices.ticks().ceil_div(@height / 26))
+  var axis: Html = ""
+  for price in multiples(step, @prices.low, @prices.high) {
+    y = px(@y(price))
+    axis.add("""
+      <path class="rule" d="M-4 {y}H0"/><text class="price" x="-8" y="{y}" dy="4">{price}</text>
+
+      """)
+  }
+
+  axis
+}
+
+// Round times, under a line that's `top` pixels down.
+pub fn Panel.time_axis(self, top: Int) -> Html {
+  step = time_step(@period.length().ceil_div(@width / 135))
+  places = session_time.places_for(step)
+  var axis: Html = ""
+  for time in multiples(step, @period.start, @period.end - 1) {
+    x = px(@x(time))
+    label = session_time.format_with(time, places)
+    axis.add("""
+      <path class="rule" d="M{x} {top}v4"/><text class="time" x="{x}" y="{top + 18}">{label}</text>
+
+      """)
+  }
+
+  axis
+}
+
+expect [1, 2, 3, 6, 11, 500, 501].map(n => round_step(n)) == [1, 2, 5, 10, 20, 500, 1000]
+
+expect [7, 11 * second, 31 * second, 61 * minute].map(n => time_step(n))
+  == [10, 15 * second, minute, 2 * hour]
+
+expect multiples(5, -7, 10) == [-5, 0, 5, 10]
+expect multiples(5, 1, 4).is_empty()
+
+test "neighboring ticks stay apart, however large the prices" {
+  prices = PriceRange { low: 999_999_999_999_999_998, high: 999_999_999_999_999_999 }
+  panel = Panel { width: 100, height: 100, period: Period { start: 0, end: 1 }, prices }
+  expect [panel.y(prices.low), panel.y(prices.high)] == [75.0, 25.0]
+}
