@@ -4,18 +4,28 @@ import io
 import system
 import ./log_reader { BadLog, LogReader }
 import ./picture
+import ./sample
 import ./session { Session }
 
 // Draws an order book's depth over time, from an event log.
 type Command =
   | draw(log: cli.FileOrDash, Draw)  // replay a log, or - for standard input, and draw it as SVG
+  | sample(Sample)                   // print the log of a made-up session
 
 data Draw {
   out: cli.File?,  // save the picture here, and don't print it
 }
 
+data Sample {
+  messages: MessageCount = 12_000,  // how many messages the exchange sends
+  seed: Int = 1,                    // another seed gives another session
+}
+
+type MessageCount = Int where it >= 1
+
 Command is cli.Cli
 Draw is cli.Cli { out as "-o --out" }
+Sample is cli.Cli
 
 table Fault   | exit_code: u8 {
   bad_log     | 1
@@ -60,11 +70,18 @@ fn draw(log: cli.FileOrDash, options: Draw) {
   write(options.out, picture.draw(read_session(log)))
 }
 
+fn print_sample(options: Sample) {
+  io.with_stdout(add => sample.write(options.messages, options.seed, text => add(text))) catch e {
+    fail Failure { fault: :output_lost, message: "{e}" }
+  }
+}
+
 fn main() -> u8 {
   command = cli.read<Command>("depth") catch e { return cli.report(e) }
   {
     match command {
       :draw(log, options) => draw(log, options)
+      :sample(options) => print_sample(options)
     }
   } catch failure {
     return io.report(failure.fault.exit_code, "depth: {system.unquoted_line(failure.message)}")
