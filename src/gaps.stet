@@ -5,6 +5,17 @@ import ./session_time { Time }
 // after that, and it ends at the next snapshot. Further losses before then belong to the same gap.
 pub data Gap { start: Time, end: Time, first_lost: Int, lost_count: Int }
 
+// Whether any of the gap is in this period. A gap that took no time is at its start.
+pub fn Gap.touches(self, start: Time, end: Time) -> Bool {
+  @start < end and (@end > start or @start >= start)
+}
+
+pub fn Gap.text(self) -> Text {
+  lost = @lost_count.with_noun("message", "messages")
+  period = "{session_time.format(@start)} to {session_time.format(@end)}"
+  "{lost} lost, starting at number {@first_lost}: the book is uncertain from {period}"
+}
+
 // A gap that no snapshot has ended yet.
 data OpenGap { start: Time, first_lost: Int, lost_count: Int }
 

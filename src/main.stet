@@ -65,9 +65,14 @@ fn refuse_to_replace_log(log: cli.FileOrDash, out: cli.File?) {
   }
 }
 
+fn warn(message: Str) { io.print_error("depth: warning: {message}") }
+
 fn draw(log: cli.FileOrDash, options: Draw) {
   refuse_to_replace_log(log, options.out)
-  write(options.out, picture.draw(read_session(log)))
+  history = read_session(log)
+  write(options.out, picture.draw(history))
+  for gap in history.gaps { warn(gap.text()) }
+  for conflict in history.conflicts { warn(conflict.text()) }
 }
 
 fn print_sample(options: Sample) {

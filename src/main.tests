@@ -39,6 +39,19 @@ test "a failure says why, and leaves the files alone" with scenarios {
   })
 }
 
+test "gaps and conflicts are drawn, and reported as warnings" with scenarios {
+  with_tool(() => {
+    drawn = run_command("draw -", input: log + "5 09:30:11 cancel x\n8 09:30:20 snapshot 0")
+    expect drawn.exit_code == 0
+    expect drawn.stdout.contains(`class="gap" x="693" width="567"`)
+    expect drawn.stdout.contains(`class="conflict" d="M693 0`)
+    expect drawn.stderr.lines() == [
+      "depth: warning: 2 messages lost, starting at number 6: the book is uncertain from 09:30:11 to 09:30:20",
+      "depth: warning: message 5 at 09:30:11 names an order that isn't waiting",
+    ]
+  })
+}
+
 test "whatever fails, a saved picture is the old one or the new one" with scenarios {
   with_tool(() => check_all_or_nothing("draw log -o old.svg"))
 }

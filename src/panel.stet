@@ -23,6 +23,9 @@ pub fn Panel.x(self, time: Time) -> F64 {
   F64(time - @period.start) * F64(@width) / F64(@period.length())
 }
 
+// The nearest whole pixel. A time outside the period is at the panel's edge.
+pub fn Panel.column(self, time: Time) -> Int { @x(time).round().to_int_clamped(0, @width) }
+
 // Each tick is a band, and this is the lower edge of one. Prices are subtracted as whole numbers
 // first, since a float can't tell large ones apart.
 pub fn Panel.y_below(self, price: Int) -> F64 {

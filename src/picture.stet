@@ -1,10 +1,12 @@
 // Lays out the whole picture.
 import markup
 import ./framing
-import ./heat
+import ./heat { Heat }
 import ./heat_layer
 import ./panel { Panel }
 import ./session { Session }
+import ./step_layer
+import ./warning_layer
 
 const style: Html = embed "style.html"
 
@@ -12,6 +14,17 @@ const width = 1260
 const main_top = 100
 const main_height = 400
 const height = 540
+
+fn chart(history: Session, panel: Panel, measured: Heat, brightest: F64) -> Html {
+  Html.join([
+    "<rect class=\"plot\" width=\"{panel.width}\" height=\"{panel.height}\"/>\n",
+    heat_layer.draw(panel, measured, brightest),
+    step_layer.best_prices(panel, history.stretches_in(panel.period)),
+    warning_layer.hatching(panel, history.gaps, panel.height),
+    warning_layer.conflict_markers(panel, history.conflicts),
+    panel.price_axis(),
+  ])
+}
 
 pub fn draw(history: Session) -> Text {
   period = history.period
@@ -28,8 +41,7 @@ pub fn draw(history: Session) -> Text {
     <g transform="translate({left} 0)">
     <text class="title" y="38">Order book depth</text>
     <g id="session" transform="translate(0 {main_top})">
-    <rect class="plot" width="{main.width}" height="{main.height}"/>
-    {heat_layer.draw(main, measured, heat.brightest([measured]))}{main.price_axis()}{main.time_axis(main.height)}</g>
+    {chart(history, main, measured, heat.brightest([measured]))}{main.time_axis(main.height)}</g>
     </g>
     </svg>
 

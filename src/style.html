@@ -7,4 +7,13 @@ text { fill: #9aa7b8; font: 12px "Helvetica Neue", Arial, "Liberation Sans", san
 .time { text-anchor: middle }
 .rule { fill: none; stroke: #465264 }
 .heat { shape-rendering: crispEdges }
+.best { fill: none; stroke-width: 1.5; stroke-linecap: square }
+.best.buy { stroke: #c4ecff }
+.best.sell { stroke: #ffe2b0 }
+.gap { fill: url(#hatch) }
+.gap-label { fill: #eef2f7; text-anchor: middle; stroke: #090d13; stroke-width: 4; paint-order: stroke }
+.conflict { fill: #ff5c8a }
 </style>
+<pattern id="hatch" width="8" height="8" patternUnits="userSpaceOnUse" patternTransform="rotate(45)">
+<rect width="8" height="8" fill="#090d13" opacity="0.35"/><rect width="1.5" height="8" fill="#d5dce6" opacity="0.55"/>
+</pattern>

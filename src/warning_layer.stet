@@ -1,0 +1,79 @@
+// Draws what's wrong with the log: hatching for gaps, and a marker for each conflict.
+import markup
+import ./gaps { Gap }
+import ./panel { Panel }
+import ./session { Conflict }
+
+// The columns of pixels that are hatched for some gaps, which touch if there's more than one.
+data Band { left: Int, right: Int, gaps: List<Gap> }
+
+// Even a gap that took no time is hatched this widely.
+const min_band_pixels = 3
+
+fn bands(panel: Panel, all_gaps: [Gap]) -> List<Band> {
+  var found = List<Band>()
+  for gap in all_gaps {
+    if not gap.touches(panel.period.start, panel.period.end) { continue }
+    left = min(panel.column(gap.start), panel.width - min_band_pixels)
+    right = max(panel.column(gap.end), left + min_band_pixels)
+    if edit found.last() is some(band) and left < band.right {
+      band.right = right
+      band.gaps.push(gap)
+    } else {
+      found.push(Band { left, right, gaps: [gap] })
+    }
+  }
+
+  found
+}
+
+fn Band.lost_text(self) -> Text {
+  "{@gaps.sum(gap => gap.lost_count).with_noun("message", "messages")} lost"
+}
+
+// Hatches from the panel's top to `height` pixels down.
+pub fn hatching(panel: Panel, all_gaps: [Gap], height: Int) -> Html {
+  var shapes: Html = ""
+  for band in bands(panel, all_gaps) {
+    width = band.right - band.left
+    details = summary(band.gaps, gap => gap.text())
+    shapes.add("""
+      <rect class="gap" x="{band.left}" width="{width}" height="{height}"><title>{details}</title></rect>
+
+      """)
+    label = band.lost_text()
+    if label.size * 6 <= width + 24 {
+      shapes.add(
+        "<text class=\"gap-label\" x=\"{band.left + width / 2}\" y=\"16\">{label}</text>\n"
+      )
+    }
+  }
+
+  shapes
+}
+
+const marker_pixels = 10
+
+// Triangles along the panel's top. Conflicts that are too close to tell apart share one.
+pub fn conflict_markers(panel: Panel, conflicts: [Conflict]) -> Html {
+  var markers: Html = ""
+  shown = conflicts.filter(conflict => panel.period.has(conflict.time))
+  for together in shown.chunks_by(conflict => panel.column(conflict.time) / marker_pixels) {
+    details = summary(together, conflict => conflict.text())
+    markers.add("""
+      <path class="conflict" d="M{panel.column(together[0].time)} 0l-5 -9h10z"><title>{details}</title></path>
+
+      """)
+  }
+
+  markers
+}
+
+const max_listed = 5
+
+// A line for each of the first few items, and a count of the rest.
+fn summary<T>(items: [T], describe: fn(T) -> Text) -> Text {
+  var lines = items.first_items(max_listed).map(item => describe(item))
+  if items.size > max_listed { lines.push("and {items.size - max_listed} more") }
+  lines.join("\n")
+}
