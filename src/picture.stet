@@ -1,11 +1,13 @@
 // Lays out the whole picture.
 import markup
+import ./circles
 import ./framing
 import ./heat { Heat }
 import ./heat_layer
 import ./panel { Panel }
 import ./session { Session }
 import ./step_layer
+import ./trade_layer
 import ./warning_layer
 
 const style: Html = embed "style.html"
@@ -21,6 +23,7 @@ fn chart(history: Session, panel: Panel, measured: Heat, brightest: F64) -> Html
     heat_layer.draw(panel, measured, brightest),
     step_layer.best_prices(panel, history.stretches_in(panel.period)),
     warning_layer.hatching(panel, history.gaps, panel.height),
+    trade_layer.draw(panel, circles.arrange(history.trades_in(panel.period), panel)),
     warning_layer.conflict_markers(panel, history.conflicts),
     panel.price_axis(),
   ])

@@ -10,6 +10,10 @@ text { fill: #9aa7b8; font: 12px "Helvetica Neue", Arial, "Liberation Sans", san
 .best { fill: none; stroke-width: 1.5; stroke-linecap: square }
 .best.buy { stroke: #c4ecff }
 .best.sell { stroke: #ffe2b0 }
+.trade { opacity: 0.85 }
+.trade circle { stroke: #090d13 }
+.trade .buy { fill: #c4ecff }
+.trade .sell { fill: #ffe2b0 }
 .gap { fill: url(#hatch) }
 .gap-label { fill: #eef2f7; text-anchor: middle; stroke: #090d13; stroke-width: 4; paint-order: stroke }
 .conflict { fill: #ff5c8a }

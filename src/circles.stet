@@ -1,0 +1,136 @@
+// Turns trades into circles that don't overlap, by merging those that would.
+import ./market { Price, Side }
+import ./panel { Panel }
+import ./session { Trade }
+import ./session_time { Time }
+
+// One trade, or several that were merged. It's drawn at the time and price of one of them, and
+// never at an average, which could fall between ticks.
+pub data Circle {
+  time: Time,
+  price: Price,
+  from_buyers: Int,  // The volume that filled waiting buy orders.
+  from_sellers: Int,
+  trade_count: Int,
+  extent: Extent,
+}
+
+// The times and prices that a circle's trades span.
+pub data Extent { first: Time, last: Time, low: Price, high: Price }
+
+pub fn Circle.volume(self) -> Int { @from_buyers + @from_sellers }
+
+const max_radius = 13.0
+const min_radius = 3.0
+
+// A circle's area is in proportion to its volume, down to the smallest that's easy to see.
+pub fn radius(volume: Int, largest_volume: Int) -> F64 {
+  max(max_radius * (F64(volume) / F64(largest_volume)).sqrt(), min_radius)
+}
+
+pub fn largest_volume(circles: [Circle]) -> Int? { circles.map(circle => circle.volume()).max() }
+
+// The volumes of all the trades have to add up to an Int, as a session's do.
+pub fn arrange(trades: [Trade], panel: Panel) -> List<Circle> {
+  claim result.sum(circle => circle.from_buyers) == volume_on(trades, :buy)
+  claim result.sum(circle => circle.from_sellers) == volume_on(trades, :sell)
+  claim result.sum(circle => circle.trade_count) == trades.size
+
+  // Merging changes the circles' sizes, so it's repeated until none overlap.
+  var circles = merge_by_square(trades, panel)
+  loop {
+    count = circles.size
+    circles = merge_overlapping(circles, panel)
+    if circles.size == count { return circles }
+  }
+}
+
+spec fn volume_on(trades: [Trade], side: Side) -> Int {
+  trades.sum(trade => if trade.traded.side == side { trade.traded.quantity } else { 0 })
+}
+
+fn circle_of(trade: Trade) -> Circle {
+  (time, price, quantity) = (trade.time, trade.traded.price, trade.traded.quantity)
+  Circle {
+    time,
+    price,
+    from_buyers: if trade.traded.side == :buy { quantity } else { 0 },
+    from_sellers: if trade.traded.side == :sell { quantity } else { 0 },
+    trade_count: 1,
+    extent: Extent { first: time, last: time, low: price, high: price },
+  }
+}
+
+// The merged circle stays where `kept` is.
+fn merged(kept: Circle, other: Circle) -> Circle {
+  Circle {
+    ..kept,
+    from_buyers: kept.from_buyers + other.from_buyers,
+    from_sellers: kept.from_sellers + other.from_sellers,
+    trade_count: kept.trade_count + other.trade_count,
+    extent: Extent {
+      first: min(kept.extent.first, other.extent.first),
+      last: max(kept.extent.last, other.extent.last),
+      low: min(kept.extent.low, other.extent.low),
+      high: max(kept.extent.high, other.extent.high),
+    },
+  }
+}
+
+// Even the smallest circles overlap if they're in one square of this size.
+const square_pixels = 4
+
+fn square_of(trade: Trade, panel: Panel) -> (Int, Int) {
+  y = panel.y(trade.traded.price).to_int_clamped(0, panel.height)
+  (panel.column(trade.time) / square_pixels, y / square_pixels)
+}
+
+// A quick first pass, after which the number of circles depends on the panel's size alone.
+fn merge_by_square(trades: [Trade], panel: Panel) -> List<Circle> {
+  claim result.sum(circle => circle.from_buyers) == volume_on(trades, :buy)
+  claim result.sum(circle => circle.from_sellers) == volume_on(trades, :sell)
+  claim result.sum(circle => circle.trade_count) == trades.size
+
+  var squares = Map<(Int, Int), Circle>()
+  for done, trade in trades {
+    invariant squares.values().sum(circle => circle.from_buyers) == volume_on(trades[..done], :buy)
+    invariant squares.values().sum(circle => circle.from_sellers)
+      == volume_on(trades[..done], :sell)
+    invariant squares.values().sum(circle => circle.trade_count) == done
+
+    square = square_of(trade, panel)
+    single = circle_of(trade)
+    squares[square] = if squares.get(square) is some(kept) { merged(kept, single) } else { single }
+  }
+
+  squares.values()
+}
+
+data Disc { x: F64, y: F64, radius: F64 }
+
+fn Disc.overlaps(self, other: Disc) -> Bool {
+  (dx, dy, reach) = (@x - other.x, @y - other.y, @radius + other.radius)
+  dx * dx + dy * dy < reach * reach
+}
+
+// Each circle, from the largest down, joins the largest one that it overlaps.
+fn merge_overlapping(circles: [Circle], panel: Panel) -> List<Circle> {
+  claim result.sum(circle => circle.from_buyers) == circles.sum(circle => circle.from_buyers)
+  claim result.sum(circle => circle.from_sellers) == circles.sum(circle => circle.from_sellers)
+  claim result.sum(circle => circle.trade_count) == circles.sum(circle => circle.trade_count)
+
+  by_size = circles.sorted_by(circle => -circle.volume())
+  var kept = List<Circle>(), discs = List<Disc>()
+  for circle in by_size {
+    size = radius(circle.volume(), by_size[0].volume())
+    disc = Disc { x: panel.x(circle.time), y: panel.y(circle.price), radius: size }
+    if discs.find_where(other => other.overlaps(disc)) is some(index) {
+      kept[index] = merged(kept[index], circle)
+    } else {
+      kept.push(circle)
+      discs.push(disc)
+    }
+  }
+
+  kept
+}
