@@ -14,6 +14,7 @@ pub type Replay {
   tracker: Tracker,
   start: Time,
   now: Time,
+  starts_empty: Bool,
   volume: Int = 0,  // Kept so that no sum of trades can overflow later.
   levels: Map<Level, List<Step>> = Map(),
   stretches: List<Stretch> = [],
@@ -24,7 +25,8 @@ pub type Replay {
 pub fn Replay.new(first: Message) -> Replay {
   is_snapshot = first.event is :snapshot(_)
   tracker = Tracker(first.sequence, first.time, is_snapshot)
-  var replay = Replay { book: Book(), tracker, start: first.time, now: first.time }
+  starts_empty = not (first.event is :snapshot(orders) and not orders.is_empty())
+  var replay = Replay { book: Book(), tracker, start: first.time, now: first.time, starts_empty }
   if not is_snapshot and not replay.tracker.is_in_gap() { replay.note_conflict(first) }
   replay.apply_event(first.event)
   replay
@@ -45,6 +47,8 @@ pub fn Replay.finish(take self) -> Session {
   @end_stretch(period.end)
   found_gaps = @tracker.gaps(period.end)
   mark_gaps(edit @stretches, found_gaps)
+  if @starts_empty { mark_opening(edit @stretches) }
+  if @book.total == 0 { mark_close(edit @stretches) }
   Session {
     period,
     levels: take @levels,
@@ -62,6 +66,20 @@ fn mark_gaps(edit stretches: [Stretch], found_gaps: [Gap]) {
     end = stretches.partition_point(stretch => stretch.period.start < gap.end)
     for index in first..end { stretches[index].is_in_gap = true }
   }
+}
+
+fn mark_opening(edit stretches: [Stretch]) {
+  for index in 0..stretches.size {
+    if index > 0 and stretches[index].waiting < stretches[index - 1].waiting { return }
+    stretches[index].is_opening_or_close = true
+  }
+}
+
+// The close is an opening in reverse.
+fn mark_close(edit stretches: [Stretch]) {
+  stretches.reverse()
+  mark_opening(edit stretches)
+  stretches.reverse()
 }
 
 fn Replay.end_stretch(edit self, end: Time) {

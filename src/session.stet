@@ -21,6 +21,9 @@ pub data Stretch {
   best_buy: Price?,
   best_sell: Price?,
   is_in_gap: Bool = false,
+  // The book started empty and has only grown so far, or it only shrinks from here until it's
+  // empty.
+  is_opening_or_close: Bool = false,
 }
 
 pub fn Stretch.best(self, side: Side) -> Price? {

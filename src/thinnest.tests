@@ -1,0 +1,57 @@
+import ./session_time { second }
+import ./test_logs { session_of }
+
+// The second at which the book was thinnest. Message n comes at second n, and a blank one is lost.
+fn thinnest_second(events: [Str]) -> Int {
+  var log = ""
+  for index, event in events {
+    if not event.is_empty() {
+      log.add("{index + 1} 00:00:{(index + 1).zero_pad(2)} {event}\n")
+    }
+  }
+
+  choose(session_of(log).stretches).period.start / second
+}
+
+fn resize(quantity: Int) -> Text { "change a buy 1 {quantity}" }
+
+test "the first of the lowest dips is the thinnest, and not the opening or the close" {
+  dips = ["add a buy 1 1", resize(90), resize(50), resize(90), resize(40), resize(90), resize(40)]
+  expect thinnest_second(dips + [resize(90), resize(2), "cancel a"]) == 5
+}
+
+test "a thin first snapshot counts, and so does a collapse that leaves something waiting" {
+  expect thinnest_second(["snapshot 1\norder a buy 1 5", resize(90), resize(50), resize(90)]) == 1
+  expect thinnest_second(["add a buy 1 90", resize(80), resize(90), resize(2)]) == 4
+}
+
+test "a book that empties and fills again was thinnest then" {
+  expect thinnest_second(["add a buy 1 90", "cancel a", "add a buy 1 90", "cancel a"]) == 2
+}
+
+test "a book that only looks thin in a gap isn't chosen" {
+  recovery = "snapshot 1\norder a buy 1 90"
+  expect thinnest_second(["add a buy 1 90", resize(50), resize(90), "", resize(1), recovery]) == 2
+}
+
+test "with nothing better, the opening or a gap is chosen" {
+  expect thinnest_second(["add a buy 1 10", resize(20), resize(30)]) == 1
+  expect thinnest_second(["", "add a buy 1 10", resize(5), resize(30)]) == 3
+}
+
+test "a state between two messages with the same time is no moment" {
+  history = session_of("""
+    1 00:00:00 snapshot 1
+    order a buy 1 50
+    2 00:00:01 cancel a
+    3 00:00:01 add b buy 1 60
+    """)
+  expect choose(history.stretches).waiting == 50
+}
+
+test "the enlarged period is centered on the moment, and stays in the session" {
+  history = session_of("1 00:00:00 snapshot 0\n2 00:00:00.000000799 snapshot 0")
+  expect period_around(history, history.period, 400) == Period { start: 350, end: 450 }
+  expect period_around(history, history.period, 0) == Period { start: 0, end: 100 }
+  expect period_around(history, history.period, 799) == Period { start: 700, end: 800 }
+}
