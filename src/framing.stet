@@ -2,12 +2,11 @@
 import ./market { PriceRange, Side, max_price }
 import ./session { Period, Session, Stretch, waited_in }
 
-const nearest_prices = 20
 const wide_jump_ticks = 50
 
 // The range that has every trade, the usual best prices and the orders that wait near them. An
 // order that's parked far from the market is left out, or it would flatten all the rest.
-pub fn prices_for(history: Session, period: Period) -> PriceRange {
+pub fn prices_for(history: Session, period: Period, depth: Int) -> PriceRange {
   var action = history.trades_in(period).map(trade => Int(trade.traded.price))
   for side in Side.all {
     action.append(usual_best_prices(history.stretches_in(period), side))
@@ -25,18 +24,18 @@ pub fn prices_for(history: Session, period: Period) -> PriceRange {
 
   // One empty tick on each side keeps the outermost orders off the panel's edge.
   PriceRange {
-    low: max(low - margin(below, high - low) - 1, -max_price),
-    high: min(high + margin(above, high - low) + 1, max_price),
+    low: max(low - margin(below, high - low, depth) - 1, -max_price),
+    high: min(high + margin(above, high - low, depth) + 1, max_price),
   }
 }
 
 // How far to look beyond the action, given how far from it orders waited. It takes in those within
-// half the action's span, and the nearest few in any case, up to the first wide jump.
-fn margin(distances: Set<Int>, action_span: Int) -> Int {
+// half the action's span, and the nearest `depth` in any case, up to the first wide jump.
+fn margin(distances: Set<Int>, action_span: Int, depth: Int) -> Int {
   var reach = 0
   for count, distance in distances.keys().sorted() {
     is_wide_jump = distance - reach > max(action_span + reach, wide_jump_ticks)
-    if distance > action_span / 2 and (count >= nearest_prices or is_wide_jump) { break }
+    if distance > action_span / 2 and (count >= depth or is_wide_jump) { break }
     reach = distance
   }
 

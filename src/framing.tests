@@ -2,7 +2,7 @@ import ./test_logs { session_of }
 
 fn framed(log: Str) -> PriceRange {
   history = session_of(log)
-  prices_for(history, history.period)
+  prices_for(history, history.period, 20)
 }
 
 const parked = """

@@ -17,3 +17,12 @@ pub data PriceRange { low: Price, high: Price } where low <= high
 pub fn PriceRange.has(self, price: Int) -> Bool { @low <= price <= @high }
 
 pub fn PriceRange.ticks(self) -> Int { @high - @low + 1 }
+
+pub fn PriceRange.overlap(self, other: PriceRange) -> PriceRange? {
+  (low, high) = (max(@low, other.low), min(@high, other.high))
+  if low <= high { PriceRange { low, high } } else { none }
+}
+
+pub fn PriceRange.text(self) -> Text {
+  if @low == @high { "{@low}" } else { "{@low} to {@high}" }
+}

@@ -1,13 +1,14 @@
 // Lays out the whole picture.
 import markup
-import ./circles
+import ./chart { Chart }
 import ./framing
-import ./heat { Heat }
-import ./heat_layer
-import ./panel { Panel }
-import ./session { Session }
+import ./heat
+import ./ladder
+import ./panel { Panel, px }
+import ./session { Period, Session }
+import ./session_time { Time }
 import ./step_layer
-import ./trade_layer
+import ./thinnest
 import ./warning_layer
 
 const style: Html = embed "style.html"
@@ -15,27 +16,33 @@ const style: Html = embed "style.html"
 const width = 1260
 const main_top = 100
 const main_height = 400
-const height = 540
+const strip_top = main_top + main_height + 8
+const strip_height = 56
+const zoom_top = 676
+const zoom_width = 790
+const zoom_height = 340
+const ladder_left = zoom_width + 12
+const ladder_width = 190
+const height = zoom_top + zoom_height + 44
 
-fn chart(history: Session, panel: Panel, measured: Heat, brightest: F64) -> Html {
-  Html.join([
-    "<rect class=\"plot\" width=\"{panel.width}\" height=\"{panel.height}\"/>\n",
-    heat_layer.draw(panel, measured, brightest),
-    step_layer.best_prices(panel, history.stretches_in(panel.period)),
-    warning_layer.hatching(panel, history.gaps, panel.height),
-    trade_layer.draw(panel, circles.arrange(history.trades_in(panel.period), panel)),
-    warning_layer.conflict_markers(panel, history.conflicts),
-    panel.price_axis(),
-  ])
-}
+// How many occupied prices each chart shows beyond the action, on each side.
+const main_depth = 20
+const zoom_depth = 8
 
 pub fn draw(history: Session) -> Text {
   period = history.period
-  main = Panel { width, height: main_height, period, prices: framing.prices_for(history, period) }
-  measured = heat.measure(history, main.grid())
+  prices = framing.prices_for(history, period, main_depth)
+  main = Chart(history, Panel { width, height: main_height, period, prices })
+
+  stretch = thinnest.choose(history.stretches_in(period))
+  moment = max(stretch.period.start, period.start)
+  zoom = Chart(history, zoom_panel(history, main.panel, moment))
+
+  // The charts share one scale of shades, so that a thin book looks thin in both.
+  brightest = heat.brightest([main.heat, zoom.heat])
 
   // The margin has room for the longest price.
-  left = 40 + 7 * max(max("{main.prices.low}".size, "{main.prices.high}".size), 6)
+  left = 40 + 7 * max(max("{prices.low}".size, "{prices.high}".size), 6)
   page_width = left + width + 64
   svg: Html = """
     <svg xmlns="http://www.w3.org/2000/svg" width="{page_width}" height="{height}" viewBox="0 0 {page_width} {height}">
@@ -44,10 +51,51 @@ pub fn draw(history: Session) -> Text {
     <g transform="translate({left} 0)">
     <text class="title" y="38">Order book depth</text>
     <g id="session" transform="translate(0 {main_top})">
-    {chart(history, main, measured, heat.brightest([measured]))}{main.time_axis(main.height)}</g>
+    {main.draw(history, brightest)}{zoom_frame(main.panel, zoom.panel)}</g>
+    <g id="total" transform="translate(0 {strip_top})">
+    {total_strip(history, main.panel, moment)}{main.panel.time_axis(strip_height)}</g>
+    <g id="enlarged" transform="translate(0 {zoom_top})">
+    {zoom.draw(history, brightest)}{moment_line(zoom.panel, moment, zoom_height)}{zoom.panel.time_axis(zoom_height)}</g>
+    <g id="ladder" transform="translate({ladder_left} {zoom_top})">
+    <text y="-14">The book at the dashed line</text>
+    {ladder.draw(history, zoom.panel, moment, ladder_width)}</g>
     </g>
     </svg>
 
     """
   svg.xml()
+}
+
+fn zoom_panel(history: Session, main: Panel, moment: Time) -> Panel {
+  period = thinnest.period_around(history, main.period, moment)
+  prices = framing.prices_for(history, period, zoom_depth).overlap(main.prices) else main.prices
+  Panel { width: zoom_width, height: zoom_height, period, prices }
+}
+
+// Outlines the part of the main chart that's enlarged.
+fn zoom_frame(main: Panel, zoom: Panel) -> Html {
+  (left, right) = (px(main.x(zoom.period.start)), px(main.x(zoom.period.end)))
+  (top, bottom) = (px(main.y_below(zoom.prices.high + 1)), px(main.y_below(zoom.prices.low)))
+  "<path class=\"zoom-frame\" d=\"M{left} {top}H{right}V{bottom}H{left}z\"/>\n"
+}
+
+fn moment_line(panel: Panel, moment: Time, length: Int) -> Html {
+  "<path class=\"moment\" d=\"M{px(panel.x(moment))} 0v{length}\"/>\n"
+}
+
+// The total quantity waiting, on the main chart's time axis. The thinnest moment is its dip.
+fn total_strip(history: Session, main: Panel, moment: Time) -> Html {
+  stretches = history.stretches_in(main.period)
+  most = stretches.map(stretch => stretch.waiting).max() else panic("a period has a stretch")
+  path = step_layer.outline(main, stretches, stretch => {
+    F64(strip_height) - F64(strip_height - 4) * F64(stretch.waiting) / F64(max(most, 1))
+  })
+
+  """
+    <rect class="plot" width="{main.width}" height="{strip_height}"/>
+    <path class="total-area" d="{path}V{strip_height}H0z"/><path class="total" d="{path}"/>
+    {warning_layer.hatching(main, history.gaps, strip_height)}{moment_line(main, moment, strip_height)}
+    <text class="small" x="6" y="{strip_height - 6}">Total waiting, from 0 to {most.with_commas()}</text>
+
+    """
 }

@@ -16,6 +16,11 @@ text { fill: #9aa7b8; font: 12px "Helvetica Neue", Arial, "Liberation Sans", san
 .trade .sell { fill: #ffe2b0 }
 .gap { fill: url(#hatch) }
 .gap-label { fill: #eef2f7; text-anchor: middle; stroke: #090d13; stroke-width: 4; paint-order: stroke }
+.small { font-size: 10px }
+.total { fill: none; stroke: #9aa7b8 }
+.total-area { fill: #222c3b }
+.zoom-frame { fill: none; stroke: #7df0c0; stroke-width: 1.5 }
+.moment { stroke: #7df0c0; stroke-dasharray: 4 3 }
 .conflict { fill: #ff5c8a }
 </style>
 <pattern id="hatch" width="8" height="8" patternUnits="userSpaceOnUse" patternTransform="rotate(45)">

@@ -41,6 +41,16 @@ pub fn hatching(panel: Panel, all_gaps: [Gap], height: Int) -> Html {
       <rect class="gap" x="{band.left}" width="{width}" height="{height}"><title>{details}</title></rect>
 
       """)
+  }
+
+  shapes
+}
+
+// Says how many messages were lost, on each band that has room.
+pub fn gap_labels(panel: Panel, all_gaps: [Gap]) -> Html {
+  var shapes: Html = ""
+  for band in bands(panel, all_gaps) {
+    width = band.right - band.left
     label = band.lost_text()
     if label.size * 6 <= width + 24 {
       shapes.add(

@@ -1,0 +1,41 @@
+import ./test_logs { Line, log_of, session_of }
+
+// The part of the picture from one group's start to the next's.
+fn part(svg: Str, id: Str) -> Str {
+  (_, some(rest)) = svg.cut_text("<g id=\"{id}\"") else panic("the picture has no {id}")
+  rest.cut_text("<g id=").0
+}
+
+const dip = """
+  1 09:00:00 snapshot 2
+  order a buy 10 500
+  order b sell 12 700
+  2 09:00:40 fill b sell 12 670
+  3 09:00:41 add c sell 13 900
+  4 09:01:20 fill a buy 10 1
+  """
+
+test "the enlarged view has the thinnest moment's trades and book, and not the others" {
+  svg = draw(session_of(dip))
+  expect part(svg, "session").count(`class="trade"`) == 2
+  expect part(svg, "enlarged").count(`class="trade"`) == 1
+  expect part(svg, "enlarged").contains("670 in 1 trade at 12")
+  expect part(svg, "ladder").count("<title>") == 2
+  expect part(svg, "ladder").contains(">500 to buy at 10<")
+  expect part(svg, "ladder").contains(">30 to sell at 12<")
+}
+
+test "any log can be drawn" (lines: List<Line>) {
+  svg = draw(session_of(log_of(lines)))
+  expect not svg.contains("NaN") and not svg.contains("inf")
+}
+
+test "the extremes of price, quantity and time can be drawn" {
+  price = each(0, 999_999_999_999_999_999)
+  svg = draw(session_of("""
+    0 {each("00:00:00", "99:59:59.999999999")} add a buy -{price} {Int.max_value() - 1}
+    1 99:59:59.999999999 add b sell {price} 1
+    {Int.max_value()} 99:59:59.999999999 fill b sell {price} {Int.max_value()}
+    """))
+  expect part(svg, "session").contains("9,223,372,036,854,775,807 in 1 trade at {price}")
+}
