@@ -1,9 +1,11 @@
 // Lays out the whole picture.
 import markup
+import ./captions
 import ./chart { Chart }
 import ./framing
 import ./heat
 import ./ladder
+import ./legend
 import ./panel { Panel, px }
 import ./session { Period, Session }
 import ./session_time { Time }
@@ -18,11 +20,12 @@ const main_top = 100
 const main_height = 400
 const strip_top = main_top + main_height + 8
 const strip_height = 56
-const zoom_top = 676
+const zoom_top = 682
 const zoom_width = 790
 const zoom_height = 340
 const ladder_left = zoom_width + 12
 const ladder_width = 190
+const legend_left = ladder_left + ladder_width + 26
 const height = zoom_top + zoom_height + 44
 
 // How many occupied prices each chart shows beyond the action, on each side.
@@ -50,15 +53,22 @@ pub fn draw(history: Session) -> Text {
     {style}<rect class="page" width="{page_width}" height="{height}"/>
     <g transform="translate({left} 0)">
     <text class="title" y="38">Order book depth</text>
+    <text class="facts" y="60">{captions.overview(history, period)}</text>
     <g id="session" transform="translate(0 {main_top})">
+    <text y="-14">{captions.scales(history, main)}</text>
     {main.draw(history, brightest)}{zoom_frame(main.panel, zoom.panel)}</g>
     <g id="total" transform="translate(0 {strip_top})">
     {total_strip(history, main.panel, moment)}{main.panel.time_axis(strip_height)}</g>
     <g id="enlarged" transform="translate(0 {zoom_top})">
+    <text class="heading" y="-56">Thinnest moment</text>
+    <text class="facts" y="-36">{captions.book_at(moment, stretch)}</text>
+    <text y="-14">{captions.scales(history, zoom)}</text>
     {zoom.draw(history, brightest)}{moment_line(zoom.panel, moment, zoom_height)}{zoom.panel.time_axis(zoom_height)}</g>
     <g id="ladder" transform="translate({ladder_left} {zoom_top})">
     <text y="-14">The book at the dashed line</text>
     {ladder.draw(history, zoom.panel, moment, ladder_width)}</g>
+    <g id="legend" transform="translate({legend_left} {zoom_top})">
+    {legend.draw(brightest)}</g>
     </g>
     </svg>
 

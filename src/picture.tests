@@ -39,3 +39,16 @@ test "the extremes of price, quantity and time can be drawn" {
     """))
   expect part(svg, "session").contains("9,223,372,036,854,775,807 in 1 trade at {price}")
 }
+
+test "the captions give the session's totals and the thinnest book" {
+  svg = draw(session_of(dip))
+  expect svg.contains(">09:00:00 to 09:01:20 · 671 traded in 2 trades · 0 gaps · 0 conflicts<")
+  expect svg.contains(">09:00:40 · 530 waiting · best buy 10 · best sell 12<")
+  expect part(svg, "session").contains(">Prices in ticks · the largest circle is 670<")
+}
+
+test "the captions say what's out of view or uncertain" {
+  svg = draw(session_of("5 09:00:00 add a buy 9000 1\n6 09:00:01 add b buy 1 1"))
+  expect part(svg, "session").contains("more orders wait at prices out of view")
+  expect svg.contains("no sell orders · uncertain, since messages were lost")
+}

@@ -3,6 +3,8 @@ text { fill: #9aa7b8; font: 12px "Helvetica Neue", Arial, "Liberation Sans", san
 .page { fill: #121821 }
 .plot { fill: #090d13 }
 .title { fill: #eef2f7; font-size: 22px; font-weight: bold }
+.heading { fill: #7df0c0; font-size: 17px; font-weight: bold }
+.facts { fill: #d5dce6; font-size: 14px }
 .price { text-anchor: end }
 .time { text-anchor: middle }
 .rule { fill: none; stroke: #465264 }
