@@ -13,7 +13,7 @@ pub fn overview(history: Session, period: Period) -> Text {
   gap_count = history.gaps.count(gap => gap.touches(period.start, period.end))
   conflict_count = history.conflicts.count(conflict => period.has(conflict.time))
   parts = [
-    "{session_time.format(period.start)} to {session_time.format(period.end - 1)}",
+    period.text(),
     "{volume.with_commas()} traded in {trades.size.with_noun("trade", "trades")}",
     gap_count.with_noun("gap", "gaps"),
     conflict_count.with_noun("conflict", "conflicts"),

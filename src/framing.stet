@@ -1,6 +1,23 @@
-// Chooses which prices a panel shows.
-import ./market { PriceRange, Side, max_price }
+// Chooses which times and prices a panel shows.
+import ./market { Price, PriceRange, Side, max_price }
 import ./session { Period, Session, Stretch, waited_in }
+import ./session_time { Time }
+
+// The bounds that the user asked for. Each is included.
+pub data View { from: Time? = none, to: Time? = none, low: Price? = none, high: Price? = none }
+
+// The part of the session that's in the view, if any is.
+pub fn View.period(self, whole: Period) -> Period? {
+  start = max(@from else whole.start, whole.start)
+  end = min(@to.map(to => to + 1) else whole.end, whole.end)
+  if start < end { Period { start, end } } else { none }
+}
+
+// A bound that the user left out is the automatic one, unless that's beyond the bound they gave.
+pub fn View.prices(self, automatic: PriceRange) -> PriceRange {
+  low = @low else min(automatic.low, @high else automatic.low)
+  PriceRange { low, high: @high else max(automatic.high, low) }
+}
 
 const wide_jump_ticks = 50
 

@@ -2,10 +2,13 @@
 import cli
 import io
 import system
+import ./framing { View }
 import ./log_reader { BadLog, LogReader }
+import ./market { Price }
 import ./picture
 import ./sample
 import ./session { Session }
+import ./session_time { Time }
 
 // Draws an order book's depth over time, from an event log.
 type Command =
@@ -14,6 +17,10 @@ type Command =
 
 data Draw {
   out: cli.File?,  // save the picture here, and don't print it
+  from: Text?,     // the first time to show, such as 09:36:20
+  to: Text?,       // the last time to show
+  low: Price?,     // the lowest price to show, in ticks
+  high: Price?,    // the highest price to show
 }
 
 data Sample {
@@ -24,7 +31,7 @@ data Sample {
 type MessageCount = Int where it >= 1
 
 Command is cli.Cli
-Draw is cli.Cli { out as "-o --out" }
+Draw is cli.Cli { out as "-o --out", from as "--from TIME", to as "--to TIME" }
 Sample is cli.Cli
 
 table Fault   | exit_code: u8 {
@@ -35,6 +42,26 @@ table Fault   | exit_code: u8 {
 
 type Failure { fault: Fault, message: Text }
 
+fn bad_request(message: Str) -> Failure { Failure { fault: :bad_request, message } }
+
+fn parse_time(option: Str, text: Text?) -> Time? {
+  given = try text
+  session_time.parse(given) else fail bad_request("{option} needs a time such as 09:36:20.5")
+}
+
+fn Draw.view(self) -> View {
+  (from, to) = (parse_time("--from", @from), parse_time("--to", @to))
+  if from is some(first) and to is some(last) and first > last {
+    fail bad_request("--from is after --to")
+  }
+
+  if @low is some(low) and @high is some(high) and low > high {
+    fail bad_request("--low is above --high")
+  }
+
+  View { from, to, low: @low, high: @high }
+}
+
 fn read_session(log: cli.FileOrDash) -> Session {
   var reader = LogReader()
   {
@@ -43,7 +70,7 @@ fn read_session(log: cli.FileOrDash) -> Session {
   } catch e {
     fail match e {
       BadLog(bad) => Failure { fault: :bad_log, message: bad.text() }
-      io.Error(reason) => Failure { fault: :bad_request, message: "{reason}" }
+      io.Error(reason) => bad_request("{reason}")
     }
   }
 }
@@ -56,21 +83,22 @@ fn write(out: cli.File?, text: Str) {
 
 fn refuse_to_replace_log(log: cli.FileOrDash, out: cli.File?) {
   (some(log_path), some(out_path)) = (log.path(), out?.path()) else return
-  is_same = io.is_same_file(log_path, out_path) catch e {
-    fail Failure { fault: :bad_request, message: "{e}" }
-  }
+  is_same = io.is_same_file(log_path, out_path) catch e { fail bad_request("{e}") }
 
-  if is_same {
-    fail Failure { fault: :bad_request, message: "--out is the log itself" }
-  }
+  if is_same { fail bad_request("--out is the log itself") }
 }
 
 fn warn(message: Str) { io.print_error("depth: warning: {message}") }
 
 fn draw(log: cli.FileOrDash, options: Draw) {
   refuse_to_replace_log(log, options.out)
+  view = options.view()
   history = read_session(log)
-  write(options.out, picture.draw(history))
+  svg = picture.draw(history, view) catch outside {
+    fail bad_request("the log only covers {outside.session.text()}")
+  }
+
+  write(options.out, svg)
   for gap in history.gaps { warn(gap.text()) }
   for conflict in history.conflicts { warn(conflict.text()) }
 }

@@ -61,6 +61,26 @@ test "a merged circle gives its exact volume" with scenarios {
   })
 }
 
+test "options narrow the view, and the book still has what came before" with scenarios {
+  with_tool(() => {
+    svg = run_command("draw log --from 09:30:05 --to 09:30:06 --low -5 --high 101").stdout
+    expect svg.contains(">09:30:05 to 09:30:06 · 30 traded in 1 trade ·")
+    expect svg.contains(">09:30:05 · 60 waiting · best buy 100 · best sell 102<")
+    expect svg.contains("· 1 trade out of view · more orders wait at prices out of view<")
+  })
+}
+
+test "a view with nothing in it is refused" with scenarios {
+  with_tool(() => {
+    expect run_command("draw log --from 10:00:00")
+      == failure(2, "the log only covers 09:30:00 to 09:30:10")
+    expect run_command("draw log --from 09:30:02 --to 09:30:01")
+      == failure(2, "--from is after --to")
+    expect run_command("draw log --low 2 --high 1") == failure(2, "--low is above --high")
+    expect run_command("draw log --to noon") == failure(2, "--to needs a time such as 09:36:20.5")
+  })
+}
+
 test "whatever fails, a saved picture is the old one or the new one" with scenarios {
   with_tool(() => check_all_or_nothing("draw log -o old.svg"))
 }

@@ -2,7 +2,7 @@
 import markup
 import ./captions
 import ./chart { Chart }
-import ./framing
+import ./framing { View }
 import ./heat
 import ./ladder
 import ./legend
@@ -32,9 +32,11 @@ const height = zoom_top + zoom_height + 44
 const main_depth = 20
 const zoom_depth = 8
 
-pub fn draw(history: Session) -> Text {
-  period = history.period
-  prices = framing.prices_for(history, period, main_depth)
+pub data OutsideSession { session: Period }
+
+pub fn draw(history: Session, view: View = View {}) -> Text {
+  period = view.period(history.period) else fail OutsideSession { session: history.period }
+  prices = view.prices(framing.prices_for(history, period, main_depth))
   main = Chart(history, Panel { width, height: main_height, period, prices })
 
   stretch = thinnest.choose(history.stretches_in(period))

@@ -1,3 +1,4 @@
+import ./market { Price }
 import ./test_logs { Line, log_of, session_of }
 
 // The part of the picture from one group's start to the next's.
@@ -28,6 +29,25 @@ test "the enlarged view has the thinnest moment's trades and book, and not the o
 test "any log can be drawn" (lines: List<Line>) {
   svg = draw(session_of(log_of(lines)))
   expect not svg.contains("NaN") and not svg.contains("inf")
+}
+
+type Early = Int where 0 <= it <= 20
+
+test "any view of a log can be drawn" (
+  lines: List<Line>,
+  a: Early,
+  b: Early,
+  low: Price?,
+  high: Price?,
+) {
+  history = session_of(log_of(lines))
+  if low is some(bottom) and high is some(top) and bottom > top { return }  // main refuses this.
+  view = View { from: min(a, b), to: max(a, b), low, high }
+  if min(a, b) >= history.period.end {
+    expect draw(history, view) fails OutsideSession { .. }
+  } else {
+    expect not draw(history, view).contains("NaN")
+  }
 }
 
 test "the extremes of price, quantity and time can be drawn" {

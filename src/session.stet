@@ -11,6 +11,10 @@ pub fn Period.length(self) -> Int { @end - @start }
 
 pub fn Period.has(self, time: Time) -> Bool { @start <= time < @end }
 
+pub fn Period.text(self) -> Text {
+  "{session_time.format(@start)} to {session_time.format(@end - 1)}"
+}
+
 // From this time until the level's next step, this much waited there.
 pub data Step { time: Time, quantity: Int } where quantity >= 0
 
