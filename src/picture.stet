@@ -105,7 +105,8 @@ fn total_strip(history: Session, main: Panel, moment: Time) -> Html {
 
   """
     <rect class="plot" width="{main.width}" height="{strip_height}"/>
-    <path class="total-area" d="{path}V{strip_height}H0z"/><path class="total" d="{path}"/>
+    <path class="total-area" d="{path.line}V{strip_height}H0z"/>
+    <path class="total spikes" d="{path.spikes}"/><path class="total" d="{path.line}"/>
     {warning_layer.hatching(main, history.gaps, strip_height)}{moment_line(main, moment, strip_height)}
     <text class="small" x="6" y="{strip_height - 6}">Total waiting, from 0 to {most.with_commas()}</text>
 

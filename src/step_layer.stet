@@ -4,29 +4,36 @@ import ./market { Side }
 import ./panel { Panel, px }
 import ./session { Stretch }
 
-// The path of a value's height, with only level and upright lines. It breaks where there's no
-// value. Changes in one column of pixels become one upright line that reaches all their heights.
-pub fn outline(panel: Panel, stretches: [Stretch], height_of: fn(Stretch) -> F64?) -> Text {
-  var path = ""
+// Paths with only level and upright lines. `line` follows the value as it stands after each column
+// of pixels, and breaks where there's none. `spikes` reaches the heights that came and went inside
+// a column. It's drawn faintly, or a price that flickers would paint a solid block over a thin
+// book.
+pub data Outline { line: Text, spikes: Text }
+
+pub fn outline(panel: Panel, stretches: [Stretch], height_of: fn(Stretch) -> F64?) -> Outline {
+  var line = "", spikes = ""
   var pen: F64? = none
   for together in stretches.chunks_by(stretch => panel.column(stretch.period.start)) {
-    if together.all(stretch => height_of(stretch) == pen) { continue }
     x = panel.column(together[0].period.start)
-    heights = together.filter_map(stretch => height_of(stretch))
-    var y = pen else heights[0]
-    path.add(if pen is none { "M{x} {px(y)}h0" } else { "H{x}" })
-
-    pen = height_of(together[together.size - 1])
-    for stop in [heights.min_by(height => height), heights.max_by(height => height), pen] {
-      if stop is some(next) and next != y {
-        path.add("V{px(next)}")
-        y = next
-      }
+    next = height_of(together[together.size - 1])
+    var heights = together.filter_map(stretch => height_of(stretch))
+    if heights.any(y => y != pen and y != next) {
+      if pen is some(y) { heights.push(y) }
+      heights.sort_by(y => y)
+      spikes.add("M{x} {px(heights[0])}V{px(heights[heights.size - 1])}")
     }
+
+    if next == pen { continue }
+    if pen is not none { line.add("H{x}") }
+    if next is some(y) {
+      line.add(if pen is none { "M{x} {px(y)}" } else { "V{px(y)}" })
+    }
+
+    pen = next
   }
 
-  if pen is not none { path.add("H{panel.width}") }
-  path
+  if pen is not none { line.add("H{panel.width}") }
+  Outline { line, spikes }
 }
 
 // How far outside the panel a price that's out of range is drawn, where it's clipped away.
@@ -39,7 +46,11 @@ pub fn best_prices(panel: Panel, stretches: [Stretch]) -> Html {
       panel.y(try stretch.best(side)).clamp(-offstage, F64(panel.height) + offstage)
     })
 
-    lines.push("<path class=\"best {side.name}\" d=\"{path}\"/>\n")
+    lines.push("""
+      <path class="best {side.name} spikes" d="{path.spikes}"/>
+      <path class="halo" d="{path.line}"/><path class="best {side.name}" d="{path.line}"/>
+
+      """)
   }
 
   "<svg width=\"{panel.width}\" height=\"{panel.height}\">\n{lines}</svg>\n"

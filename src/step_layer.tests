@@ -3,7 +3,7 @@ import ./session { Period }
 import ./test_logs { session_of }
 
 // A second is ten pixels wide, and the height is the price.
-fn best_buy_outline(log: Str) -> Text {
+fn best_buy_outline(log: Str) -> Outline {
   period = Period { start: 0, end: 10_000_000_000 }
   panel = Panel { width: 100, height: 100, period, prices: PriceRange { low: 0, high: 99 } }
   outline(panel, session_of(log).stretches, stretch => F64(try stretch.best_buy))
@@ -17,7 +17,7 @@ test "the best price is drawn as steps, which break while its side is empty" {
     4 00:00:03 cancel b
     5 00:00:06 add c buy 7 1
     """)
-    == "M0 5h0H20V4H30M60 7h0H100"
+    == Outline { line: "M0 5H20V4H30M60 7H100", spikes: "" }
 }
 
 test "a spike that's narrower than a pixel still shows" {
@@ -26,5 +26,5 @@ test "a spike that's narrower than a pixel still shows" {
     2 00:00:01 add b buy 9 1
     3 00:00:01.000000001 cancel b
     """)
-    == "M0 5h0H10V9V5H100"
+    == Outline { line: "M0 5H100", spikes: "M10 5V9" }
 }

@@ -12,6 +12,8 @@ text { fill: #9aa7b8; font: 12px "Helvetica Neue", Arial, "Liberation Sans", san
 .best { fill: none; stroke-width: 1.5; stroke-linecap: square }
 .best.buy { stroke: #c4ecff }
 .best.sell { stroke: #ffe2b0 }
+.halo { fill: none; stroke: #090d13; stroke-width: 3.5; opacity: 0.5 }
+.spikes { stroke-width: 1; opacity: 0.3 }
 .trade { opacity: 0.85 }
 .trade circle { stroke: #090d13 }
 .trade .buy { fill: #c4ecff }
