@@ -63,6 +63,9 @@ fn circle_of(trade: Trade) -> Circle {
 
 // The merged circle stays where `kept` is.
 fn merged(kept: Circle, other: Circle) -> Circle {
+  claim result.volume() == kept.volume() + other.volume()
+  claim result.price == kept.price
+
   Circle {
     ..kept,
     from_buyers: kept.from_buyers + other.from_buyers,

@@ -1,3 +1,4 @@
+import ./log_reader { BadLog, LogReader }
 import ./market { Price }
 import ./test_logs { Line, log_of, session_of }
 
@@ -71,4 +72,20 @@ test "the captions say what's out of view or uncertain" {
   svg = draw(session_of("5 09:00:00 add a buy 9000 1\n6 09:00:01 add b buy 1 1"))
   expect part(svg, "session").contains("more orders wait at prices out of view")
   expect svg.contains("no sell orders · uncertain, since messages were lost")
+}
+
+const example: [u8] = embed "../examples/small.log"
+
+test "a damaged log is drawn or refused" (position: u16, new_byte: u8?) {
+  var log = copy example
+  index = Int(position) % log.size
+  if new_byte is some(byte) { log[index] = byte } else { log.truncate(index) }
+
+  var reader = LogReader()
+  for line in log.split('\n') {
+    reader.read_line(line) catch BadLog(_) { return }
+  }
+
+  history = reader.finish() catch BadLog(_) { return }
+  expect draw(history).ends_with("</svg>\n")
 }
