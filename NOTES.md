@@ -16,6 +16,30 @@ SPEC.md is a brief, so these were decided here. The owner may want them otherwis
 3. From a gap in the sequence numbers until the next full snapshot the chart is hatched, and
    nowhere else.
 4. Circles that are merged keep their exact combined volume: no trade is lost or counted twice.
-5. A cell's shade comes from how much waited there and for how long, and nothing that waited is
-   invisible.
+5. A cell's shade comes from how much waited there and for how long, and a cell in which anything
+   waited never looks empty.
 6. The enlarged view shows the thinnest moment, and not one that lost messages made look thin.
+
+## Other rules
+- Hatching starts at the last message before the loss, and is at least 3 pixels wide.
+- A log whose first number is above 1 starts in a gap, unless it begins with a snapshot.
+- A snapshot with fewer orders than it announces is an error, and so is a log with no messages.
+- A conflict is an add of an order that's waiting, a message for an unknown order or the wrong side,
+  a fill for more than waits, or a snapshot that differs from the book. None is reported in a gap.
+- An add or a change always leaves the order as the message gives it. A fill is always drawn with
+  its full volume at its own price, even if its order is unknown or smaller. A snapshot replaces the
+  book.
+- Orders are never matched, so a crossed book is drawn crossed. A cell that had both sides has the
+  color of the larger, and the shade of their sum.
+- Messages with the same time act as one: the states between them aren't drawn or chosen as thinnest.
+  The book after the last message lasts one nanosecond.
+- The thinnest moment is looked for between `--from` and `--to`, and the first of a tie wins. It skips
+  gaps, the opening (while a book that started empty has only grown) and the close (while one that
+  ends empty only shrinks), unless there's nothing else.
+- The prices shown take in every trade, the usual best prices and the orders near them. A caption
+  says when orders or trades are out of view.
+- If there are too many ticks for rows of 4 pixels, a row adds up several, and the caption says so.
+- Both charts share one scale of shades, whose top is the 99th percentile of the cells that aren't
+  empty. Each chart sizes its circles by its own largest, and none is under 3 pixels in radius.
+- A merged circle sits at the time and price of one of its trades, and is divided by the side filled.
+- Warnings cover the whole log, whatever part is drawn, and don't change the exit code.
