@@ -7,7 +7,7 @@ import ./heat
 import ./ladder
 import ./legend
 import ./panel { Panel, px }
-import ./session { Period, Session }
+import ./session { Period, Session, Stretch }
 import ./session_time { Time }
 import ./step_layer
 import ./thinnest
@@ -34,7 +34,10 @@ const zoom_depth = 8
 
 pub data OutsideSession { session: Period }
 
-pub fn draw(history: Session, view: View = View {}) -> Text {
+// What the picture shows. `stretch` is the book at the thinnest moment.
+pub data Layout { main: Chart, zoom: Chart, moment: Time, stretch: Stretch }
+
+pub fn lay_out(history: Session, view: View) -> Layout {
   period = view.period(history.period) else fail OutsideSession { session: history.period }
   prices = view.prices(framing.prices_for(history, period, main_depth))
   main = Chart(history, Panel { width, height: main_height, period, prices })
@@ -42,6 +45,12 @@ pub fn draw(history: Session, view: View = View {}) -> Text {
   stretch = thinnest.choose(history.stretches_in(period))
   moment = max(stretch.period.start, period.start)
   zoom = Chart(history, zoom_panel(history, main.panel, moment))
+  Layout { main, zoom, moment, stretch }
+}
+
+pub fn draw(history: Session, view: View = View {}) -> Text {
+  Layout { main, zoom, moment, stretch } = lay_out(history, view)
+  (period, prices) = (main.panel.period, main.panel.prices)
 
   // The charts share one scale of shades, so that a thin book looks thin in both.
   brightest = heat.brightest([main.heat, zoom.heat])

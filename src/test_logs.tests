@@ -1,7 +1,8 @@
 // Logs for the other modules' tests.
 import ./log_reader { LogReader }
-import ./market { Side }
+import ./market { Order, Side }
 import ./session { Session }
+import ./session_time
 
 pub fn session_of(log: Str) -> Session {
   var reader = LogReader()
@@ -21,24 +22,39 @@ pub type Action = add(Held) | change(Held) | fill(Held) | cancel(Id) | snapshot(
 // A message that comes `pause` nanoseconds after the one before.
 pub data Line { pause: Pause, loss: Loss, action: Action }
 
-fn Held.fields(self) -> Text { "{@id.name} {@side.name} {@price} {@quantity}" }
+// Spreads those few times, prices and quantities out. By default it leaves them as they are.
+pub data Scale { opening: Int = 0, pace: Int = 2, base: Int = 0, spacing: Int = 1, lot: Int = 1 }
 
-// The log begins with an empty snapshot at midnight.
-pub fn log_of(lines: [Line]) -> Text {
-  var log = "1 00:00:00 snapshot 0\n", sequence = 1, time = 0
+// An odd time stays one nanosecond after the one before, so that some states are very brief.
+pub fn Scale.time(self, time: Int) -> Int { @opening + time / 2 * @pace + time % 2 }
+
+pub fn Scale.price(self, price: Int) -> Int { @base + price * @spacing }
+
+pub fn Scale.order(self, held: Held) -> Order {
+  Order { side: held.side, price: @price(held.price), quantity: held.quantity * @lot }
+}
+
+fn Held.fields(self, scale: Scale) -> Text {
+  order = scale.order(self)
+  "{@id.name} {order.side.name} {order.price} {order.quantity}"
+}
+
+// The log begins with an empty snapshot.
+pub fn log_of(lines: [Line], scale: Scale = Scale {}) -> Text {
+  var log = "1 {session_time.format(scale.opening)} snapshot 0\n", sequence = 1, time = 0
   for line in lines {
     sequence += if line.loss == :lost_before { 2 } else { 1 }
     time += line.pause
     event = match line.action {
-      :add(held) => "add {held.fields()}"
-      :change(held) => "change {held.fields()}"
-      :fill(held) => "fill {held.fields()}"
+      :add(held) => "add {held.fields(scale)}"
+      :change(held) => "change {held.fields(scale)}"
+      :fill(held) => "fill {held.fields(scale)}"
       :cancel(id) => "cancel {id.name}"
-      :snapshot(some(held)) => "snapshot 1\norder {held.fields()}"
+      :snapshot(some(held)) => "snapshot 1\norder {held.fields(scale)}"
       :snapshot(none) => "snapshot 0"
     }
 
-    log.add("{sequence} 00:00:00.{time.zero_pad(9)} {event}\n")
+    log.add("{sequence} {session_time.format(scale.time(time))} {event}\n")
   }
 
   log

@@ -1,0 +1,158 @@
+// Logs and views to draw, with a plain model of what their pictures have to show.
+import ./framing { View }
+import ./market { Order, Side }
+import ./session_time { hour, minute, second }
+import ./test_logs { Action, Held, Id, Line, Loss, Scale, is_doubtful_at, log_of, orders_at }
+
+// From less than a nanosecond to a pixel, up to a session of days.
+pub table Pace | opening: Int           | nanoseconds: Int {
+  instant      | 0                      | 2
+  quick        | 9 * hour + 999         | 211
+  usual        | 9 * hour + 30 * minute | 7 * second + 13
+  slow         | 23 * hour              | 95 * minute
+}
+
+// Wide prices need several ticks to a row, and huge figures are beyond a float's precision.
+pub table Figures | base: Int                | spacing: Int | lot: Int {
+  small           | 0                        | 1            | 1
+  wide            | 10_000                   | 47           | 1000
+  huge            | -999_999_999_999_999_000 | 3            | 10_000_000_000_000_001
+}
+
+pub type Lines = List<Line> where it.size <= 24
+pub type Percent = Int where 0 <= it <= 100
+pub type Bound = Int where -4 <= it <= 6
+
+pub data Scene {
+  lines: Lines,
+  pace: Pace,
+  figures: Figures,
+  times: (Percent, Percent)? = none,  // The part of the session to show, in either order.
+  prices: (Bound, Bound)? = none,
+}
+
+fn Scene.scale(self) -> Scale {
+  Scale {
+    opening: @pace.opening,
+    pace: @pace.nanoseconds,
+    base: @figures.base,
+    spacing: @figures.spacing,
+    lot: @figures.lot,
+  }
+}
+
+pub fn Scene.log(self) -> Text { log_of(@lines, @scale()) }
+
+// When the log's first snapshot comes, and then each line, before they're scaled.
+fn Scene.beats(self) -> List<Int> {
+  List.filled_by(@lines.size + 1, count => @lines[..count].sum(line => line.pause))
+}
+
+fn Scene.last_time(self) -> Int { @scale().time(@lines.sum(line => line.pause)) }
+
+pub fn Scene.view(self) -> View {
+  var view = View {}
+  if @times is some((a, b)) {
+    length = @last_time() - @pace.opening
+    view.from = @pace.opening + length * min(a, b) / 100
+    view.to = @pace.opening + length * max(a, b) / 100
+  }
+
+  if @prices is some((a, b)) {
+    view.low = @scale().price(min(a, b))
+    view.high = @scale().price(max(a, b))
+  }
+
+  view
+}
+
+// The book from `start`, up to but not including `end`.
+pub data State { start: Int, end: Int, orders: List<Order>, is_doubtful: Bool }
+
+pub fn State.total(self) -> Int { @orders.sum(order => order.quantity) }
+
+pub fn State.best(self, side: Side) -> Int? {
+  prices = @orders.filter(order => order.side == side).map(order => Int(order.price))
+  if side == :buy { prices.max() } else { prices.min() }
+}
+
+pub fn Scene.states(self) -> List<State> {
+  var beats = @beats()
+  beats.dedup()
+  scale = @scale()
+  List.filled_by(beats.size, index => State {
+    start: scale.time(beats[index]),
+    end: if beats.get(index + 1) is some(next) { scale.time(next) } else { @last_time() + 1 },
+    orders: orders_at(@lines, beats[index]).map(held => scale.order(held)),
+    is_doubtful: is_doubtful_at(@lines, beats[index]),
+  })
+}
+
+// The part of each state that's in the period.
+pub fn states_in(states: [State], start: Int, end: Int) -> List<State> {
+  states
+    .map(state => State { ..state, start: max(state.start, start), end: min(state.end, end) })
+    .filter(state => state.start < state.end)
+}
+
+// The rule in NOTES.md for the thinnest moment, which is the start of the state that's returned.
+pub fn thinnest_in(states: [State], start: Int, end: Int) -> State {
+  totals = states.map(state => state.total())
+  var usual = List<State>()
+  for index, state in states {
+    is_opening = totals[..index + 1].is_sorted()
+    is_close = totals.last() == 0 and totals[index..].reversed().is_sorted()
+    if not is_opening and not is_close { usual.push(state) }
+  }
+
+  choices = [
+    usual.filter(state => not state.is_doubtful),
+    states.filter(state => not state.is_doubtful),
+    usual,
+    copy states,
+  ]
+  for choice in choices {
+    shown = states_in(choice, start, end)
+    least = shown.map(state => state.total()).min() else continue
+    return shown.filter(state => state.total() == least)[0]
+  }
+
+  panic("the period is outside the session")
+}
+
+fn held(id: Id, side: Side, price: Int, quantity: Int) -> Held {
+  Held { id, side, price, quantity }
+}
+
+fn after(pause: Int, action: Action, loss: Loss = :kept) -> Line { Line { pause, loss, action } }
+
+// It has what generated logs seldom have all at once. Around its thinnest moment are trades of
+// several sizes on both sides, a conflict and a gap. Later a best price lasts one nanosecond.
+pub fn eventful() -> Lines {
+  [
+    after(0, :add(held(:a, :buy, 0, 6))),
+    after(0, :add(held(:b, :sell, 2, 6))),
+    after(2, :add(held(:c, :sell, 4, 6))),
+    after(3, :change(held(:a, :buy, -1, 5))),
+    after(3, :change(held(:a, :buy, 1, 6))),
+    after(3, :change(held(:c, :sell, 3, 6))),
+    after(3, :change(held(:c, :sell, 3, 5))),
+    after(3, :change(held(:a, :buy, 0, 6))),
+    after(3, :fill(held(:c, :sell, 3, 6))),
+    after(0, :fill(held(:b, :sell, 2, 3))),
+    after(0, :fill(held(:a, :buy, 2, 1))),
+    after(0, :fill(held(:a, :buy, 0, 2))),
+    after(2, :change(held(:a, :buy, 0, 4))),
+    after(2, :cancel(:a), :lost_before),
+    after(3, :snapshot(held(:a, :buy, -2, 6))),
+    after(0, :add(held(:b, :sell, 3, 6))),
+    after(3, :add(held(:c, :buy, 1, 2))),
+    after(1, :cancel(:c)),
+    after(3, :add(held(:c, :buy, 3, 3))),
+    after(3, :fill(held(:b, :sell, 3, 1))),
+    after(3, :change(held(:c, :buy, 2, 3))),
+    after(3, :change(held(:c, :buy, 1, 3))),
+    after(3, :change(held(:a, :buy, -1, 6))),
+    after(3, :change(held(:a, :buy, 0, 6))),
+  ]
+}
