@@ -1,12 +1,13 @@
 // Measures what's in the SVG, and compares it with a plain model of the log. All that's taken from
 // the program is which times and prices each chart covers.
-import ./market { PriceRange }
+import ./market { PriceRange, Side }
 import ./panel { Panel }
 import ./picture
+import ./session { Conflict }
 import ./session_time
 import ./test_logs { session_of }
-import ./test_scenes { Figures, Pace, Scene, State, eventful, states_in, thinnest_in }
-import ./test_svg { Element, is_near, passes_through }
+import ./test_scenes { Figures, Outage, Pace, Scene, State, eventful, states_in, thinnest_in }
+import ./test_svg { Element, Point, is_near, passes_through }
 
 test "the picture shows what a plain model of the log does" (scene: Scene) { check(scene) }
 
@@ -41,6 +42,12 @@ fn Plot.new(take group: Element, panel: Panel, states: [State]) -> Plot {
 
 fn Plot.x(self, time: Int) -> F64 { F64(@width) * F64(time - @start) / F64(@end - @start) }
 
+// The nearest whole pixel in the plot, worked out exactly.
+fn Plot.column(self, time: Int) -> Int {
+  length = @end - @start
+  (2 * (time.clamp(@start, @end) - @start) * @width + length) / (2 * length)
+}
+
 fn Plot.tick_height(self) -> F64 { F64(@height) / F64(@prices.high - @prices.low + 1) }
 
 // The middle of the price's band.
@@ -72,6 +79,13 @@ fn check(scene: Scene) {
   thinnest = thinnest_in(states, main.start, main.end)
   for plot in [strip, zoom] { check_moment_line(plot, thinnest.start) }
   check_frame(main, zoom)
+
+  check_total(strip)
+  for plot in [main, strip, zoom] { check_hatching(plot, scene.outages()) }
+  for plot in [main, zoom] {
+    check_best_prices(plot)
+    check_conflicts(plot, history.conflicts)
+  }
 }
 
 fn check_price_axis(plot: Plot) {
@@ -114,4 +128,131 @@ fn check_frame(main: Plot, zoom: Plot) {
   (top, bottom) = (main.top(zoom.prices.high), main.bottom(zoom.prices.low))
   [frame] = main.group.only("path.zoom-frame").strokes() else panic("there's one frame")
   expect passes_through(frame, [(left, top), (right, top), (right, bottom), (left, bottom)])
+}
+
+fn check_best_prices(plot: Plot) {
+  // The inner svg clips the prices that are out of view.
+  clipped = plot.group.only("svg")
+  expect (clipped.whole("width"), clipped.whole("height")) == (plot.width, plot.height)
+  for side in Side.all {
+    check_steps(plot, clipped, "path.best {side.name}", state => {
+      plot.y(try state.best(side)).clamp(-10.0, F64(plot.height) + 10.0)
+    })
+  }
+}
+
+fn check_total(strip: Plot) {
+  most = strip.states.map(state => state.total()).max() else panic("there's a state")
+  expect strip.group.only("text.small").text == "Total waiting, from 0 to {most.with_commas()}"
+  check_steps(strip, strip.group, "path.total", state => {
+    share = if most == 0 { 0.0 } else { F64(state.total()) / F64(most) }
+    F64(strip.height) - share * F64(strip.height - 4)
+  })
+}
+
+data Segment { from: Point, to: Point }
+
+fn segments(path: Element) -> List<Segment> {
+  path.strokes().flat_map(stroke => {
+    List.filled_by(stroke.size - 1, index => Segment { from: stroke[index], to: stroke[index + 1] })
+  })
+}
+
+// It has to be level or upright.
+fn Segment.touches(self, x: F64, y: F64) -> Bool {
+  is_near(x, x.clamp(min(@from.x, @to.x), max(@from.x, @to.x)))
+    and is_near(y, y.clamp(min(@from.y, @to.y), max(@from.y, @to.y)))
+}
+
+fn check_steps(plot: Plot, parent: Element, selector: Str, height_of: fn(State) -> F64?) {
+  line = segments(parent.only(selector))
+  spikes = segments(parent.only("{selector} spikes"))
+  expect line.all(part => part.from.x == part.to.x or part.from.y == part.to.y)
+  expect spikes.all(spike => spike.from.x == spike.to.x)
+
+  for state in plot.states {
+    (left, right) = (F64(plot.column(state.start)), F64(plot.column(state.end)))
+    across = line.filter(part => max(part.from.x, left) < min(part.to.x, right))
+    if height_of(state) is some(y) {
+      expect across.all(part => is_near(part.from.y, y))
+      expect across.sum(part => min(part.to.x, right) - max(part.from.x, left)) == right - left
+
+      // However brief it was, it shows.
+      expect (line + spikes).any(part => part.touches(left, y))
+    } else {
+      expect across.is_empty()
+    }
+  }
+
+  // No corner is at a height that the value didn't have there.
+  for corner in (line + spikes).flat_map(part => [part.from, part.to]) {
+    expect plot.states.any(state => {
+      F64(plot.column(state.start)) <= corner.x <= F64(plot.column(state.end))
+        and height_of(state) is some(y)
+        and is_near(corner.y, y)
+    })
+  }
+}
+
+fn check_hatching(plot: Plot, outages: [Outage]) {
+  var hatched = List.filled(plot.width, false)
+  for band in plot.group.all("rect.gap") {
+    (left, width) = (band.whole("x"), band.whole("width"))
+    expect band.get("y") == "" and band.whole("height") == plot.height
+    for column in left..left + width { hatched[column] = true }
+  }
+
+  var doubted = List.filled(plot.width, false)
+  for state in plot.states.filter(state => state.is_doubtful) {
+    for column in plot.column(state.start)..plot.column(state.end) { doubted[column] = true }
+  }
+
+  // A brief gap is widened to 3 pixels.
+  shown = outages.filter(outage => outage.is_in(plot.start, plot.end))
+  for outage in shown {
+    left = min(plot.column(outage.start), plot.width - 3)
+    for column in left..left + 3 { doubted[column] = true }
+  }
+
+  expect hatched == doubted
+
+  // A label is on its band, and counts all that was lost there.
+  for label in plot.group.all("text.gap-label") {
+    [band] = plot.group.all("rect.gap").filter(band => covers(band, label.whole("x")))
+      else panic("a label is on one band")
+    on_band = shown.filter(outage => covers(band, min(plot.column(outage.start), plot.width - 1)))
+    expect label.text
+      == "{on_band.sum(outage => outage.lost).with_noun("message", "messages")} lost"
+  }
+}
+
+fn covers(band: Element, column: Int) -> Bool {
+  0 <= column - band.whole("x") < band.whole("width")
+}
+
+// Each marker points at a conflict, and may stand for others in the next 10 pixels.
+fn check_conflicts(plot: Plot, conflicts: [Conflict]) {
+  shown = conflicts.filter(conflict => plot.start <= conflict.time < plot.end)
+  columns = shown.map(conflict => F64(plot.column(conflict.time)))
+  tips = plot.group.all("path.conflict").map(marker => marker.strokes()[0][0])
+  expect tips.all(tip => columns.has(tip.x) and tip.y == 0.0)
+  expect columns.all(column => tips.any(tip => 0.0 <= column - tip.x < 10.0))
+}
+
+fn classes_in(element: Element) -> List<Text> {
+  own: List<Text> = element.get("class").words().map(word => "{word}")
+  own + element.children.flat_map(child => classes_in(child))
+}
+
+test "every mark has a style, and a gap's is the hatch pattern" {
+  scene = Scene { lines: eventful(), pace: :usual, figures: :small }
+  svg = test_svg.parse(picture.draw(session_of(scene.log())))
+  style = svg.only("style").text
+  for class in classes_in(svg) {
+    expect style.contains(".{class} ") or style.contains(".{class}.")
+  }
+
+  pattern = svg.only("pattern")
+  expect style.contains(".gap \{ fill: url(#{pattern.get("id")}) }")
+  expect pattern.all("rect").any(stripe => 0.0 < stripe.number("width") < pattern.number("width"))
 }

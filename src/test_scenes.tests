@@ -120,6 +120,35 @@ pub fn thinnest_in(states: [State], start: Int, end: Int) -> State {
   panic("the period is outside the session")
 }
 
+// From the last message before a loss until the next snapshot, or the session's end.
+pub data Outage { start: Int, end: Int, lost: Int }
+
+pub fn Outage.is_in(self, start: Int, end: Int) -> Bool {
+  max(@start, start) < min(@end, end) or start <= @start < end
+}
+
+pub fn Scene.outages(self) -> List<Outage> {
+  times = @beats().map(beat => @scale().time(beat))
+  var outages = List<Outage>(), is_open = false
+  for index, line in @lines {
+    if line.loss == :lost_before {
+      if not is_open {
+        outages.push(Outage { start: times[index], end: @last_time() + 1, lost: 0 })
+      }
+
+      is_open = true
+      outages[outages.size - 1].lost += 1
+    }
+
+    if is_open and line.action is :snapshot(_) {
+      outages[outages.size - 1].end = times[index + 1]
+      is_open = false
+    }
+  }
+
+  outages
+}
+
 fn held(id: Id, side: Side, price: Int, quantity: Int) -> Held {
   Held { id, side, price, quantity }
 }
