@@ -1,6 +1,7 @@
 // Logs and views to draw, with a plain model of what their pictures have to show.
 import ./framing { View }
 import ./market { Order, Side }
+import ./session { Trade }
 import ./session_time { hour, minute, second }
 import ./test_logs { Action, Held, Id, Line, Loss, Scale, is_doubtful_at, log_of, orders_at }
 
@@ -118,6 +119,17 @@ pub fn thinnest_in(states: [State], start: Int, end: Int) -> State {
   }
 
   panic("the period is outside the session")
+}
+
+pub fn Scene.trades(self) -> List<Trade> {
+  var trades = List<Trade>()
+  for index, beat in @beats()[1..] {
+    if @lines[index].action is :fill(filled) {
+      trades.push(Trade { time: @scale().time(beat), traded: @scale().order(filled) })
+    }
+  }
+
+  trades
 }
 
 // From the last message before a loss until the next snapshot, or the session's end.
