@@ -89,6 +89,9 @@ fn check(scene: Scene) {
     check_conflicts(plot, history.conflicts)
     check_circles(plot, scene.trades())
   }
+
+  check_shades([main, zoom], svg.group("legend"))
+  check_ladder(svg.group("ladder"), zoom, thinnest)
 }
 
 fn check_price_axis(plot: Plot) {
@@ -354,6 +357,159 @@ test "a circle that spans times and prices is drawn at its largest trade" {
   bubble = read_bubble(svg.group("session").only("g.trade"))
   expect bubble.center == Point { x: 630.0, y: 198.0 }
   expect bubble.prices == [49, 51] and bubble.times == [49_500_000_000, 50_500_000_000]
+}
+
+// As few ticks to a row as leave the rows 4 pixels tall, counted from the lowest price.
+fn Plot.rows(self) -> List<PriceRange> {
+  ticks = @prices.ticks().ceil_div(@height / 4)
+  var rows = List<PriceRange>(), low = Int(@prices.low)
+  while low <= @prices.high {
+    rows.push(PriceRange { low, high: min(low + ticks - 1, @prices.high) })
+    low += ticks
+  }
+
+  rows
+}
+
+// Slices are 4 pixels wide, or else one nanosecond.
+fn Plot.edges(self) -> List<Int> {
+  count = min(@width / 4, @end - @start)
+  List.filled_by(count + 1, index => @start + index * (@end - @start) / count)
+}
+
+data Cell { side: Side, average: F64 }
+
+// The cells in which anything waited, by their slice and row.
+fn Plot.cells(self) -> Map<(Int, Int), Cell> {
+  (edges, rows) = (@edges(), @rows())
+  var waited = Map<(Int, Int), [i128; 2]>()
+  for state in @states {
+    for order in state.orders {
+      row = rows.find_where(prices => prices.has(order.price)) else continue
+      for slice in 0..edges.size - 1 {
+        time = min(state.end, edges[slice + 1]) - max(state.start, edges[slice])
+        if time <= 0 { continue }
+        waited.get_or_insert((slice, row), [0, 0])[Int(order.side)] += i128(order.quantity) * time
+      }
+    }
+  }
+
+  var cells = Map<(Int, Int), Cell>()
+  for (slice, row), sides in waited {
+    average = F64(sides[0] + sides[1]) / F64(edges[slice + 1] - edges[slice])
+    cells[(slice, row)] = Cell { side: if sides[0] >= sides[1] { :buy } else { :sell }, average }
+  }
+
+  cells
+}
+
+fn position_of(drawn: F64, places: [F64]) -> Int {
+  places.find_where(place => is_near(drawn, place)) else panic("{drawn} isn't at a cell's edge")
+}
+
+// The color of each cell that's painted, by its slice and row.
+fn Plot.painted(self) -> Map<(Int, Int), Text> {
+  edges = @edges().map(time => @x(time))
+  tops = @rows().map(row => @top(row.high))
+  bottoms = @rows().map(row => @bottom(row.low))
+  var painted = Map<(Int, Int), Text>()
+  for path in @group.only("g.heat").children {
+    for box in path.strokes() {
+      (left, right, top, bottom) = (box[0].x, box[2].x, box[0].y, box[2].y)
+      expect passes_through(box, [(left, top), (right, top), (right, bottom), (left, bottom)])
+      row = position_of(bottom, bottoms)
+      expect is_near(top, tops[row])
+      for slice in position_of(left, edges)..position_of(right, edges) {
+        expect painted.put((slice, row), path.get("fill")) is none
+      }
+    }
+  }
+
+  painted
+}
+
+// The legend's colors for a side, from left to right. Each ramp has its side's name beside it.
+fn ramp_of(legend: Element, side: Side) -> List<Text> {
+  label = legend.all("text").first_where(text => text.text == side.name) else panic("it's named")
+  swatches = legend.all("g.heat").flat_map(ramp => ramp.all("rect"))
+  swatches
+    .filter(swatch => 0 < label.whole("y") - swatch.whole("y") < swatch.whole("height"))
+    .sorted_by(swatch => swatch.whole("x"))
+    .map(swatch => swatch.get("fill"))
+}
+
+// Each cell has the color that the legend gives for its average.
+fn check_shades(plots: [Plot], legend: Element) {
+  cells = plots.map(plot => plot.cells())
+  averages = cells.flat_map(found => found.map((_, cell) => cell.average)).sorted_by(one => one)
+  top = averages.get(averages.size * 99 / 100) else 1.0
+  stated = legend.only("text.price").text.trim_suffix(" or more").replace(",", "").to_float()
+  expect stated is some(figure) and (figure - top).abs() <= if top < 10.0 { 0.00501 } else { 0.5 }
+
+  ramps = Side.all.map(side => ramp_of(legend, side))
+  for index, plot in plots {
+    painted = plot.painted()
+    expect painted.size == cells[index].size
+    for place, cell in cells[index] {
+      ramp = ramps[Int(cell.side)]
+      shade = (cell.average / top * F64(ramp.size)).ceil().to_int_clamped(1, ramp.size)
+      expect painted.get(place) == ramp[shade - 1]
+    }
+  }
+}
+
+// The ladder has a bar for each side of each row, level with that row in the enlarged view.
+fn check_ladder(ladder: Element, zoom: Plot, book: State) {
+  expect ladder.origin().y == zoom.group.origin().y
+  var bars = ladder.all("rect")
+  bars.reverse()
+  rows = zoom.rows()
+  totals = rows.map(row => book.orders.filter(order => row.has(order.price)).sum(o => o.quantity))
+  longest = totals.max() else panic("there's a row")
+  room = F64(ladder.only("rect.plot").whole("width") - 12 - 6 * longest.with_commas().size)
+  for row in rows {
+    var left = 0.0
+    for side in Side.all {
+      quantity = book.orders.filter(o => o.side == side and row.has(o.price)).sum(o => o.quantity)
+      if quantity == 0 { continue }
+      bar = bars.pop() else panic("a bar is missing")
+      expect bar.only("title").text == "{quantity.with_commas()} to {side.name} at {row.text()}"
+
+      (top, bottom) = (zoom.top(row.high), zoom.bottom(row.low))
+      length = max(room * F64(quantity) / F64(longest), 1.0)
+      expect is_near(bar.number("y"), top + 0.1 * (bottom - top))
+      expect is_near(bar.number("height"), 0.8 * (bottom - top))
+      expect is_near(bar.number("x"), left) and is_near(bar.number("width"), length)
+      expect is_blue(bar.get("fill")) == (side == :buy)
+      left += length
+    }
+  }
+
+  expect bars.is_empty()
+  for label in ladder.all("text.small") {
+    row = position_of(
+      label.number("y"),
+      rows.map(r => (zoom.top(r.high) + zoom.bottom(r.low)) / 2.0),
+    )
+    expect label.text == totals[row].with_commas()
+  }
+}
+
+fn is_blue(color: Str) -> Bool { color[5..7] > color[1..3] }
+
+fn lightness(color: Str) -> Int {
+  [1, 3, 5].sum(at => Int(color[at..at + 2].parse_digits(16) else panic("it's hexadecimal")))
+}
+
+test "each side's shades have their own hue, and grow lighter than an empty cell at every step" {
+  svg = test_svg.parse(picture.draw(session_of("1 09:00:00 snapshot 0")))
+  (_, some(empty)) = svg.only("style").text.cut_text(".plot \{ fill: ") else panic("it has a fill")
+  for side in Side.all {
+    ramp = ramp_of(svg.group("legend"), side)
+    expect ramp.size == 24 and ramp.all(color => is_blue(color) == (side == :buy))
+    expect lightness(ramp[0]) >= 2 * lightness(empty)
+    for shade in 1..ramp.size { expect lightness(ramp[shade]) > lightness(ramp[shade - 1]) }
+  }
 }
 
 fn classes_in(element: Element) -> List<Text> {
