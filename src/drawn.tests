@@ -88,10 +88,13 @@ fn check(scene: Scene) {
     check_best_prices(plot)
     check_conflicts(plot, history.conflicts)
     check_circles(plot, scene.trades())
+    check_scales(plot, scene.trades())
   }
 
   check_shades([main, zoom], svg.group("legend"))
   check_ladder(svg.group("ladder"), zoom, thinnest)
+  check_overview(svg.only("g").only("text.facts").text, main, scene, history.conflicts)
+  check_book_caption(zoom.group.only("text.facts").text, thinnest)
 }
 
 fn check_price_axis(plot: Plot) {
@@ -510,6 +513,49 @@ test "each side's shades have their own hue, and grow lighter than an empty cell
     expect lightness(ramp[0]) >= 2 * lightness(empty)
     for shade in 1..ramp.size { expect lightness(ramp[shade]) > lightness(ramp[shade - 1]) }
   }
+}
+
+// The caption above a chart says what its rows and circles stand for, and all that's out of view.
+fn check_scales(plot: Plot, all_trades: [Trade]) {
+  var parts: List<Text> = ["Prices in ticks"]
+  ticks = plot.rows()[0].ticks()
+  if ticks > 1 { parts.push("{ticks.with_commas()} ticks to a row") }
+  if plot.group.all("g.trade").map(group => read_bubble(group).volume).max() is some(volume) {
+    parts.push("the largest circle is {volume.with_commas()}")
+  }
+
+  hidden = plot.trades(all_trades).count(trade => not plot.prices.has(trade.traded.price))
+  if hidden > 0 {
+    parts.push("{hidden.with_noun("trade", "trades")} out of view")
+  }
+
+  if plot.states.any(state => state.orders.any(order => not plot.prices.has(order.price))) {
+    parts.push("more orders wait at prices out of view")
+  }
+
+  expect plot.group.only("text").text == parts.join(" · ")
+}
+
+fn check_overview(caption: Str, main: Plot, scene: Scene, conflicts: [Conflict]) {
+  trades = main.trades(scene.trades())
+  volume = trades.sum(trade => trade.traded.quantity)
+  gaps = scene.outages().count(outage => outage.is_in(main.start, main.end))
+  conflict_count = conflicts.count(conflict => main.start <= conflict.time < main.end)
+  expect caption.split_text(" · ").map(part => "{part}") == [
+    "{session_time.format(main.start)} to {session_time.format(main.end - 1)}",
+    "{volume.with_commas()} traded in {trades.size.with_noun("trade", "trades")}",
+    gaps.with_noun("gap", "gaps"),
+    conflict_count.with_noun("conflict", "conflicts"),
+  ]
+}
+
+fn check_book_caption(caption: Str, book: State) {
+  parts = caption.split_text(" · ").map(part => "{part}")
+  expect session_time.parse(parts[0]) == book.start
+  expect parts[1] == "{book.total().with_commas()} waiting"
+  expect parts[2] == (book.best(:buy).map(price => "best buy {price}") else "no buy orders")
+  expect parts[3] == (book.best(:sell).map(price => "best sell {price}") else "no sell orders")
+  expect parts.has("uncertain, since messages were lost") == book.is_doubtful
 }
 
 fn classes_in(element: Element) -> List<Text> {
