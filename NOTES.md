@@ -39,6 +39,7 @@ SPEC.md is a brief, so these were decided here. The owner may want them otherwis
 - The prices shown take in every trade, the usual best prices and the orders near them. A caption
   says when orders or trades are out of view.
 - If there are too many ticks for rows of 4 pixels, a row adds up several, and the caption says so.
+  The top row has what's left over, and stands out above the chart if it would be under 4 pixels.
 - Both charts share one scale of shades, whose top is the 99th percentile of the cells that aren't
   empty. Each chart sizes its circles by its own largest, and none is under 3 pixels in radius.
 - A merged circle sits at the time and price of one of its trades, and is divided by the side filled.

@@ -374,6 +374,8 @@ fn Plot.rows(self) -> List<PriceRange> {
   rows
 }
 
+fn Plot.row_top(self, row: PriceRange) -> F64 { min(@top(row.high), @bottom(row.low) - 4.0) }
+
 // Slices are 4 pixels wide, or else one nanosecond.
 fn Plot.edges(self) -> List<Int> {
   count = min(@width / 4, @end - @start)
@@ -413,13 +415,14 @@ fn position_of(drawn: F64, places: [F64]) -> Int {
 // The color of each cell that's painted, by its slice and row.
 fn Plot.painted(self) -> Map<(Int, Int), Text> {
   edges = @edges().map(time => @x(time))
-  tops = @rows().map(row => @top(row.high))
+  tops = @rows().map(row => @row_top(row))
   bottoms = @rows().map(row => @bottom(row.low))
   var painted = Map<(Int, Int), Text>()
   for path in @group.only("g.heat").children {
     for box in path.strokes() {
       (left, right, top, bottom) = (box[0].x, box[2].x, box[0].y, box[2].y)
       expect passes_through(box, [(left, top), (right, top), (right, bottom), (left, bottom)])
+      expect right - left >= 1.0 and bottom - top >= 1.0
       row = position_of(bottom, bottoms)
       expect is_near(top, tops[row])
       for slice in position_of(left, edges)..position_of(right, edges) {
@@ -478,7 +481,7 @@ fn check_ladder(ladder: Element, zoom: Plot, book: State) {
       bar = bars.pop() else panic("a bar is missing")
       expect bar.only("title").text == "{quantity.with_commas()} to {side.name} at {row.text()}"
 
-      (top, bottom) = (zoom.top(row.high), zoom.bottom(row.low))
+      (top, bottom) = (zoom.row_top(row), zoom.bottom(row.low))
       length = max(room * F64(quantity) / F64(longest), 1.0)
       expect is_near(bar.number("y"), top + 0.1 * (bottom - top))
       expect is_near(bar.number("height"), 0.8 * (bottom - top))
@@ -492,10 +495,23 @@ fn check_ladder(ladder: Element, zoom: Plot, book: State) {
   for label in ladder.all("text.small") {
     row = position_of(
       label.number("y"),
-      rows.map(r => (zoom.top(r.high) + zoom.bottom(r.low)) / 2.0),
+      rows.map(r => (zoom.row_top(r) + zoom.bottom(r.low)) / 2.0),
     )
     expect label.text == totals[row].with_commas()
   }
+}
+
+test "what waits in a top row of just one tick can be seen" {
+  history = session_of("""
+    1 09:00:00 add a sell 9900 5
+    2 09:00:00 add b buy 0 5
+    3 09:00:10 change b buy 0 5
+    """)
+
+  // The main chart has 100 ticks to a row, so 9900 is left over.
+  svg = test_svg.parse(picture.draw(history, View { low: 0, high: 9900 }))
+  boxes = svg.group("session").only("g.heat").children.flat_map(path => path.strokes())
+  expect boxes.size == 2 and boxes.all(box => box[2].y - box[0].y >= 3.9)
 }
 
 fn is_blue(color: Str) -> Bool { color[5..7] > color[1..3] }

@@ -22,8 +22,8 @@ pub fn color(side: Side, level: Shade) -> Text {
 pub fn draw(panel: Panel, measured: Heat, brightest: F64) -> Html {
   var outlines = Map<(Side, Shade), Text>()
   for row in measured.rows {
-    top = px(panel.y_below(row.prices.high + 1))
-    bottom = px(panel.y_below(row.prices.low))
+    span = panel.row_span(row.prices)
+    (top, bottom) = (px(span.0), px(span.1))
     inks = measured.cells(row).map(cell => (cell.side, shade(cell.average, brightest)))
     var first = 0
     for run in inks.chunks_by(ink => ink) {

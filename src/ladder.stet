@@ -32,8 +32,8 @@ pub fn draw(history: Session, panel: Panel, moment: Time, width: Int) -> Html {
 
   var shapes: Html = "<rect class=\"plot\" width=\"{width}\" height=\"{panel.height}\"/>\n"
   for row, prices in panel.grid().rows() {
-    top = panel.y_below(prices.high + 1)
-    height = panel.y_below(prices.low) - top
+    (top, bottom) = panel.row_span(prices)
+    height = bottom - top
     var x = 0.0
     for (side, quantity) in [(Side.buy, rungs[row].buy), (Side.sell, rungs[row].sell)] {
       if quantity == 0 { continue }

@@ -35,6 +35,13 @@ pub fn Panel.y_below(self, price: Int) -> F64 {
 // The middle of a tick's band.
 pub fn Panel.y(self, price: Int) -> F64 { (@y_below(price) + @y_below(price + 1)) / 2.0 }
 
+// The top and bottom of a row of the grid. The top row has the ticks that are left over, which may
+// be too few to see, so it's allowed to stand out above the panel.
+pub fn Panel.row_span(self, row: PriceRange) -> (F64, F64) {
+  bottom = @y_below(row.low)
+  (min(@y_below(row.high + 1), bottom - F64(min_cell_pixels)), bottom)
+}
+
 // A coordinate, to a tenth of a pixel.
 pub fn px(value: F64) -> Text { value.to_fixed(1).trim_suffix(".0") }
 
