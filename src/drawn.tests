@@ -450,7 +450,8 @@ fn check_shades(plots: [Plot], legend: Element) {
   averages = cells.flat_map(found => found.map((_, cell) => cell.average)).sorted_by(one => one)
   top = averages.get(averages.size * 99 / 100) else 1.0
   stated = legend.only("text.price").text.trim_suffix(" or more").replace(",", "").to_float()
-  expect stated is some(figure) and (figure - top).abs() <= if top < 10.0 { 0.00501 } else { 0.5 }
+  rounding = if top < 10.0 { min(0.00501, 0.0501 * top) } else { 0.5 }
+  expect stated is some(figure) and (figure - top).abs() <= rounding
 
   ramps = Side.all.map(side => ramp_of(legend, side))
   for index, plot in plots {

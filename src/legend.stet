@@ -20,13 +20,12 @@ fn ramp(side: Side, top: Int) -> Html {
   "<g class=\"heat\">{swatches}</g><text x=\"{ramp_width + 6}\" y=\"{top + 11}\">{side.name}</text>"
 }
 
-// An average has no exact digits to keep, so a large one is rounded to a whole number.
+// An average has no exact digits to keep, so a large one is rounded to a whole number. Orders that
+// wait only briefly make a tiny one, which keeps two significant digits.
 fn average_text(average: F64) -> Text {
-  if average < 10.0 {
-    average.to_fixed(2).without_trailing_zeros()
-  } else {
-    average.to_fixed(0).with_commas()
-  }
+  if average >= 10.0 { return average.to_fixed(0).with_commas() }
+  places = (1.0 - average.log10().floor()).to_int_clamped(2, 20)
+  average.to_fixed(places).without_trailing_zeros()
 }
 
 pub fn draw(brightest: F64) -> Html {
@@ -50,3 +49,4 @@ pub fn draw(brightest: F64) -> Html {
 }
 
 expect [0.25, 3.0, 1234.56].map(average => average_text(average)) == ["0.25", "3", "1,235"]
+expect [0.0149, 0.0000172].map(average => average_text(average)) == ["0.015", "0.000017"]
