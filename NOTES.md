@@ -37,7 +37,7 @@ SPEC.md is a brief, so these were decided here. The owner may want them otherwis
   gaps, the opening (while a book that started empty has only grown) and the close (while one that
   ends empty only shrinks), unless there's nothing else.
 - The prices shown take in every trade, the usual best prices and the orders near them. A caption
-  says when orders or trades are out of view.
+  says when orders or trades are out of view. The enlarged view stays within the main chart's prices.
 - If there are too many ticks for rows of 4 pixels, a row adds up several, and the caption says so.
   The top row has what's left over, and stands out above the chart if it would be under 4 pixels.
 - Both charts share one scale of shades, whose top is the 99th percentile of the cells that aren't

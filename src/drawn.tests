@@ -81,6 +81,9 @@ fn check(scene: Scene) {
   thinnest = thinnest_in(states, main.start, main.end)
   for plot in [strip, zoom] { check_moment_line(plot, thinnest.start) }
   check_frame(main, zoom)
+  if scene.prices is none {
+    for plot in [main, zoom] { check_framing(plot, main, scene.trades()) }
+  }
 
   check_total(strip)
   for plot in [main, strip, zoom] { check_hatching(plot, scene.outages()) }
@@ -137,6 +140,24 @@ fn check_frame(main: Plot, zoom: Plot) {
   (top, bottom) = (main.top(zoom.prices.high), main.bottom(zoom.prices.low))
   [frame] = main.group.only("path.zoom-frame").strokes() else panic("there's one frame")
   expect passes_through(frame, [(left, top), (right, top), (right, bottom), (left, bottom)])
+}
+
+// Unless the user chooses the prices, a chart shows its trades and any best price that held for
+// over 2% of the time. The enlarged view leaves out the best prices that the main chart does.
+fn check_framing(plot: Plot, main: Plot, all_trades: [Trade]) {
+  expect plot.trades(all_trades).all(trade => plot.prices.has(trade.traded.price))
+  for side in Side.all {
+    quoted = plot.states.filter(state => state.best(side) is not none)
+    for price in quoted.filter_map(state => state.best(side)) {
+      held = quoted.filter(state => state.best(side) == price).sum(state => state.end - state.start)
+      is_usual = held * 50 > quoted.sum(state => state.end - state.start)
+      if is_usual and (plot.start, plot.end) == (main.start, main.end) {
+        expect plot.prices.has(price)
+      } else if is_usual {
+        expect plot.prices.has(price) == main.prices.has(price)
+      }
+    }
+  }
 }
 
 fn check_best_prices(plot: Plot) {

@@ -1,6 +1,6 @@
 // Chooses which times and prices a panel shows.
 import ./market { Price, PriceRange, Side, max_price }
-import ./session { Period, Session, Stretch, waited_in }
+import ./session { Period, Session, waited_in }
 import ./session_time { Time }
 
 // The bounds that the user asked for. Each is included.
@@ -25,9 +25,7 @@ const wide_jump_ticks = 50
 // order that's parked far from the market is left out, or it would flatten all the rest.
 pub fn prices_for(history: Session, period: Period, depth: Int) -> PriceRange {
   var action = history.trades_in(period).map(trade => Int(trade.traded.price))
-  for side in Side.all {
-    action.append(usual_best_prices(history.stretches_in(period), side))
-  }
+  for side in Side.all { action.append(usual_best_prices(history, period, side)) }
 
   low = action.min() else return PriceRange { low: 0, high: 0 }  // Nothing waited or traded.
   high = action.max() else low
@@ -60,10 +58,14 @@ fn margin(distances: Set<Int>, action_span: Int, depth: Int) -> Int {
 }
 
 // A side's best prices, without the highest and the lowest that held for 2% of the time.
-fn usual_best_prices(stretches: [Stretch], side: Side) -> List<Int> {
+fn usual_best_prices(history: Session, period: Period, side: Side) -> List<Int> {
   var held = Map<Int, Int>()
-  for stretch in stretches {
-    if stretch.best(side) is some(price) { held.get_or_insert(price, 0) += stretch.period.length() }
+  for stretch in history.stretches_in(period) {
+    price = stretch.best(side) else continue
+
+    // The first and last stretches may be mostly outside the period.
+    shown = min(stretch.period.end, period.end) - max(stretch.period.start, period.start)
+    held.get_or_insert(price, 0) += shown
   }
 
   whole = held.values().sum()

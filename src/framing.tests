@@ -1,3 +1,4 @@
+import ./session_time { hour, second }
 import ./test_logs { session_of }
 
 fn framed(log: Str) -> PriceRange {
@@ -34,4 +35,14 @@ test "a deep book is shown near the market, however far apart its prices are" {
   var log = "1 09:00:00 snapshot 100\n"
   for n in 0..100 { log.add("order {n} buy {5000 - n * spacing} 5\n") }
   expect framed(log) == PriceRange { low: 5000 - 20 * spacing - 1, high: 5001 }
+}
+
+test "the usual best prices are those of the period that's shown" {
+  history = session_of("""
+    1 00:00:00 add a buy 100 5
+    2 01:00:00 change a buy 5000 5
+    3 01:00:10 change a buy 5000 6
+    """)
+  period = Period { start: hour - second, end: history.period.end }
+  expect prices_for(history, period, 20) == PriceRange { low: 99, high: 5001 }
 }
