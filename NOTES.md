@@ -35,7 +35,7 @@ SPEC.md is a brief, so these were decided here. The owner may want them otherwis
   The book after the last message lasts one nanosecond.
 - The thinnest moment is looked for between `--from` and `--to`, and the first of a tie wins. It skips
   gaps, the opening (while a book that started empty has only grown) and the close (while one that
-  ends empty only shrinks), unless there's nothing else.
+  ends empty only shrinks), unless there's nothing else. A log that starts in a gap has no opening.
 - The prices shown take in every trade, the usual best prices and the orders near them. A caption
   says when orders or trades are out of view. The enlarged view stays within the main chart's prices.
 - If there are too many ticks for rows of 4 pixels, a row adds up several, and the caption says so.

@@ -25,7 +25,14 @@ pub type Replay {
 pub fn Replay.new(first: Message) -> Replay {
   is_snapshot = first.event is :snapshot(_)
   tracker = Tracker(first.sequence, first.time, is_snapshot)
-  starts_empty = not (first.event is :snapshot(orders) and not orders.is_empty())
+
+  // A log that joins late has missed the opening, and its book only looks empty.
+  starts_empty = if first.event is :snapshot(orders) {
+    orders.is_empty()
+  } else {
+    not tracker.is_in_gap()
+  }
+
   var replay = Replay { book: Book(), tracker, start: first.time, now: first.time, starts_empty }
   if not is_snapshot and not replay.tracker.is_in_gap() { replay.note_conflict(first) }
   replay.apply_event(first.event)

@@ -34,6 +34,11 @@ test "a book that only looks thin in a gap isn't chosen" {
   expect thinnest_second(["add a buy 1 90", resize(50), resize(90), "", resize(1), recovery]) == 2
 }
 
+test "a log that joins late has no opening, since its book didn't start empty" {
+  joined = ["", "add x buy 1 1", "snapshot 1\norder a buy 1 50", resize(90), resize(80)]
+  expect thinnest_second(joined) == 3
+}
+
 test "with nothing better, the opening or a gap is chosen" {
   expect thinnest_second(["add a buy 1 10", resize(20), resize(30)]) == 1
   expect thinnest_second(["", "add a buy 1 10", resize(5), resize(30)]) == 3
