@@ -1,5 +1,5 @@
 // The order book: the orders that wait, and the quantity that they add up to at each price.
-import sorted { SortedSet }
+import sorted { SortedMap }
 import ./market { Order, Price, Quantity, Side }
 
 pub data Level { side: Side, price: Price }
@@ -11,13 +11,21 @@ pub type Book {
   pub readonly orders: Map<Text, Order>,
   pub readonly total: Int,
   depth: Map<Level, Int>,
-  buy_prices: SortedSet<Price>,
-  sell_prices: SortedSet<Price>,
+  // The prices at which anything waits. A SortedSet would do, but its results aren't proved.
+  buy_prices: SortedMap<Price, ()>,
+  sell_prices: SortedMap<Price, ()>,
 }
   claim @total == @orders.values().sum(order => order.quantity)
   claim every level: Level { (@depth.get(level) else 0) == ordered_at(@orders, level) }
+  claim @buy_prices.is_valid() and @sell_prices.is_valid()
+  claim every price: Price {
+    @buy_prices.has(price) == ((@depth.get(Level { side: :buy, price }) else 0) > 0)
+  }
+  claim every price: Price {
+    @sell_prices.has(price) == ((@depth.get(Level { side: :sell, price }) else 0) > 0)
+  }
 
-spec fn ordered_at(orders: Map<Text, Order>, level: Level) -> Int {
+pub spec fn ordered_at(orders: Map<Text, Order>, level: Level) -> Int {
   orders.values().sum(order => {
     if order.side == level.side and order.price == level.price { order.quantity } else { 0 }
   })
@@ -28,7 +36,7 @@ pub fn level_of(order: Order) -> Level { Level { side: order.side, price: order.
 pub fn Book.new() -> Book {
   claim result.orders.is_empty()
 
-  Book { orders: Map(), total: 0, depth: Map(), buy_prices: SortedSet(), sell_prices: SortedSet() }
+  Book { orders: Map(), total: 0, depth: Map(), buy_prices: SortedMap(), sell_prices: SortedMap() }
 }
 
 pub fn Book.waiting(self, level: Level) -> Int {
@@ -39,10 +47,24 @@ pub fn Book.waiting(self, level: Level) -> Int {
 }
 
 // The highest price that anyone will buy at, or the lowest that anyone will sell at.
+pub spec fn is_best(orders: Map<Text, Order>, side: Side, best: Price?) -> Bool {
+  if best is some(price) {
+    ordered_at(orders, Level { side, price }) > 0 and every other: Price {
+      if ordered_at(orders, Level { side, price: other }) > 0 {
+        if side == :buy { other <= price } else { other >= price }
+      }
+    }
+  } else {
+    every price: Price { ordered_at(orders, Level { side, price }) == 0 }
+  }
+}
+
 pub fn Book.best(self, side: Side) -> Price? {
+  claim is_best(@orders, side, result)
+
   match side {
-    :buy => @buy_prices.last()
-    :sell => @sell_prices.first()
+    :buy => @buy_prices.last()?.key
+    :sell => @sell_prices.first()?.key
   }
 }
 
@@ -81,7 +103,7 @@ pub fn Book.put(edit self, id: Str, order: Order) {
   level = level_of(order)
   @depth[level] = (@depth.get(level) else 0) + order.quantity
   edit prices = if order.side == :buy { @buy_prices } else { @sell_prices }
-  _ = prices.add(order.price)
+  _ = prices.put(order.price, ())
 }
 
 // Takes a traded quantity from the order. A fill for more than waits takes just what's there.
