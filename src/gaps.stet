@@ -16,15 +16,25 @@ pub fn Gap.text(self) -> Text {
   "{lost} lost, starting at number {@first_lost}: the book is uncertain from {period}"
 }
 
+pub spec fn is_in_any(gaps: [Gap], at: Time) -> Bool {
+  any gap in gaps { gap.start <= at < gap.end }
+}
+
 // A gap that no snapshot has ended yet.
 data OpenGap { start: Time, first_lost: Int, lost_count: Int }
 
-pub type Tracker { closed: List<Gap>, open: OpenGap?, sequence: Int, time: Time }
+pub type Tracker {
+  closed: List<Gap>,
+  open: OpenGap?,
+  pub readonly sequence: Int,
+  pub readonly time: Time,
+}
   claim every gap in @closed { gap.end <= @time }
   claim if @open is some(gap) { gap.start <= @time }
 
 pub fn Tracker.new(sequence: Int, time: Time, is_snapshot: Bool) -> Tracker {
   // A log that joins the session late has lost what came before, unless it begins with a snapshot.
+  claim result.sequence == sequence and result.time == time
   claim every at: Time {
     result.doubts(at) == (sequence > 1 and not is_snapshot and at >= time)
   }
@@ -34,7 +44,7 @@ pub fn Tracker.new(sequence: Int, time: Time, is_snapshot: Bool) -> Tracker {
   Tracker { closed: [], open, sequence, time }
 }
 
-spec fn Tracker.doubts(self, at: Time) -> Bool {
+pub spec fn Tracker.doubts(self, at: Time) -> Bool {
   (@open is some(open) and open.start <= at) or any gap in @closed { gap.start <= at < gap.end }
 }
 
@@ -43,6 +53,7 @@ pub type OutOfOrder = sequence | time
 // Takes the next message, and returns whether the book was complete when that arrived.
 pub fn Tracker.advance(edit self, sequence: Int, time: Time, is_snapshot: Bool) -> Bool {
   claim fails == (sequence <= old @sequence or time < old @time)
+  claim if fails { self == old self }
   claim if succeeds { @sequence == sequence and @time == time }
   claim if succeeds {
     result == (sequence == old @sequence + 1 and not (old self).doubts(old @time))
@@ -82,12 +93,18 @@ fn OpenGap.ending(self, end: Time) -> Gap {
   Gap { start: @start, end, first_lost: @first_lost, lost_count: @lost_count }
 }
 
-pub fn Tracker.is_in_gap(self) -> Bool { @open is not none }
+pub fn Tracker.is_in_gap(self) -> Bool {
+  claim every at: Time {
+    if at >= @time { result == @doubts(at) }
+  }
+
+  @open is not none
+}
 
 // The gaps in order of time. One that no snapshot ended lasts until `end`.
 pub fn Tracker.gaps(self, end: Time) -> List<Gap> {
   claim every at: Time {
-    if at < end { @doubts(at) == result.any(gap => gap.start <= at < gap.end) }
+    if at < end { @doubts(at) == is_in_any(result, at) }
   }
 
   if @open is some(open) { @closed + [open.ending(end)] } else { @closed }

@@ -1,9 +1,9 @@
 // Applies a log's messages to a book, and records the session's history.
 import ./book { Book, Level, level_of }
 import ./event_log { Event, Message }
-import ./gaps { Gap, Tracker }
+import ./gaps { Tracker, is_in_any }
 import ./market { Order }
-import ./session { Conflict, ConflictKind, Period, Session, Step, Stretch, Trade }
+import ./session { Conflict, ConflictKind, Period, Session, Step, Stretch, Trade, covers }
 import ./session_time { Time }
 
 // More was traded than an Int can count.
@@ -13,7 +13,6 @@ pub type Replay {
   book: Book,
   tracker: Tracker,
   start: Time,
-  now: Time,
   starts_empty: Bool,
   volume: Int = 0,  // Kept so that no sum of trades can overflow later.
   levels: Map<Level, List<Step>> = Map(),
@@ -21,8 +20,32 @@ pub type Replay {
   trades: List<Trade> = [],
   conflicts: List<Conflict> = [],
 }
+  claim covers(@stretches, @start, @tracker.time)
+  claim every stretch in @stretches {
+    not stretch.is_opening_or_close and every at: Time {
+      if stretch.period.has(at) { stretch.is_in_gap == @tracker.doubts(at) }
+    }
+  }
 
 pub fn Replay.new(first: Message) -> Replay {
+  claim if succeeds {
+    result.start == first.time
+      and result.tracker.time == first.time
+      and result.tracker.sequence == first.sequence
+  }
+
+  claim if succeeds {
+    every at: Time {
+      result.tracker.doubts(at)
+        == (first.sequence > 1 and first.event is not :snapshot(_) and at >= first.time)
+    }
+  }
+
+  claim if succeeds {
+    result.starts_empty
+      == if first.event is :snapshot(orders) { orders.is_empty() } else { first.sequence <= 1 }
+  }
+
   is_snapshot = first.event is :snapshot(_)
   tracker = Tracker(first.sequence, first.time, is_snapshot)
 
@@ -33,15 +56,37 @@ pub fn Replay.new(first: Message) -> Replay {
     not tracker.is_in_gap()
   }
 
-  var replay = Replay { book: Book(), tracker, start: first.time, now: first.time, starts_empty }
+  var replay = Replay { book: Book(), tracker, start: first.time, starts_empty }
   if not is_snapshot and not replay.tracker.is_in_gap() { replay.note_conflict(first) }
   replay.apply_event(first.event)
   replay
 }
 
 pub fn Replay.apply(edit self, message: Message) {
+  claim @start == old @start and @starts_empty == old @starts_empty
+  claim if succeeds {
+    @tracker.time == message.time and @tracker.sequence == message.sequence
+  }
+
+  // A loss casts doubt on every time from the message before it, until a snapshot comes.
+  claim if succeeds {
+    every at: Time {
+      @tracker.doubts(at)
+        == if at < old @tracker.time {
+          (old @tracker).doubts(at)
+        } else {
+          ((old @tracker).doubts(at) or message.sequence > old @tracker.sequence + 1)
+            and (at < message.time or message.event is not :snapshot(_))
+        }
+    }
+  }
+
+  previous = @tracker.time
   was_complete = @tracker.advance(message.sequence, message.time, message.event is :snapshot(_))
-  if message.time > @now { @end_stretch(message.time) }
+  if message.time > previous {
+    period = Period { start: previous, end: message.time }
+    @stretches.push(stretch_of(@book, period, is_in_gap: not was_complete))
+  }
 
   // After a loss, messages are bound to name orders that the book has missed.
   if was_complete { @note_conflict(message) }
@@ -50,54 +95,80 @@ pub fn Replay.apply(edit self, message: Message) {
 
 // The session lasts one nanosecond past its last message, so that it includes that message.
 pub fn Replay.finish(take self) -> Session {
-  period = Period { start: @start, end: @now + 1 }
-  @end_stretch(period.end)
-  found_gaps = @tracker.gaps(period.end)
-  mark_gaps(edit @stretches, found_gaps)
-  if @starts_empty { mark_opening(edit @stretches) }
-  if @book.total == 0 { mark_close(edit @stretches) }
-  Session {
+  claim result.period.start == @start and result.period.end == @tracker.time + 1
+  claim every at: Time {
+    if result.period.has(at) { is_in_any(result.gaps, at) == @tracker.doubts(at) }
+  }
+
+  claim every i, stretch in result.stretches {
+    stretch.is_opening_or_close
+      == ((@starts_empty and only_grows(result.stretches, i))
+        or (@book.total == 0 and only_shrinks(result.stretches, i)))
+  }
+
+  Replay { book, tracker, start, starts_empty, levels, trades, conflicts, stretches: ended, .. } =
+    take self
+  end = tracker.time + 1
+  var stretches = ended
+  stretches.push(stretch_of(book, Period { start: tracker.time, end }, tracker.is_in_gap()))
+  if starts_empty { mark_opening(edit stretches) }
+  if book.total == 0 { mark_close(edit stretches) }
+  Session(Period { start, end }, levels, stretches, trades, tracker.gaps(end), conflicts)
+}
+
+fn stretch_of(book: Book, period: Period, is_in_gap: Bool) -> Stretch {
+  Stretch {
     period,
-    levels: take @levels,
-    stretches: take @stretches,
-    trades: take @trades,
-    gaps: found_gaps,
-    conflicts: take @conflicts,
+    waiting: book.total,
+    best_buy: book.best(:buy),
+    best_sell: book.best(:sell),
+    is_in_gap,
   }
 }
 
-// A gap starts and ends at messages' times, so a stretch is either wholly in one or wholly outside.
-fn mark_gaps(edit stretches: [Stretch], found_gaps: [Gap]) {
-  for gap in found_gaps {
-    first = stretches.partition_point(stretch => stretch.period.start < gap.start)
-    end = stretches.partition_point(stretch => stretch.period.start < gap.end)
-    for index in first..end { stretches[index].is_in_gap = true }
+// Whether the total waiting never falls, from the first stretch to the one at `last`.
+spec fn only_grows(stretches: [Stretch], last: Int) -> Bool {
+  every i in 1..stretches.size {
+    if i <= last { stretches[i - 1].waiting <= stretches[i].waiting }
+  }
+}
+
+// Whether it never rises, from the stretch at `first` on.
+spec fn only_shrinks(stretches: [Stretch], first: Int) -> Bool {
+  every i in 1..stretches.size {
+    if i > first { stretches[i - 1].waiting >= stretches[i].waiting }
   }
 }
 
 fn mark_opening(edit stretches: [Stretch]) {
+  claim every i, was in old stretches {
+    stretches[i] == Stretch {
+      ..was,
+      is_opening_or_close: was.is_opening_or_close or only_grows(old stretches, i),
+    }
+  }
+
   for index in 0..stretches.size {
     if index > 0 and stretches[index].waiting < stretches[index - 1].waiting { return }
     stretches[index].is_opening_or_close = true
   }
 }
 
-// The close is an opening in reverse.
 fn mark_close(edit stretches: [Stretch]) {
-  stretches.reverse()
-  mark_opening(edit stretches)
-  stretches.reverse()
-}
+  claim every i, was in old stretches {
+    stretches[i] == Stretch {
+      ..was,
+      is_opening_or_close: was.is_opening_or_close or only_shrinks(old stretches, i),
+    }
+  }
 
-fn Replay.end_stretch(edit self, end: Time) {
-  @stretches.push(Stretch {
-    period: Period { start: @now, end },
-    waiting: @book.total,
-    best_buy: @book.best(:buy),
-    best_sell: @book.best(:sell),
-  })
+  for index in reverse 0..stretches.size {
+    if index + 1 < stretches.size and stretches[index].waiting < stretches[index + 1].waiting {
+      return
+    }
 
-  @now = end
+    stretches[index].is_opening_or_close = true
+  }
 }
 
 fn Replay.note_conflict(edit self, message: Message) {
@@ -132,7 +203,7 @@ fn Replay.apply_event(edit self, event: Event) {
     :cancel(id) => @edit_order(id, (edit book) => book.remove(id))
     :fill(id, traded) => {
       @volume = @volume.checked_add(traded.quantity) else fail TooMuchTraded {}
-      @trades.push(Trade { time: @now, traded })
+      @trades.push(Trade { time: @tracker.time, traded })
       @edit_order(id, (edit book) => book.fill(id, traded.quantity))
     }
     :snapshot(orders) => {
@@ -152,7 +223,7 @@ fn Replay.edit_order<E>(edit self, id: Str, change: fn(edit Book) fails E) {
 }
 
 fn Replay.record(edit self, level: Level) {
-  step = Step { time: @now, quantity: @book.waiting(level) }
+  step = Step { time: @tracker.time, quantity: @book.waiting(level) }
   edit steps = @levels.get_or_insert(level, [])
   if steps.last()?.time == step.time { _ = steps.pop() }
   if steps.last()?.quantity != step.quantity { steps.push(step) }

@@ -1,6 +1,6 @@
 // The history of a trading session, as a replay rebuilt it. All that's drawn comes from here.
 import ./book { Level }
-import ./gaps { Gap }
+import ./gaps { Gap, is_in_any }
 import ./market { Order, Price, Side }
 import ./session_time { Time }
 
@@ -55,14 +55,50 @@ pub fn Conflict.text(self) -> Text {
   "message {@sequence} at {session_time.format(@time)} {@kind.message}"
 }
 
-// Every list is in order of time. The stretches cover the whole period, with no holes.
-pub data Session {
+// Every list is in order of time.
+pub type Session {
+  pub readonly period: Period,
+  pub readonly levels: Map<Level, List<Step>>,
+  pub readonly stretches: List<Stretch>,
+  pub readonly trades: List<Trade>,
+  pub readonly gaps: List<Gap>,
+  pub readonly conflicts: List<Conflict>,
+}
+  claim covers(@stretches, @period.start, @period.end)
+  claim are_marked_by(@stretches, @gaps)
+
+// The stretches run from `start` to `end`, with no hole and no overlap.
+pub spec fn covers(stretches: [Stretch], start: Int, end: Int) -> Bool {
+  if stretches.size == 0 { return start == end }
+  stretches[0].period.start == start
+    and stretches[stretches.size - 1].period.end == end
+    and (every i in 1..stretches.size { stretches[i - 1].period.end == stretches[i].period.start })
+    and every i in 0..stretches.size {
+      every j in 0..i { stretches[j].period.end <= stretches[i].period.start }
+    }
+}
+
+// A stretch that's marked as in a gap is wholly in one, and any other is wholly outside them all.
+pub spec fn are_marked_by(stretches: [Stretch], gaps: [Gap]) -> Bool {
+  every stretch in stretches {
+    every at: Time {
+      if stretch.period.has(at) { stretch.is_in_gap == is_in_any(gaps, at) }
+    }
+  }
+}
+
+pub fn Session.new(
   period: Period,
-  levels: Map<Level, List<Step>>,
-  stretches: List<Stretch>,
-  trades: List<Trade>,
-  gaps: List<Gap>,
-  conflicts: List<Conflict>,
+  take levels: Map<Level, List<Step>>,
+  take stretches: List<Stretch>,
+  take trades: List<Trade>,
+  take gaps: List<Gap>,
+  take conflicts: List<Conflict>,
+) -> Session {
+  proved require covers(stretches, period.start, period.end)
+  proved require are_marked_by(stretches, gaps)
+
+  Session { period, levels, stretches, trades, gaps, conflicts }
 }
 
 pub fn waiting_at(steps: [Step], time: Time) -> Int {
