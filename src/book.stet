@@ -39,6 +39,16 @@ pub fn Book.new() -> Book {
   Book { orders: Map(), total: 0, depth: Map(), buy_prices: SortedMap(), sell_prices: SortedMap() }
 }
 
+pub fn Book.of(orders: Map<Text, Order>) -> Book {
+  claim if succeeds {
+    every id: Text { result.orders.get(id) == orders.get(id) }
+  }
+
+  var book = Book.new()
+  for id, order in orders { book.put(id, order) }
+  book
+}
+
 pub fn Book.waiting(self, level: Level) -> Int {
   claim result == ordered_at(@orders, level)
   claim result >= 0
@@ -95,10 +105,15 @@ pub fn Book.put(edit self, id: Str, order: Order) {
     other == id or @orders.get(other) == (old @orders).get(other)
   }
 
-  claim if fails { old @total + order.quantity > Int.max_value() }
+  claim if fails { identical(self, old self) }
+  claim fails
+    == (old @total - ((old @orders).get(id)?.quantity else 0) + order.quantity > Int.max_value())
+
+  others = @total - (@orders.get(id)?.quantity else 0)
+  if order.quantity > Int.max_value() - others { fail TooMuchWaiting {} }
 
   @remove(id)
-  @total = @total.checked_add(order.quantity) else fail TooMuchWaiting {}
+  @total += order.quantity
   @orders[id] = order
   level = level_of(order)
   @depth[level] = (@depth.get(level) else 0) + order.quantity

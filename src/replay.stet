@@ -1,9 +1,10 @@
 // Applies a log's messages to a book, and records the session's history.
-import ./book { Book, Level, level_of }
+import ./book { Book, is_best }
 import ./event_log { Event, Message }
 import ./gaps { Tracker, is_in_any }
 import ./market { Order }
-import ./session { Conflict, ConflictKind, Period, Session, Step, Stretch, Trade, covers }
+import ./recording { Levels, agree_before, apply_event, is_up_to_date, order_after }
+import ./session { Conflict, ConflictKind, Period, Session, Stretch, Trade, covers }
 import ./session_time { Time }
 
 // More was traded than an Int can count.
@@ -15,11 +16,12 @@ pub type Replay {
   start: Time,
   starts_empty: Bool,
   volume: Int = 0,  // Kept so that no sum of trades can overflow later.
-  levels: Map<Level, List<Step>> = Map(),
+  levels: Levels = Map(),
   stretches: List<Stretch> = [],
   trades: List<Trade> = [],
   conflicts: List<Conflict> = [],
 }
+  claim is_up_to_date(@levels, @book, @tracker.time)
   claim covers(@stretches, @start, @tracker.time)
   claim every stretch in @stretches {
     not stretch.is_opening_or_close and every at: Time {
@@ -46,6 +48,12 @@ pub fn Replay.new(first: Message) -> Replay {
       == if first.event is :snapshot(orders) { orders.is_empty() } else { first.sequence <= 1 }
   }
 
+  claim if succeeds {
+    result.stretches.is_empty() and every id: Text {
+      result.book.orders.get(id) == order_after(Map(), first.event, id)
+    }
+  }
+
   is_snapshot = first.event is :snapshot(_)
   tracker = Tracker(first.sequence, first.time, is_snapshot)
 
@@ -58,7 +66,7 @@ pub fn Replay.new(first: Message) -> Replay {
 
   var replay = Replay { book: Book(), tracker, start: first.time, starts_empty }
   if not is_snapshot and not replay.tracker.is_in_gap() { replay.note_conflict(first) }
-  replay.apply_event(first.event)
+  replay.take_event(first.event)
   replay
 }
 
@@ -81,6 +89,21 @@ pub fn Replay.apply(edit self, message: Message) {
     }
   }
 
+  // The book changes as the message says, and what was recorded for earlier times stands.
+  claim if succeeds {
+    every id: Text {
+      @book.orders.get(id) == order_after(old @book.orders, message.event, id)
+    }
+  }
+
+  claim agree_before(@levels, old @levels, message.time)
+  claim if succeeds and message.time == old @tracker.time { @stretches == old @stretches }
+  claim if succeeds and message.time > old @tracker.time {
+    @stretches.last() is some(last)
+      and @stretches == old @stretches + [last]
+      and describes(last, old @book.orders)
+  }
+
   previous = @tracker.time
   was_complete = @tracker.advance(message.sequence, message.time, message.event is :snapshot(_))
   if message.time > previous {
@@ -90,7 +113,16 @@ pub fn Replay.apply(edit self, message: Message) {
 
   // After a loss, messages are bound to name orders that the book has missed.
   if was_complete { @note_conflict(message) }
-  @apply_event(message.event)
+  @take_event(message.event)
+}
+
+fn Replay.take_event(edit self, event: Event) {
+  if event is :fill(_, traded) {
+    @volume = @volume.checked_add(traded.quantity) else fail TooMuchTraded {}
+    @trades.push(Trade { time: @tracker.time, traded })
+  }
+
+  apply_event(edit @book, edit @levels, event, @tracker.time)
 }
 
 // The session lasts one nanosecond past its last message, so that it includes that message.
@@ -106,6 +138,14 @@ pub fn Replay.finish(take self) -> Session {
         or (@book.total == 0 and only_shrinks(result.stretches, i)))
   }
 
+  claim identical(result.levels, @levels)
+  claim result.stretches.size == @stretches.size + 1
+  claim every i, was in @stretches {
+    Stretch { ..result.stretches[i], is_opening_or_close: false } == was
+  }
+
+  claim describes(result.stretches[@stretches.size], @book.orders)
+
   Replay { book, tracker, start, starts_empty, levels, trades, conflicts, stretches: ended, .. } =
     take self
   end = tracker.time + 1
@@ -114,6 +154,12 @@ pub fn Replay.finish(take self) -> Session {
   if starts_empty { mark_opening(edit stretches) }
   if book.total == 0 { mark_close(edit stretches) }
   Session(Period { start, end }, levels, stretches, trades, tracker.gaps(end), conflicts)
+}
+
+spec fn describes(stretch: Stretch, orders: Map<Text, Order>) -> Bool {
+  stretch.waiting == orders.values().sum(order => order.quantity)
+    and is_best(orders, :buy, stretch.best_buy)
+    and is_best(orders, :sell, stretch.best_sell)
 }
 
 fn stretch_of(book: Book, period: Period, is_in_gap: Bool) -> Stretch {
@@ -192,39 +238,4 @@ fn conflict_with(orders: Map<Text, Order>, event: Event) -> ConflictKind? {
     }
     :snapshot(listed) => if listed != orders { :snapshot_differs } else { none }
   }
-}
-
-fn Replay.apply_event(edit self, event: Event) {
-  match event {
-    :add(id, order) | :change(id, order) => {
-      @edit_order(id, (edit book) => book.put(id, order))
-      @record(level_of(order))
-    }
-    :cancel(id) => @edit_order(id, (edit book) => book.remove(id))
-    :fill(id, traded) => {
-      @volume = @volume.checked_add(traded.quantity) else fail TooMuchTraded {}
-      @trades.push(Trade { time: @tracker.time, traded })
-      @edit_order(id, (edit book) => book.fill(id, traded.quantity))
-    }
-    :snapshot(orders) => {
-      replaced = replace(edit @book, Book())
-      for id, order in orders { @book.put(id, order) }
-      for _, order in replaced.orders { @record(level_of(order)) }
-      for _, order in orders { @record(level_of(order)) }
-    }
-  }
-}
-
-// Edits the book, and records what's left at the level where the order was waiting.
-fn Replay.edit_order<E>(edit self, id: Str, change: fn(edit Book) fails E) {
-  was_at = @book.orders.get(id).map(order => level_of(order))
-  change(edit @book)
-  if was_at is some(level) { @record(level) }
-}
-
-fn Replay.record(edit self, level: Level) {
-  step = Step { time: @tracker.time, quantity: @book.waiting(level) }
-  edit steps = @levels.get_or_insert(level, [])
-  if steps.last()?.time == step.time { _ = steps.pop() }
-  if steps.last()?.quantity != step.quantity { steps.push(step) }
 }

@@ -66,6 +66,7 @@ pub type Session {
 }
   claim covers(@stretches, @period.start, @period.end)
   claim are_marked_by(@stretches, @gaps)
+  claim every _, steps in @levels { are_in_order(steps) }
 
 // The stretches run from `start` to `end`, with no hole and no overlap.
 pub spec fn covers(stretches: [Stretch], start: Int, end: Int) -> Bool {
@@ -97,11 +98,30 @@ pub fn Session.new(
 ) -> Session {
   proved require covers(stretches, period.start, period.end)
   proved require are_marked_by(stretches, gaps)
+  proved require every _, steps in levels { are_in_order(steps) }
 
   Session { period, levels, stretches, trades, gaps, conflicts }
 }
 
+pub spec fn are_in_order(steps: [Step]) -> Bool {
+  every i in 0..steps.size {
+    every j in 0..i { steps[j].time < steps[i].time }
+  }
+}
+
+// The quantity of the last step that had begun by this time.
+pub spec fn quantity_at(steps: [Step], at: Time) -> Int {
+  last = steps.last() else return 0
+  if last.time <= at { last.quantity } else { quantity_at(steps[..steps.size - 1], at) }
+}
+
+pub spec fn recorded(levels: Map<Level, List<Step>>, level: Level, at: Time) -> Int {
+  if levels.get(level) is some(steps) { quantity_at(steps, at) } else { 0 }
+}
+
 pub fn waiting_at(steps: [Step], time: Time) -> Int {
+  claim if are_in_order(steps) { result == quantity_at(steps, time) }
+
   begun = steps.partition_point(step => step.time <= time)
   if begun == 0 { 0 } else { steps[begun - 1].quantity }
 }
