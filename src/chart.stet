@@ -1,6 +1,6 @@
 // One panel with all of its layers. The whole session is a chart, and so is the enlarged view.
 import markup
-import ./circles { Circle }
+import ./circles { Circle, volume_on }
 import ./heat { Heat }
 import ./heat_layer
 import ./panel { Panel }
@@ -11,8 +11,25 @@ import ./warning_layer
 
 pub data Chart { panel: Panel, heat: Heat, circles: List<Circle> }
 
+// The circles add up to just the session's trades that are in the panel.
+pub spec fn Chart.has_trades_of(self, history: Session) -> Bool {
+  shown = history.trades.filter(trade => {
+    @panel.period.has(trade.time) and @panel.prices.has(trade.traded.price)
+  })
+
+  @circles.sum(circle => circle.from_buyers) == volume_on(shown, :buy)
+    and @circles.sum(circle => circle.from_sellers) == volume_on(shown, :sell)
+    and @circles.sum(circle => circle.trade_count) == shown.size
+}
+
 pub fn Chart.new(history: Session, panel: Panel) -> Chart {
+  claim result.panel == panel and result.has_trades_of(history)
+
   trades = history.trades_in(panel.period).filter(trade => panel.prices.has(trade.traded.price))
+  prove trades == history.trades.filter(trade => {
+    panel.period.has(trade.time) and panel.prices.has(trade.traded.price)
+  })
+
   Chart {
     panel,
     heat: heat.measure(history, panel.grid()),

@@ -1,7 +1,7 @@
 // Turns trades into circles that don't overlap, by merging those that would.
 import ./market { Price, Side }
 import ./panel { Panel }
-import ./session { Trade }
+import ./session { Trade, volume_of }
 import ./session_time { Time }
 
 // One trade, or several that were merged. It's drawn at the time and price of one of them, and
@@ -14,6 +14,10 @@ pub data Circle {
   trade_count: Int,
   extent: Extent,
 }
+  where from_buyers >= 0,
+    from_sellers >= 0,
+    from_buyers <= Int.max_value() - from_sellers,
+    1 <= trade_count <= from_buyers + from_sellers
 
 // The times and prices that a circle's trades span.
 pub data Extent { first: Time, last: Time, low: Price, high: Price }
@@ -30,23 +34,39 @@ pub fn radius(volume: Int, largest_volume: Int) -> F64 {
 
 pub fn largest_volume(circles: [Circle]) -> Int? { circles.map(circle => circle.volume()).max() }
 
-// The volumes of all the trades have to add up to an Int, as a session's do.
 pub fn arrange(trades: [Trade], panel: Panel) -> List<Circle> {
+  proved require volume_of(trades) <= Int.max_value()
+  claim never panics
+  claim terminates
   claim result.sum(circle => circle.from_buyers) == volume_on(trades, :buy)
   claim result.sum(circle => circle.from_sellers) == volume_on(trades, :sell)
   claim result.sum(circle => circle.trade_count) == trades.size
 
   // Merging changes the circles' sizes, so it's repeated until none overlap.
   var circles = merge_by_square(trades, panel)
+  proof sides_add_up(trades)
   loop {
+    invariant circles.sum(circle => circle.from_buyers) == volume_on(trades, :buy)
+    invariant circles.sum(circle => circle.from_sellers) == volume_on(trades, :sell)
+    invariant circles.sum(circle => circle.trade_count) == trades.size
+    decreases circles.size
+
     count = circles.size
     circles = merge_overlapping(circles, panel)
     if circles.size == count { return circles }
   }
 }
 
-spec fn volume_on(trades: [Trade], side: Side) -> Int {
+pub spec fn volume_on(trades: [Trade], side: Side) -> Int {
   trades.sum(trade => if trade.traded.side == side { trade.traded.quantity } else { 0 })
+}
+
+spec fn total_of(circles: [Circle]) -> Int {
+  circles.sum(circle => circle.from_buyers) + circles.sum(circle => circle.from_sellers)
+}
+
+proof fn sides_add_up(trades: [Trade]) {
+  claim volume_on(trades, :buy) + volume_on(trades, :sell) == volume_of(trades)
 }
 
 fn circle_of(trade: Trade) -> Circle {
@@ -63,6 +83,8 @@ fn circle_of(trade: Trade) -> Circle {
 
 // The merged circle stays where `kept` is.
 fn merged(kept: Circle, other: Circle) -> Circle {
+  proved require kept.volume() + other.volume() <= Int.max_value()
+  claim never panics
   claim result.volume() == kept.volume() + other.volume()
   claim result.price == kept.price
 
@@ -90,6 +112,7 @@ fn square_of(trade: Trade, panel: Panel) -> (Int, Int) {
 
 // A quick first pass, after which the number of circles depends on the panel's size alone.
 fn merge_by_square(trades: [Trade], panel: Panel) -> List<Circle> {
+  proved require volume_of(trades) <= Int.max_value()
   claim result.sum(circle => circle.from_buyers) == volume_on(trades, :buy)
   claim result.sum(circle => circle.from_sellers) == volume_on(trades, :sell)
   claim result.sum(circle => circle.trade_count) == trades.size
@@ -101,7 +124,10 @@ fn merge_by_square(trades: [Trade], panel: Panel) -> List<Circle> {
       == volume_on(trades[..done], :sell)
     invariant squares.values().sum(circle => circle.trade_count) == done
 
+    proof sides_add_up(trades[..done])
+    prove volume_of(trades[..done]) + trade.traded.quantity <= volume_of(trades)
     square = square_of(trade, panel)
+    prove if squares.get(square) is some(kept) { kept.volume() <= total_of(squares.values()) }
     single = circle_of(trade)
     squares[square] = if squares.get(square) is some(kept) { merged(kept, single) } else { single }
   }
@@ -118,16 +144,25 @@ fn Disc.overlaps(self, other: Disc) -> Bool {
 
 // Each circle, from the largest down, joins the largest one that it overlaps.
 fn merge_overlapping(circles: [Circle], panel: Panel) -> List<Circle> {
+  proved require total_of(circles) <= Int.max_value()
+  claim result.size <= circles.size
   claim result.sum(circle => circle.from_buyers) == circles.sum(circle => circle.from_buyers)
   claim result.sum(circle => circle.from_sellers) == circles.sum(circle => circle.from_sellers)
   claim result.sum(circle => circle.trade_count) == circles.sum(circle => circle.trade_count)
 
   by_size = circles.sorted_by(circle => -circle.volume())
   var kept = List<Circle>(), discs = List<Disc>()
-  for circle in by_size {
+  for done, circle in by_size {
+    invariant kept.size == discs.size and kept.size <= done
+    invariant kept.sum(one => one.from_buyers) == by_size[..done].sum(one => one.from_buyers)
+    invariant kept.sum(one => one.from_sellers) == by_size[..done].sum(one => one.from_sellers)
+    invariant kept.sum(one => one.trade_count) == by_size[..done].sum(one => one.trade_count)
+
+    prove total_of(by_size[..done]) + circle.volume() <= total_of(by_size)
     size = radius(circle.volume(), by_size[0].volume())
     disc = Disc { x: panel.x(circle.time), y: panel.y(circle.price), radius: size }
     if discs.find_where(other => other.overlaps(disc)) is some(index) {
+      prove kept[index].volume() <= total_of(kept)
       kept[index] = merged(kept[index], circle)
     } else {
       kept.push(circle)

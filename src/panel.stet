@@ -7,6 +7,7 @@ import ./session { Period }
 import ./session_time { Time, hour, minute, second }
 
 pub data Panel { width: Int, height: Int, period: Period, prices: PriceRange }
+  where width >= min_cell_pixels, height >= min_cell_pixels
 
 const min_cell_pixels = 4
 

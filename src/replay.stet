@@ -4,7 +4,9 @@ import ./event_log { Event, Message }
 import ./gaps { Tracker, is_in_any }
 import ./market { Order }
 import ./recording { Levels, agree_before, apply_event, is_up_to_date, order_after }
-import ./session { Conflict, ConflictKind, Period, Session, Stretch, Trade, covers }
+import ./session {
+  Conflict, ConflictKind, Period, Session, Stretch, Trade, are_in_time_order, covers, volume_of,
+}
 import ./session_time { Time }
 
 // More was traded than an Int can count.
@@ -22,6 +24,9 @@ pub type Replay {
   conflicts: List<Conflict> = [],
 }
   claim is_up_to_date(@levels, @book, @tracker.time)
+  claim @volume == volume_of(@trades)
+  claim are_in_time_order(@trades)
+    and every trade in @trades { @start <= trade.time <= @tracker.time }
   claim covers(@stretches, @start, @tracker.time)
   claim every stretch in @stretches {
     not stretch.is_opening_or_close and every at: Time {
@@ -53,6 +58,8 @@ pub fn Replay.new(first: Message) -> Replay {
       result.book.orders.get(id) == order_after(Map(), first.event, id)
     }
   }
+
+  claim if succeeds { result.trades == trades_of(first) }
 
   is_snapshot = first.event is :snapshot(_)
   tracker = Tracker(first.sequence, first.time, is_snapshot)
@@ -104,6 +111,8 @@ pub fn Replay.apply(edit self, message: Message) {
       and describes(last, old @book.orders)
   }
 
+  claim if succeeds { @trades == old @trades + trades_of(message) }
+
   previous = @tracker.time
   was_complete = @tracker.advance(message.sequence, message.time, message.event is :snapshot(_))
   if message.time > previous {
@@ -114,6 +123,10 @@ pub fn Replay.apply(edit self, message: Message) {
   // After a loss, messages are bound to name orders that the book has missed.
   if was_complete { @note_conflict(message) }
   @take_event(message.event)
+}
+
+spec fn trades_of(message: Message) -> [Trade] {
+  if message.event is :fill(_, traded) { [Trade { time: message.time, traded }] } else { [] }
 }
 
 fn Replay.take_event(edit self, event: Event) {
@@ -138,7 +151,8 @@ pub fn Replay.finish(take self) -> Session {
         or (@book.total == 0 and only_shrinks(result.stretches, i)))
   }
 
-  claim identical(result.levels, @levels)
+  claim identical(result.levels, @levels) and result.trades == @trades
+  claim result.trades.all(trade => result.period.has(trade.time))
   claim result.stretches.size == @stretches.size + 1
   claim every i, was in @stretches {
     Stretch { ..result.stretches[i], is_opening_or_close: false } == was

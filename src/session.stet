@@ -40,6 +40,14 @@ pub fn Stretch.best(self, side: Side) -> Price? {
 // The side in `traded` is that of the waiting order.
 pub data Trade { time: Time, traded: Order }
 
+pub spec fn volume_of(trades: [Trade]) -> Int { trades.sum(trade => trade.traded.quantity) }
+
+pub spec fn are_in_time_order(trades: [Trade]) -> Bool {
+  every i in 0..trades.size {
+    every j in 0..i { trades[j].time <= trades[i].time }
+  }
+}
+
 pub table ConflictKind | message: Str {
   id_in_use            | "adds an order that's already waiting"
   unknown_order        | "names an order that isn't waiting"
@@ -67,6 +75,7 @@ pub type Session {
   claim covers(@stretches, @period.start, @period.end)
   claim are_marked_by(@stretches, @gaps)
   claim every _, steps in @levels { are_in_order(steps) }
+  claim are_in_time_order(@trades) and volume_of(@trades) <= Int.max_value()
 
 // The stretches run from `start` to `end`, with no hole and no overlap.
 pub spec fn covers(stretches: [Stretch], start: Int, end: Int) -> Bool {
@@ -99,6 +108,7 @@ pub fn Session.new(
   proved require covers(stretches, period.start, period.end)
   proved require are_marked_by(stretches, gaps)
   proved require every _, steps in levels { are_in_order(steps) }
+  proved require are_in_time_order(trades) and volume_of(trades) <= Int.max_value()
 
   Session { period, levels, stretches, trades, gaps, conflicts }
 }
@@ -139,6 +149,8 @@ pub fn Session.stretches_in(self, period: Period) -> [Stretch] {
 }
 
 pub fn Session.trades_in(self, period: Period) -> [Trade] {
+  claim result == @trades.filter(trade => period.has(trade.time))
+
   first = @trades.partition_point(trade => trade.time < period.start)
   end = @trades.partition_point(trade => trade.time < period.end)
   @trades[first..end]
