@@ -6,8 +6,18 @@ import ./session_time { Time }
 // The bounds that the user asked for. Each is included.
 pub data View { from: Time? = none, to: Time? = none, low: Price? = none, high: Price? = none }
 
+pub spec fn View.includes(self, at: Time) -> Bool { (@from else at) <= at <= (@to else at) }
+
 // The part of the session that's in the view, if any is.
 pub fn View.period(self, whole: Period) -> Period? {
+  claim every at: Time {
+    (result is some(shown) and shown.has(at)) == (whole.has(at) and @includes(at))
+  }
+
+  claim if result is some(shown) {
+    whole.has(shown.start) and @includes(shown.start) and shown.end <= whole.end
+  }
+
   start = max(@from else whole.start, whole.start)
   end = min(@to.map(to => to + 1) else whole.end, whole.end)
   if start < end { Period { start, end } } else { none }

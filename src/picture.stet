@@ -7,10 +7,10 @@ import ./heat
 import ./ladder
 import ./legend
 import ./panel { Panel, px }
-import ./session { Period, Session, Stretch }
+import ./session { Period, Session }
 import ./session_time { Time }
 import ./step_layer
-import ./thinnest
+import ./thinnest { Thinnest, is_thinnest }
 import ./warning_layer
 
 const style: Html = embed "style.html"
@@ -34,22 +34,37 @@ const zoom_depth = 8
 
 pub data OutsideSession { session: Period }
 
-// What the picture shows. `stretch` is the book at the thinnest moment.
-pub data Layout { main: Chart, zoom: Chart, moment: Time, stretch: Stretch }
+// What the picture shows.
+pub data Layout { main: Chart, zoom: Chart, moment: Thinnest }
 
 pub fn lay_out(history: Session, view: View) -> Layout {
+  claim fails == not any at: Time { history.period.has(at) and view.includes(at) }
+  claim if succeeds {
+    every at: Time {
+      result.main.panel.period.has(at) == (history.period.has(at) and view.includes(at))
+    }
+  }
+
+  claim if succeeds {
+    is_thinnest(result.moment, history, result.main.panel.period)
+  }
+
+  claim if succeeds { result.zoom.panel.period.has(result.moment.time) }
+  claim if succeeds {
+    result.main.has_trades_of(history) and result.zoom.has_trades_of(history)
+  }
+
   period = view.period(history.period) else fail OutsideSession { session: history.period }
   prices = view.prices(framing.prices_for(history, period, main_depth))
   main = Chart(history, Panel { width, height: main_height, period, prices })
 
-  stretch = thinnest.choose(history.stretches_in(period))
-  moment = max(stretch.period.start, period.start)
-  zoom = Chart(history, zoom_panel(history, main.panel, moment))
-  Layout { main, zoom, moment, stretch }
+  moment = thinnest.find(history, period)
+  zoom = Chart(history, zoom_panel(history, main.panel, moment.time))
+  Layout { main, zoom, moment }
 }
 
 pub fn draw(history: Session, view: View = View {}) -> Text {
-  Layout { main, zoom, moment, stretch } = lay_out(history, view)
+  Layout { main, zoom, moment: Thinnest { time: moment, stretch } } = lay_out(history, view)
   (period, prices) = (main.panel.period, main.panel.prices)
 
   // The charts share one scale of shades, so that a thin book looks thin in both.

@@ -11,6 +11,8 @@ pub fn Period.length(self) -> Int { @end - @start }
 
 pub fn Period.has(self, time: Time) -> Bool { @start <= time < @end }
 
+pub fn Period.overlaps(self, other: Period) -> Bool { @start < other.end and other.start < @end }
+
 pub fn Period.text(self) -> Text {
   "{session_time.format(@start)} to {session_time.format(@end - 1)}"
 }
@@ -142,7 +144,18 @@ pub fn waited_in(steps: [Step], period: Period) -> Bool {
     or steps.any(step => period.has(step.time) and step.quantity > 0)
 }
 
+// Every time in the session is in one of its stretches.
+pub proof fn has_stretch_at(history: Session, at: Time) {
+  require history.period.has(at)
+  claim any stretch in history.stretches { stretch.period.has(at) }
+
+  spec index = history.stretches.find_where(stretch => at < stretch.period.end) else 0
+  prove history.stretches[index].period.has(at)
+}
+
 pub fn Session.stretches_in(self, period: Period) -> [Stretch] {
+  claim result == @stretches.filter(stretch => stretch.period.overlaps(period))
+
   first = @stretches.partition_point(stretch => stretch.period.end <= period.start)
   end = @stretches.partition_point(stretch => stretch.period.start < period.end)
   @stretches[first..end]

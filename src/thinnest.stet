@@ -1,10 +1,59 @@
 // Finds the moment at which the least was waiting, and the period around it that's enlarged.
-import ./session { Period, Session, Stretch }
+import ./gaps { is_in_any }
+import ./session { Period, Session, Stretch, has_stretch_at }
 import ./session_time { Time }
+
+// `stretch` is the book at that time.
+pub data Thinnest { time: Time, stretch: Stretch }
+
+// The rule for the thinnest moment of a period. A moment in a gap loses to any that isn't, and then
+// one in the opening or the close does. Among the rest the least total wins, and then the earliest.
+pub spec fn is_thinnest(found: Thinnest, history: Session, period: Period) -> Bool {
+  best = found.stretch
+  history.stretches.has(best)
+    and best.period.has(found.time)
+    and period.has(found.time)
+    and every other in history.stretches {
+      if not other.period.overlaps(period) {
+        true
+      } else if other.is_in_gap != best.is_in_gap {
+        other.is_in_gap
+      } else if other.is_opening_or_close != best.is_opening_or_close {
+        other.is_opening_or_close
+      } else if other.waiting != best.waiting {
+        other.waiting > best.waiting
+      } else {
+        found.time <= max(other.period.start, period.start)
+      }
+    }
+}
+
+pub fn find(history: Session, period: Period) -> Thinnest {
+  proved require history.period.start <= period.start and period.end <= history.period.end
+  claim is_thinnest(result, history, period)
+
+  // Lost messages can't pass for a thin book, unless there's no time outside the gaps.
+  claim every at: Time {
+    if period.has(at) and not is_in_any(history.gaps, at) {
+      not is_in_any(history.gaps, result.time)
+    }
+  }
+
+  prove every at: Time {
+    if period.has(at) {
+      any stretch in history.stretches { stretch.period.has(at) }
+    }
+  } by {
+    has_stretch_at(history, at)
+  }
+
+  stretch = choose(history.stretches_in(period))
+  Thinnest { time: max(stretch.period.start, period.start), stretch }
+}
 
 // A gap, the opening or the close is only chosen if there's nothing better. The first of a tie
 // wins.
-pub fn choose(stretches: [Stretch]) -> Stretch {
+fn choose(stretches: [Stretch]) -> Stretch {
   require not stretches.is_empty()
   claim stretches.has(result)
   claim if result.is_in_gap { stretches.all(other => other.is_in_gap) }
