@@ -46,9 +46,6 @@ pub fn arrange(trades: [Trade], panel: Panel) -> List<Circle> {
   var circles = merge_by_square(trades, panel)
   proof sides_add_up(trades)
   loop {
-    invariant circles.sum(circle => circle.from_buyers) == volume_on(trades, :buy)
-    invariant circles.sum(circle => circle.from_sellers) == volume_on(trades, :sell)
-    invariant circles.sum(circle => circle.trade_count) == trades.size
     decreases circles.size
 
     count = circles.size

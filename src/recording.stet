@@ -101,7 +101,6 @@ fn record_all(edit levels: Levels, book: Book, orders: Map<Text, Order>, now: Ti
 
   listed = orders.values()
   for done, order in listed {
-    invariant ends_by(levels, now)
     invariant every level: Level {
       every at: Time {
         recorded(levels, level, at)

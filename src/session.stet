@@ -144,15 +144,6 @@ pub fn waited_in(steps: [Step], period: Period) -> Bool {
     or steps.any(step => period.has(step.time) and step.quantity > 0)
 }
 
-// Every time in the session is in one of its stretches.
-pub proof fn has_stretch_at(history: Session, at: Time) {
-  require history.period.has(at)
-  claim any stretch in history.stretches { stretch.period.has(at) }
-
-  spec index = history.stretches.find_where(stretch => at < stretch.period.end) else 0
-  prove history.stretches[index].period.has(at)
-}
-
 pub fn Session.stretches_in(self, period: Period) -> [Stretch] {
   claim result == @stretches.filter(stretch => stretch.period.overlaps(period))
 

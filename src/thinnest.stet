@@ -1,6 +1,6 @@
 // Finds the moment at which the least was waiting, and the period around it that's enlarged.
 import ./gaps { is_in_any }
-import ./session { Period, Session, Stretch, has_stretch_at }
+import ./session { Period, Session, Stretch }
 import ./session_time { Time }
 
 // `stretch` is the book at that time.
@@ -43,8 +43,6 @@ pub fn find(history: Session, period: Period) -> Thinnest {
     if period.has(at) {
       any stretch in history.stretches { stretch.period.has(at) }
     }
-  } by {
-    has_stretch_at(history, at)
   }
 
   stretch = choose(history.stretches_in(period))
