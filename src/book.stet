@@ -40,12 +40,22 @@ pub fn Book.new() -> Book {
 }
 
 pub fn Book.of(orders: Map<Text, Order>) -> Book {
+  claim fails == (orders.values().sum(order => order.quantity) > Int.max_value())
   claim if succeeds {
     every id: Text { result.orders.get(id) == orders.get(id) }
   }
 
   var book = Book.new()
-  for id, order in orders { book.put(id, order) }
+  for id, order in orders {
+    invariant book.total + _rest.entry_list().sum(entry => entry.value.quantity)
+      == orders.values().sum(one => one.quantity)
+    invariant every other: Text {
+      book.orders.get(other) == if _rest.has(other) { none } else { orders.get(other) }
+    }
+
+    book.put(id, order)
+  }
+
   book
 }
 

@@ -14,7 +14,8 @@ pub data Chart { panel: Panel, heat: Heat, circles: List<Circle> }
 // The circles add up to just the session's trades that are in the panel.
 pub spec fn Chart.has_trades_of(self, history: Session) -> Bool {
   shown = history.trades.filter(trade => {
-    @panel.period.has(trade.time) and @panel.prices.has(trade.traded.price)
+    @panel.period.start <= trade.time < @panel.period.end
+      and @panel.prices.low <= trade.traded.price <= @panel.prices.high
   })
 
   @circles.sum(circle => circle.from_buyers) == volume_on(shown, :buy)
@@ -27,7 +28,8 @@ pub fn Chart.new(history: Session, panel: Panel) -> Chart {
 
   trades = history.trades_in(panel.period).filter(trade => panel.prices.has(trade.traded.price))
   prove trades == history.trades.filter(trade => {
-    panel.period.has(trade.time) and panel.prices.has(trade.traded.price)
+    panel.period.start <= trade.time < panel.period.end
+      and panel.prices.low <= trade.traded.price <= panel.prices.high
   })
 
   Chart {

@@ -76,3 +76,12 @@ test "a bad log is refused with its line's number" {
 
   expect session_of("# Nothing happened.") fails BadLog { line_number: none, .. }
 }
+
+test "a snapshot whose total can't be counted is refused" {
+  snapshot = "snapshot 2\norder a buy 1 {Int.max_value()}\norder b sell 2 1"
+  expect session_of("1 09:00:00 {snapshot}") fails BadLog { line_number: some(3), .. }
+  expect session_of("1 09:00:00 snapshot 0\n2 09:00:00 {snapshot}") fails BadLog {
+    line_number: some(4),
+    ..,
+  }
+}

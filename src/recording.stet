@@ -22,6 +22,16 @@ pub spec fn order_after(orders: Map<Text, Order>, event: Event, id: Text) -> Ord
   }
 }
 
+// Whether more would wait after the event than an Int can count.
+pub spec fn is_too_much(book: Book, event: Event) -> Bool {
+  match event {
+    :add(id, order) | :change(id, order) =>
+      book.total - (book.orders.get(id)?.quantity else 0) + order.quantity > Int.max_value()
+    :cancel(_) | :fill(_, _) => false
+    :snapshot(listed) => listed.values().sum(order => order.quantity) > Int.max_value()
+  }
+}
+
 // No step is later than `now`, and from then on each level has what the book does.
 pub spec fn is_up_to_date(levels: Levels, book: Book, now: Time) -> Bool {
   ends_by(levels, now) and every level: Level {
@@ -50,6 +60,7 @@ pub spec fn agree_before(levels: Levels, others: Levels, time: Time) -> Bool {
 // Edits the book, and records what's left at each level that the event may have changed.
 pub fn apply_event(edit book: Book, edit levels: Levels, event: Event, now: Time) {
   proved require is_up_to_date(levels, book, now)
+  claim fails == is_too_much(old book, event)
   claim is_up_to_date(levels, book, now)
   claim agree_before(levels, old levels, now)
   claim if succeeds {

@@ -3,7 +3,7 @@ import ./book { Book, is_best }
 import ./event_log { Event, Message }
 import ./gaps { Tracker, is_in_any }
 import ./market { Order }
-import ./recording { Levels, agree_before, apply_event, is_up_to_date, order_after }
+import ./recording { Levels, agree_before, apply_event, is_too_much, is_up_to_date, order_after }
 import ./session {
   Conflict, ConflictKind, Period, Session, Stretch, Trade, are_in_time_order, covers, volume_of,
 }
@@ -35,6 +35,9 @@ pub type Replay {
   }
 
 pub fn Replay.new(first: Message) -> Replay {
+  claim fails
+    == (first.event is :snapshot(orders)
+      and orders.values().sum(order => order.quantity) > Int.max_value())
   claim if succeeds {
     result.start == first.time
       and result.tracker.time == first.time
@@ -78,6 +81,11 @@ pub fn Replay.new(first: Message) -> Replay {
 }
 
 pub fn Replay.apply(edit self, message: Message) {
+  claim fails
+    == (message.sequence <= old @tracker.sequence
+      or message.time < old @tracker.time
+      or is_too_much(old @book, message.event)
+      or old @volume + volume_of(trades_of(message)) > Int.max_value())
   claim @start == old @start and @starts_empty == old @starts_empty
   claim if succeeds {
     @tracker.time == message.time and @tracker.sequence == message.sequence

@@ -11,7 +11,9 @@ pub fn Period.length(self) -> Int { @end - @start }
 
 pub fn Period.has(self, time: Time) -> Bool { @start <= time < @end }
 
-pub fn Period.overlaps(self, other: Period) -> Bool { @start < other.end and other.start < @end }
+pub spec fn Period.overlaps(self, other: Period) -> Bool {
+  @start < other.end and other.start < @end
+}
 
 pub fn Period.text(self) -> Text {
   "{session_time.format(@start)} to {session_time.format(@end - 1)}"
