@@ -103,6 +103,8 @@ pub fn draw(history: Session, view: View = View {}) -> Text {
 }
 
 fn zoom_panel(history: Session, main: Panel, moment: Time) -> Panel {
+  proved require main.period.has(moment)
+
   period = thinnest.period_around(history, main.period, moment)
   prices = framing.prices_for(history, period, zoom_depth).overlap(main.prices) else main.prices
   Panel { width: zoom_width, height: zoom_height, period, prices }

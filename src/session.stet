@@ -151,6 +151,9 @@ pub fn Session.stretches_in(self, period: Period) -> [Stretch] {
 
   first = @stretches.partition_point(stretch => stretch.period.end <= period.start)
   end = @stretches.partition_point(stretch => stretch.period.start < period.end)
+
+  // Without this step, the proof needs a long search.
+  prove every i, stretch in @stretches { stretch.period.overlaps(period) == (first <= i < end) }
   @stretches[first..end]
 }
 

@@ -72,6 +72,7 @@ const min_enlargement = 8
 // A part of `whole` that has the moment in its middle, or as near as the ends allow.
 pub fn period_around(history: Session, whole: Period, moment: Time) -> Period {
   require whole.has(moment)
+  proved require whole.has(moment)
   claim result.has(moment) and whole.start <= result.start and result.end <= whole.end
 
   stretches = history.stretches_in(whole)
