@@ -5,13 +5,16 @@ SPEC.md is a brief, so these were decided here. The owner may want them otherwis
 - **Which log format?** None is given. The program reads a plain text one, which README.md describes.
 - **What is "thinnest"?** It's taken as the least quantity waiting, over both sides and all prices.
   The widest spread, or the thinner side alone, would sometimes pick another moment.
+- **Does a log that ends in a gap have a close?** It's taken to, if the replayed book ends empty,
+  though a lost order may still wait. Otherwise one loss during the close would make that the
+  thinnest moment.
 - **What if a message contradicts the book,** as a fill for more than waits does? Such moments are
   what the engineers look for, so it's marked and reported, and the replay goes on.
 - **What if a sequence number repeats, or a number or a time goes back?** The log is refused.
   Skipping the line could hide a trade, and applying it could count one twice.
 
 ## Rules that must always hold
-1. The quantity shown at a price is what my orders there add up to, and is never negative.
+1. The quantity shown at a price is what the orders there add up to, and is never negative.
 2. Prices are whole ticks. None is ever rounded or averaged.
 3. From a gap in the sequence numbers until the next full snapshot the chart is hatched, and
    nowhere else.

@@ -14,7 +14,7 @@ marker for its exact figures.
 
 `sample` makes up a ten-minute session. `draw` prints the picture unless it's given `-o`, and lists
 gaps and conflicts on standard error. It exits with 1 for a bad log, 2 for a bad option or a file
-that it can't read, and 3 if it can't write. Ten million messages take about 5 seconds and 800 MB.
+that it can't read, and 3 if it can't write. Ten million messages take 5 to 8 seconds and 800 MB.
 
 ## The log
 It's text for one instrument, with a message on each line. Blank lines, and lines that begin with
@@ -34,19 +34,39 @@ and may be negative. QUANTITY is a whole number from 1 up. The total that waits,
 trades, each have to be below 2^63.
 
 ## What's proved
-- The book's quantity at each price is the sum of its orders there, and is never negative. A fill
-  takes its quantity from its own order, or all that's left, and changes no other order.
-- Merging two circles adds their volumes exactly. A chart's circles add up to exactly the volume, on
-  each side, and the number of the trades that they were made from.
-- The times that count as a gap are just those from the last message before a loss to the next
-  snapshot, or to the end if there's none.
-- A quantity that waited for a period adds to each time slice just that quantity multiplied by its
-  time in the slice. A cell whose average is above zero is never given the empty shade.
-- The moment that's chosen is in a gap only if all are. Among the moments that aren't marked as a
-  gap, the opening or the close, none has less waiting. The enlarged period includes it.
+The proofs start from the messages, once they've been read from the log's lines, and stop at the
+figures that are handed to the drawing code.
+- **The book.** Each message changes the orders as the table above and NOTES.md say, and no others.
+  The quantity at each price is the sum of its orders, and is never negative. The best prices are
+  the highest at which a buy order waits, and the lowest at which a sell order does.
+- **The history.** From each message's time until the next, the recorded quantity at each price, the
+  total and the best prices are the book's. A later message changes nothing that's earlier. The
+  recorded trades are just the fills.
+- **Refusals.** The replay refuses a message just when its number doesn't rise, its time goes back,
+  or the total that waits or trades would pass 2^63 - 1.
+- **Gaps.** The times that count as a gap are just those from the last message before a loss to the
+  next snapshot, or to the end if there's none. A log that joins late without a snapshot starts in
+  one. A moment is marked as in a gap just when it is.
+- **The thinnest moment.** It's the one that NOTES.md describes, between `--from` and `--to`,
+  including which moments are the opening and the close, and that the first of a tie wins. It's in a
+  gap only if the whole view is. The enlarged period includes it.
+- **Circles.** Merging two adds their volumes exactly. In each chart they add up to exactly the
+  volume, on each side, and the number of the trades in view. For any log that's accepted, merging
+  finishes and no sum in it overflows.
+- **Shades, in part.** A quantity that waited for a period adds to each time slice just that quantity
+  multiplied by its time in the slice. A cell whose average is above zero is never given the empty
+  shade. Passing the history to that step, and averaging the cells, are only tested.
 
-Prices are whole numbers by their type. The rest is only tested: reading the log, recording the
-book's history and marking its moments, the best prices, adding up and averaging the cells, choosing
-what's in view, keeping circles apart, and all the drawing. The history and the cells are compared
-with a plain model, and test/large.py checks the SVG's volumes, hatching and thinnest moment against
-a second replay of a million messages.
+Prices are whole numbers by their type. Apart from the merging, the proofs are about calls that
+return: other arithmetic and indexes are checked at run time, and a failure there stops the program.
+
+## What's only tested
+Reading the lines and options, finding conflicts, counting lost messages, choosing which prices are
+in view and how long the enlarged period is, the top of the shades, keeping circles apart, and all
+the drawing.
+- src/drawn.tests reads the SVG back, and measures it against a plain model of the log: the axes,
+  cells, legend, best prices, total, hatching, circles, dashed line, frame, bars and captions. It
+  uses generated logs of up to 25 messages, at several scales of time, price and quantity. It takes
+  each chart's range and the list of conflicts from the program, and doesn't render the picture.
+- test/large.py checks the SVG's volumes, hatching and thinnest moment against a second replay of a
+  million messages.
