@@ -11,3 +11,9 @@ code=0
 "$PROGRAM" draw log -o log 2> err || code=$?
 test "$code" = 2
 grep -q 'the log itself' err
+
+cp log kept
+code=0
+"$PROGRAM" draw - -o log < log 2> err || code=$?
+cmp log kept
+test "$code" = 2
