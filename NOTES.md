@@ -46,4 +46,6 @@ SPEC.md is a brief, so these were decided here. The owner may want them otherwis
 - Both charts share one scale of shades, whose top is the 99th percentile of the cells that aren't
   empty. Each chart sizes its circles by its own largest, and none is under 3 pixels in radius.
 - A merged circle sits at the time and price of one of its trades, and is divided by the side filled.
+- `-o` is refused if it's the log's own file, under any name, even one redirected to standard input.
+  A log that comes through a pipe can't be recognized, so `cat log | depth draw - -o log` replaces it.
 - Warnings cover the whole log, whatever part is drawn, and don't change the exit code.

@@ -82,10 +82,15 @@ fn write(out: cli.File?, text: Str) {
 }
 
 fn refuse_to_replace_log(log: cli.FileOrDash, out: cli.File?) {
-  (some(log_path), some(out_path)) = (log.path(), out?.path()) else return
-  is_same = io.is_same_file(log_path, out_path) catch e { fail bad_request("{e}") }
+  out_path = out?.path() else return
+  log_path: Path = log.path() else "/dev/stdin"
+  stats = (io.stat(log_path), io.stat(out_path)) catch e { fail bad_request("{e}") }
 
-  if is_same { fail bad_request("--out is the log itself") }
+  // Both may be one terminal or socket, which writing doesn't harm.
+  (some(source), some(target)) = stats else return
+  if source.kind == :file and source.is_same_file(target) {
+    fail bad_request("--out is the log itself")
+  }
 }
 
 fn warn(message: Str) { io.print_error("depth: warning: {message}") }

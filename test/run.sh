@@ -5,6 +5,8 @@ set -eu
 printf '1 09:30:00 add a buy 100 50\n2 09:30:01 fill a buy 100 20\n' > log
 "$PROGRAM" draw log -o saved.svg
 "$PROGRAM" draw - < log | cmp - saved.svg
+cat log | "$PROGRAM" draw - -o piped.svg
+cmp piped.svg saved.svg
 grep -q '^<svg ' saved.svg
 
 code=0
