@@ -19,3 +19,8 @@ code=0
 "$PROGRAM" draw - -o log < log 2> err || code=$?
 cmp log kept
 test "$code" = 2
+
+ln -s loop loop
+code=0
+"$PROGRAM" draw log -o loop 2> err || code=$?
+test "$code" = 3
