@@ -20,7 +20,18 @@ code=0
 cmp log kept
 test "$code" = 2
 
+expect_exit() {
+  wanted=$1 code=0
+  shift
+  "$PROGRAM" "$@" < log 2> err || code=$?
+  test "$code" = "$wanted" || { echo "$*: exited with $code, and not $wanted"; exit 1; }
+}
+
+# Whatever is wrong with a path, the exit code says whether it was the log's or the picture's.
 ln -s loop loop
-code=0
-"$PROGRAM" draw log -o loop 2> err || code=$?
-test "$code" = 3
+for bad in missing/file log/file . loop loop/file "$(printf '%0300d' 0)"; do
+  expect_exit 2 draw "$bad"
+  expect_exit 2 draw "$bad" -o saved.svg
+  expect_exit 3 draw log -o "$bad"
+  expect_exit 3 draw - -o "$bad"
+done
