@@ -44,6 +44,8 @@ type Failure { fault: Fault, message: Text }
 
 fn bad_request(message: Str) -> Failure { Failure { fault: :bad_request, message } }
 
+fn output_lost(message: Str) -> Failure { Failure { fault: :output_lost, message } }
+
 fn parse_time(option: Str, text: Text?) -> Time? {
   given = try text
   session_time.parse(given) else fail bad_request("{option} needs a time such as 09:36:20.5")
@@ -76,18 +78,17 @@ fn read_session(log: cli.FileOrDash) -> Session {
 }
 
 fn write(out: cli.File?, text: Str) {
-  io.save_or_print(out?.path(), add => add(text)) catch e {
-    fail Failure { fault: :output_lost, message: "{e}" }
-  }
+  io.save_or_print(out?.path(), add => add(text)) catch e { fail output_lost("{e}") }
 }
 
 fn refuse_to_replace_log(log: cli.FileOrDash, out: cli.File?) {
   out_path = out?.path() else return
   log_path: Path = log.path() else "/dev/stdin"
-  stats = (io.stat(log_path), io.stat(out_path)) catch e { fail bad_request("{e}") }
+  log_stat = io.stat(log_path) catch e { fail bad_request("{e}") }
+  out_stat = io.stat(out_path) catch e { fail output_lost("{e}") }
 
   // Both may be one terminal or socket, which writing doesn't harm.
-  (some(source), some(target)) = stats else return
+  (some(source), some(target)) = (log_stat, out_stat) else return
   if source.kind == :file and source.is_same_file(target) {
     fail bad_request("--out is the log itself")
   }
@@ -110,7 +111,7 @@ fn draw(log: cli.FileOrDash, options: Draw) {
 
 fn print_sample(options: Sample) {
   io.with_stdout(add => sample.write(options.messages, options.seed, text => add(text))) catch e {
-    fail Failure { fault: :output_lost, message: "{e}" }
+    fail output_lost("{e}")
   }
 }
 
