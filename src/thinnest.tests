@@ -39,6 +39,16 @@ test "a log that joins late has no opening, since its book didn't start empty" {
   expect thinnest_second(joined) == 3
 }
 
+test "a collapse before a gap isn't the close, since the lost messages may have refilled the book" {
+  collapse = ["add a buy 1 90", resize(80), resize(90), resize(2), resize(2)]
+  expect thinnest_second(collapse + ["", each("cancel a", "snapshot 0")]) == 4
+}
+
+test "a thin book after a gap isn't the opening, since it may have been full in between" {
+  recovery = "snapshot 1\norder a buy 1 2"
+  expect thinnest_second(["snapshot 0", "", recovery, resize(90), resize(80), resize(90)]) == 3
+}
+
 test "with nothing better, the opening or a gap is chosen" {
   expect thinnest_second(["add a buy 1 10", resize(20), resize(30)]) == 1
   expect thinnest_second(["", "add a buy 1 10", resize(5), resize(30)]) == 3
