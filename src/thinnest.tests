@@ -77,3 +77,42 @@ test "in a busy session, the enlarged period has about 300 changes on each side"
   history = session_of(log)
   expect period_around(history, history.period, 5000) == Period { start: 4699, end: 5301 }
 }
+
+type Total = Int where 0 <= it <= 3
+type Delivery = as_change | as_snapshot | lost
+
+// A message that leaves this much waiting.
+data Report { total: Total, delivery: Delivery }
+
+fn Report.event(self) -> Text {
+  if @delivery == :as_snapshot {
+    if @total == 0 { "snapshot 0" } else { "snapshot 1\norder a buy 1 {@total}" }
+  } else {
+    if @total == 0 { "cancel a" } else { resize(@total) }
+  }
+}
+
+test "losing messages neither hides a thin moment outside the gaps nor makes one up" (
+  reports: List<Report>,
+  last: Report,
+) {
+  var sent = "", received = ""
+  for index, report in reports + [last] {
+    line = "{index + 1} {session_time.format(index)} {report.event()}\n"
+
+    // A log that begins with a snapshot is whole, and its session starts there.
+    if received.is_empty() and report.delivery == :as_snapshot { sent.clear() }
+    sent.add(line)
+
+    // Nothing would show that the last message was lost.
+    if report.delivery != :lost or index == reports.size { received.add(line) }
+  }
+
+  (truth, history) = (session_of(sent), session_of(received))
+  found = find(history, history.period)
+  for real in truth.stretches_in(history.period) {
+    if history.gaps.any(gap => gap.start <= real.period.start < gap.end) { continue }
+    if real.period.has(found.time) { expect found.stretch.waiting == real.waiting }
+    if not real.is_opening_or_close { expect found.stretch.waiting <= real.waiting }
+  }
+}
