@@ -5,9 +5,9 @@ SPEC.md is a brief, so these were decided here. The owner may want them otherwis
 - **Which log format?** None is given. The program reads a plain text one, which README.md describes.
 - **What is "thinnest"?** It's taken as the least quantity waiting, over both sides and all prices.
   The widest spread, or the thinner side alone, would sometimes pick another moment.
-- **Does a log that ends in a gap have a close?** It's taken to, if the replayed book ends empty,
-  though a lost order may still wait. Otherwise one loss during the close would make that the
-  thinnest moment.
+- **Can the opening or the close reach across a gap?** They can't, since the book may have filled or
+  emptied unseen. So after a loss during the real opening or close, the thin book next to that gap
+  can be the thinnest moment. Otherwise a collapse just before a loss could be skipped.
 - **What if a message contradicts the book,** as a fill for more than waits does? Such moments are
   what the engineers look for, so it's marked and reported, and the replay goes on.
 - **What if a sequence number repeats, or a number or a time goes back?** The log is refused.
@@ -38,7 +38,8 @@ SPEC.md is a brief, so these were decided here. The owner may want them otherwis
   The book after the last message lasts one nanosecond.
 - The thinnest moment is looked for between `--from` and `--to`, and the first of a tie wins. It skips
   gaps, the opening (while a book that started empty has only grown) and the close (while one that
-  ends empty only shrinks), unless there's nothing else. A log that starts in a gap has no opening.
+  ends empty only shrinks), unless there's nothing else. The opening ends at the first gap, and the
+  close starts after the last, so a log that starts or ends in a gap has no opening or no close.
 - The prices shown take in every trade, the usual best prices and the orders near them. A caption
   says when orders or trades are out of view. The enlarged view stays within the main chart's prices.
 - If there are too many ticks for rows of 4 pixels, a row adds up several, and the caption says so.

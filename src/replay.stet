@@ -194,18 +194,21 @@ fn stretch_of(book: Book, period: Period, is_in_gap: Bool) -> Stretch {
   }
 }
 
-// Whether the total waiting never falls, from the first stretch to the one at `last`.
+// Whether the total waiting is known never to fall, from the first stretch to the one at `last`.
+// In a gap it may have done anything.
 spec fn only_grows(stretches: [Stretch], last: Int) -> Bool {
-  every i in 1..stretches.size {
-    if i <= last { stretches[i - 1].waiting <= stretches[i].waiting }
-  }
+  (every i, stretch in stretches { i > last or not stretch.is_in_gap })
+    and every i in 1..stretches.size {
+      if i <= last { stretches[i - 1].waiting <= stretches[i].waiting }
+    }
 }
 
-// Whether it never rises, from the stretch at `first` on.
+// Whether it's known never to rise, from the stretch at `first` on.
 spec fn only_shrinks(stretches: [Stretch], first: Int) -> Bool {
-  every i in 1..stretches.size {
-    if i > first { stretches[i - 1].waiting >= stretches[i].waiting }
-  }
+  (every i, stretch in stretches { i < first or not stretch.is_in_gap })
+    and every i in 1..stretches.size {
+      if i > first { stretches[i - 1].waiting >= stretches[i].waiting }
+    }
 }
 
 fn mark_opening(edit stretches: [Stretch]) {
@@ -217,6 +220,7 @@ fn mark_opening(edit stretches: [Stretch]) {
   }
 
   for index in 0..stretches.size {
+    if stretches[index].is_in_gap { return }
     if index > 0 and stretches[index].waiting < stretches[index - 1].waiting { return }
     stretches[index].is_opening_or_close = true
   }
@@ -231,6 +235,7 @@ fn mark_close(edit stretches: [Stretch]) {
   }
 
   for index in reverse 0..stretches.size {
+    if stretches[index].is_in_gap { return }
     if index + 1 < stretches.size and stretches[index].waiting < stretches[index + 1].waiting {
       return
     }

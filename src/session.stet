@@ -30,7 +30,7 @@ pub data Stretch {
   best_sell: Price?,
   is_in_gap: Bool = false,
   // The book started empty and has only grown so far, or it only shrinks from here until it's
-  // empty.
+  // empty. Neither reaches into a gap or across one.
   is_opening_or_close: Bool = false,
 }
 

@@ -96,20 +96,22 @@ pub fn states_in(states: [State], start: Int, end: Int) -> List<State> {
     .filter(state => state.start < state.end)
 }
 
+fn are_trusted(states: [State]) -> Bool { states.all(state => not state.is_doubtful) }
+
 // The rule in NOTES.md for the thinnest moment, which is the start of the state that's returned.
 pub fn thinnest_in(states: [State], start: Int, end: Int) -> State {
   totals = states.map(state => state.total())
   var usual = List<State>()
   for index, state in states {
-    is_opening = totals[..index + 1].is_sorted()
-    is_close = totals.last() == 0 and totals[index..].reversed().is_sorted()
+    is_opening = totals[..index + 1].is_sorted() and are_trusted(states[..index + 1])
+    is_close =
+      totals.last() == 0 and totals[index..].reversed().is_sorted() and are_trusted(states[index..])
     if not is_opening and not is_close { usual.push(state) }
   }
 
   choices = [
     usual.filter(state => not state.is_doubtful),
     states.filter(state => not state.is_doubtful),
-    usual,
     copy states,
   ]
   for choice in choices {
