@@ -27,6 +27,16 @@ test "the enlarged view has the thinnest moment's trades and book, and not the o
   expect part(svg, "ladder").contains(">30 to sell at 12<")
 }
 
+test "the enlarged view shows what's left when the nearest orders are briefly pulled" {
+  var log = "1 09:00:00 snapshot 30\n"
+  for n in 0..30 { log.add("order {n} buy {1000 - n} 5\n") }
+  for n in 0..12 { log.add("{2 + n} 09:05:00 cancel {n}\n") }
+  for n in 0..12 { log.add("{14 + n} 09:05:00.2 add {n} buy {1000 - n} 5\n") }
+  svg = draw(session_of(log + "26 09:10:00 change 0 buy 1000 5"))
+  expect svg.contains(">09:05:00 · 90 waiting · best buy 988 ·")
+  for price in 985..=988 { expect part(svg, "ladder").contains(">5 to buy at {price}<") }
+}
+
 test "any log can be drawn" (lines: List<Line>) {
   svg = draw(session_of(log_of(lines)))
   expect not svg.contains("NaN") and not svg.contains("inf")
