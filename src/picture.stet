@@ -50,6 +50,16 @@ pub fn lay_out(history: Session, view: View) -> Layout {
   }
 
   claim if succeeds { result.zoom.panel.period.has(result.moment.time) }
+
+  // Enlarging never crops out a best price of the very moment that it's there to show.
+  claim if succeeds {
+    every best in [result.moment.stretch.best_buy, result.moment.stretch.best_sell] {
+      if best is some(price) and result.main.panel.prices.has(price) {
+        result.zoom.panel.prices.has(price)
+      }
+    }
+  }
+
   claim if succeeds {
     result.main.has_trades_of(history) and result.zoom.has_trades_of(history)
   }
