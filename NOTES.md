@@ -41,7 +41,8 @@ SPEC.md is a brief, so these were decided here. The owner may want them otherwis
   ends empty only shrinks), unless there's nothing else. The opening ends at the first gap, and the
   close starts after the last, so a log that starts or ends in a gap has no opening or no close.
 - The prices shown take in every trade, the usual best prices and the orders near them. A caption
-  says when orders or trades are out of view. The enlarged view stays within the main chart's prices.
+  says when orders or trades are out of view. The enlarged view stays within the main chart's prices,
+  and of those it also takes in the thinnest moment's best prices and the orders near them.
 - If there are too many ticks for rows of 4 pixels, a row adds up several, and the caption says so.
   The top row has what's left over, and stands out above the chart if it would be under 4 pixels.
 - Both charts share one scale of shades, whose top is the 99th percentile of the cells that aren't

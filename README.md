@@ -49,7 +49,8 @@ figures that are handed to the drawing code.
   one. A moment is marked as in a gap just when it is.
 - **The thinnest moment.** It's the one that NOTES.md describes, between `--from` and `--to`,
   including which moments are the opening and the close, and that the first of a tie wins. It's in a
-  gap only if the whole view is. The enlarged period includes it.
+  gap only if the whole view is. The enlarged period includes it, and the enlarged prices include
+  each of its best prices that the main chart's do.
 - **Circles.** Merging two adds their volumes exactly. In each chart they add up to exactly the
   volume, on each side, and the number of the trades in view. For any log that's accepted, merging
   finishes and no sum in it overflows.
@@ -61,9 +62,9 @@ Prices are whole numbers by their type. Apart from the merging, the proofs are a
 return: other arithmetic and indexes are checked at run time, and a failure there stops the program.
 
 ## What's only tested
-Reading the lines and options, finding conflicts, counting lost messages, choosing which prices are
-in view and how long the enlarged period is, the top of the shades, keeping circles apart, and all
-the drawing.
+Reading the lines and options, finding conflicts, counting lost messages, choosing which other prices
+are in view and how long the enlarged period is, the top of the shades, keeping circles apart, and
+all the drawing.
 - src/drawn.tests reads the SVG back, and measures it against a plain model of the log: the axes,
   cells, legend, best prices, total, hatching, circles, dashed line, frame, bars and captions. It
   uses generated logs of up to 25 messages, at several scales of time, price and quantity. It takes

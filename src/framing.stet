@@ -29,18 +29,29 @@ pub fn View.prices(self, automatic: PriceRange) -> PriceRange {
   PriceRange { low, high: @high else max(automatic.high, low) }
 }
 
+type Distance = Int where it >= 1
+
 const wide_jump_ticks = 50
 
-// The range that has every trade, the usual best prices and the orders that wait near them. An
-// order that's parked far from the market is left out, or it would flatten all the rest.
-pub fn prices_for(history: Session, period: Period, depth: Int) -> PriceRange {
+// The range that has the `wanted` prices, every trade, the usual best prices and the orders that
+// wait near them. An order that's parked far from the market is left out, or it would flatten the
+// rest.
+pub fn prices_for(
+  history: Session,
+  period: Period,
+  depth: Int,
+  wanted: [Price] = [],
+) -> PriceRange {
+  claim every price in wanted { result.has(price) }
+
   var action = history.trades_in(period).map(trade => Int(trade.traded.price))
   for side in Side.all { action.append(usual_best_prices(history, period, side)) }
+  action.append(wanted.map(price => Int(price)))
 
   low = action.min() else return PriceRange { low: 0, high: 0 }  // Nothing waited or traded.
-  high = action.max() else low
+  high = action.max() else panic("there's a lowest price")
 
-  var below = Set<Int>(), above = Set<Int>()
+  var below = Set<Distance>(), above = Set<Distance>()
   for level, steps in history.levels {
     if not waited_in(steps, period) { continue }
     if level.price < low { below.add(low - level.price) }
@@ -56,7 +67,9 @@ pub fn prices_for(history: Session, period: Period, depth: Int) -> PriceRange {
 
 // How far to look beyond the action, given how far from it orders waited. It takes in those within
 // half the action's span, and the nearest `depth` in any case, up to the first wide jump.
-fn margin(distances: Set<Int>, action_span: Int, depth: Int) -> Int {
+fn margin(distances: Set<Distance>, action_span: Int, depth: Int) -> Int {
+  claim result >= 0
+
   var reach = 0
   for count, distance in distances.keys().sorted() {
     is_wide_jump = distance - reach > max(action_span + reach, wide_jump_ticks)

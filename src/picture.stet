@@ -69,7 +69,7 @@ pub fn lay_out(history: Session, view: View) -> Layout {
   main = Chart(history, Panel { width, height: main_height, period, prices })
 
   moment = thinnest.find(history, period)
-  zoom = Chart(history, zoom_panel(history, main.panel, moment.time))
+  zoom = Chart(history, zoom_panel(history, main.panel, moment))
   Layout { main, zoom, moment }
 }
 
@@ -112,11 +112,16 @@ pub fn draw(history: Session, view: View = View {}) -> Text {
   svg.xml()
 }
 
-fn zoom_panel(history: Session, main: Panel, moment: Time) -> Panel {
-  proved require main.period.has(moment)
+fn zoom_panel(history: Session, main: Panel, moment: Thinnest) -> Panel {
+  proved require main.period.has(moment.time)
 
-  period = thinnest.period_around(history, main.period, moment)
-  prices = framing.prices_for(history, period, zoom_depth).overlap(main.prices) else main.prices
+  period = thinnest.period_around(history, main.period, moment.time)
+
+  // A thin moment is often too brief for its best prices to count among the usual ones.
+  best = [moment.stretch.best_buy, moment.stretch.best_sell]
+  wanted = best.filter_map(price => price).filter(price => main.prices.has(price))
+  near = framing.prices_for(history, period, zoom_depth, wanted)
+  prices = near.overlap(main.prices) else main.prices
   Panel { width: zoom_width, height: zoom_height, period, prices }
 }
 
