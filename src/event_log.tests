@@ -69,3 +69,15 @@ test "a comment that isn't UTF-8 is skipped, though such a message is refused" {
   expect parser.read_line(concat(["# Soci", latin_1_e_acute])) is none
   expect parser.read_line(concat(["1 09:00:00 cancel ", latin_1_e_acute])) fails :not_utf8
 }
+
+test "a comment changes nothing, whatever it holds and wherever it is" (remark: List<u8>) {
+  comment = concat([each("#", " \t#"), remark.filter(byte => byte != '\n')])
+  log = "1 09:00:00 snapshot 2\norder a buy 1 1\norder b sell 2 1\n2 09:00:01 cancel a"
+  var parser = Parser.new(), messages = List<Message>()
+  for line in log.lines() {
+    expect parser.read_line(comment) is none
+    if parser.read_line(line) is some(message) { messages.push(message) }
+  }
+
+  expect messages == read_all(log)
+}
