@@ -36,10 +36,11 @@ pub fn Parser.new() -> Parser { Parser { snapshot: none } }
 
 // Returns the message that this line completes, if it completes one.
 pub fn Parser.read_line(edit self, line: [u8]) -> Message? {
+  first_word = try line.words().first()
+  if first_word.starts_with("#") { return none }
+
   text = line.utf8() else fail Problem.not_utf8
   words = text.words().list()
-  if words.is_empty() or words[0].starts_with("#") { return none }
-
   if words[0] == "order" {
     @add_to_snapshot(words[1..])
     return @take_full_snapshot()
