@@ -1,5 +1,5 @@
 import ./log_reader { BadLog, LogReader }
-import ./market { Price }
+import ./market { Price, PriceRange }
 import ./test_logs { Line, log_of, session_of }
 
 // The part of the picture from one group's start to the next's.
@@ -35,6 +35,14 @@ test "the enlarged view shows what's left when the nearest orders are briefly pu
   svg = draw(session_of(log + "26 09:10:00 change 0 buy 1000 5"))
   expect svg.contains(">09:05:00 · 90 waiting · best buy 988 ·")
   for price in 985..=988 { expect part(svg, "ladder").contains(">5 to buy at {price}<") }
+}
+
+test "the enlarged view of a deep book has fewer prices than the main chart" {
+  var log = "1 09:00:00 snapshot 50\n"
+  for n in 0..50 { log.add("order {n} buy {1000 - n} 5\n") }
+  layout = lay_out(session_of(log + "2 09:10:00 change 0 buy 1000 6"), View {})
+  expect layout.main.panel.prices == PriceRange { low: 979, high: 1001 }
+  expect layout.zoom.panel.prices == PriceRange { low: 991, high: 1001 }
 }
 
 test "any log can be drawn" (lines: List<Line>) {
