@@ -5,6 +5,14 @@ SPEC.md is a brief, so these were decided here. The owner may want them otherwis
 - **Which log format?** None is given. The program reads a plain text one, which README.md describes.
 - **What is "thinnest"?** It's taken as the least quantity waiting, over both sides and all prices.
   The widest spread, or the thinner side alone, would sometimes pick another moment.
+- **When does the opening end?** It's taken to end when the total first falls. So in a log that
+  starts empty, one early cancel usually makes the next moment the thinnest, ahead of a later
+  collapse, until `--from` skips it. It could last until the first trade, or a set share of the peak.
+- **Should the main chart widen for the thinnest moment?** It doesn't, so that one brief moment can't
+  flatten the session. If all the orders in its range are briefly pulled, the book at the dashed line
+  is blank until `--low` and `--high` reach those that are left. The caption gives their best prices.
+- **Is a last line with no line break whole?** It's taken to be, so a log that was cut off inside a
+  quantity is drawn with the shorter number. Refusing it would refuse some handwritten logs too.
 - **Can the opening or the close reach across a gap?** They can't, since the book may have filled or
   emptied unseen. So after a loss during the real opening or close, the thin book next to that gap
   can be the thinnest moment. Otherwise a collapse just before a loss could be skipped.

@@ -14,7 +14,8 @@ marker for its exact figures.
 
 `sample` makes up a ten-minute session. `draw` prints the picture unless it's given `-o`, and lists
 gaps and conflicts on standard error. It exits with 1 for a bad log, 2 for a bad option or a file
-that it can't read, and 3 if it can't write. Ten million messages take 5 to 8 seconds and 800 MB.
+that it can't read, 3 if it can't write, and 141 if its reader closes the pipe. Ten million messages
+take 5 to 8 seconds and 800 MB.
 
 ## The log
 It's text for one instrument, with a message on each line. Blank lines, and lines that begin with
@@ -62,9 +63,10 @@ Prices are whole numbers by their type. Apart from the merging, the proofs are a
 return: other arithmetic and indexes are checked at run time, and a failure there stops the program.
 
 ## What's only tested
-Reading the lines and options, finding conflicts, counting lost messages, choosing which other prices
-are in view and how long the enlarged period is, the top of the shades, keeping circles apart, and
-all the drawing.
+Reading the lines and options, passing each message to the replay, refusing to replace the log,
+finding conflicts, counting lost messages, keeping a gap that took no time, choosing which other
+prices are in view and how long the enlarged period is, the top of the shades, placing circles and
+keeping them apart, and all the drawing.
 - src/drawn.tests reads the SVG back, and measures it against a plain model of the log: the axes,
   cells, legend, best prices, total, hatching, circles, dashed line, frame, bars and captions. It
   uses generated logs of up to 25 messages, at several scales of time, price and quantity. It takes
