@@ -1,5 +1,5 @@
 // These tests run the real main on a simulated machine.
-import server/scenarios { CommandResult, check_all_or_nothing, read_file, run_command }
+import server/scenarios { CommandResult, check_all_or_nothing, read_file, run_command, write_file }
 
 const log = """
   1 09:30:00 add b1 buy 100 50
@@ -67,6 +67,66 @@ test "options narrow the view, and the book still has what came before" with sce
     expect svg.contains(">09:30:05 to 09:30:06 · 30 traded in 1 trade ·")
     expect svg.contains(">09:30:05 · 60 waiting · best buy 100 · best sell 102<")
     expect svg.contains("· 1 trade out of view · more orders wait at prices out of view<")
+  })
+}
+
+// The picture that's saved for a log, which has to be drawn without a word.
+fn quietly_drawn(text: Str) -> Text {
+  write_file("s.log", text)
+  expect run_command("draw s.log -o s.svg") == CommandResult {}
+  read_file("s.svg") else panic("the picture was saved")
+}
+
+// It starts empty, and `first` is canceled while it fills. It usually has 1,000.
+fn filling_log(first: Int) -> Text {
+  """
+    1 09:30:00 add a buy 100 {first}
+    2 09:30:01 add b sell 102 80
+    3 09:30:02 cancel a
+    4 09:30:03 add c buy 100 920
+    5 09:35:00 fill c buy 100 720
+    6 09:35:05 add d buy 99 720
+
+    """
+}
+
+test "an early cancel doesn't end the opening, below half the usual total" with scenarios {
+  with_tool(() => {
+    last = "7 09:40:00 add e sell 103 10\n"
+    expect quietly_drawn(filling_log(50) + last).contains(">09:35:00 · 280 waiting ·")
+    expect quietly_drawn(filling_log(419) + last).contains(">09:35:00 · 280 waiting ·")
+    expect quietly_drawn(filling_log(420) + last).contains(">09:30:02 · 80 waiting ·")
+  })
+}
+
+test "a brief, huge order doesn't move the usual total" with scenarios {
+  with_tool(() => {
+    rest = """
+      7 09:38:00 add x buy 98 1000000
+      8 09:38:01 cancel x
+      9 09:40:00 add e sell 103 10
+
+      """
+    expect quietly_drawn(filling_log(50) + rest).contains(">09:35:00 · 280 waiting ·")
+  })
+}
+
+test "a small late order doesn't put off the close" with scenarios {
+  with_tool(() => {
+    svg = quietly_drawn("""
+      1 09:30:00 snapshot 2
+      order a buy 100 500
+      order b sell 102 500
+      2 09:35:00 fill a buy 100 400
+      3 09:35:05 add c buy 99 400
+      4 09:40:00 cancel b
+      5 09:40:01 cancel c
+      6 09:40:02 add d sell 103 20
+      7 09:40:03 cancel a
+      8 09:40:04 cancel d
+
+      """)
+    expect svg.contains(">09:35:00 · 600 waiting ·")
   })
 }
 
