@@ -98,19 +98,42 @@ pub fn states_in(states: [State], start: Int, end: Int) -> List<State> {
 
 fn are_trusted(states: [State]) -> Bool { states.all(state => not state.is_doubtful) }
 
+// The least total that the book is at or below for at least half of the time outside gaps.
+fn usual_total_in(states: [State]) -> Int? {
+  trusted = states.filter(state => not state.is_doubtful)
+  whole = trusted.sum(state => state.end - state.start)
+  trusted.map(state => state.total()).sorted().first_where(total => {
+    2 * trusted.filter(state => state.total() <= total).sum(state => state.end - state.start)
+      >= whole
+  })
+}
+
+// Whether no total is followed by a lower one, unless it's under half the usual total.
+fn never_falls_once_full(totals: [Int], usual: Int) -> Bool {
+  for index in 1..totals.size {
+    if totals[index] < totals[index - 1] and 2 * i128(totals[index - 1]) >= usual { return false }
+  }
+
+  true
+}
+
 // The rule in NOTES.md for the thinnest moment, which is the start of the state that's returned.
 pub fn thinnest_in(states: [State], start: Int, end: Int) -> State {
   totals = states.map(state => state.total())
-  var usual = List<State>()
-  for index, state in states {
-    is_opening = totals[..index + 1].is_sorted() and are_trusted(states[..index + 1])
-    is_close =
-      totals.last() == 0 and totals[index..].reversed().is_sorted() and are_trusted(states[index..])
-    if not is_opening and not is_close { usual.push(state) }
+  var between = List<State>()
+  if usual_total_in(states) is some(usual) {
+    for index, state in states {
+      is_opening =
+        never_falls_once_full(totals[..index + 1], usual) and are_trusted(states[..index + 1])
+      is_close = totals.last() == 0
+        and never_falls_once_full(totals[index..].reversed(), usual)
+        and are_trusted(states[index..])
+      if not is_opening and not is_close { between.push(state) }
+    }
   }
 
   choices = [
-    usual.filter(state => not state.is_doubtful),
+    between.filter(state => not state.is_doubtful),
     states.filter(state => not state.is_doubtful),
     copy states,
   ]

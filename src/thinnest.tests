@@ -1,5 +1,7 @@
+import ./market { Order }
 import ./session_time { second }
 import ./test_logs { session_of }
+import ./test_scenes { State, thinnest_in }
 
 // The second at which the book was thinnest. Message n comes at second n, and a blank one is lost.
 fn thinnest_second(events: [Str]) -> Int {
@@ -89,6 +91,61 @@ fn Report.event(self) -> Text {
     if @total == 0 { "snapshot 0" } else { "snapshot 1\norder a buy 1 {@total}" }
   } else {
     if @total == 0 { "cancel a" } else { resize(@total) }
+  }
+}
+
+type Sparse = Int where 0 <= it < 50
+type Collapsed = Int where 0 <= it < 100
+
+test "however a book wavers as it fills and empties, the collapse in between is enlarged" (
+  filling: List<Sparse>,
+  collapsed: Collapsed,
+  emptying: List<Sparse>,
+) {
+  // The book has 100 for most of the time, and each other total for a nanosecond.
+  before = filling.map(total => Int(total)) + [100]
+  totals = before + [Int(collapsed), 100] + emptying.map(total => Int(total)) + [0]
+  var log = "", time = 0
+  for index, total in totals {
+    event = if total == 0 { "snapshot 0" } else { resize(total) }
+    log.add("{index + 1} {session_time.format(time)} {event}\n")
+    time += if total == 100 { second } else { 1 }
+  }
+
+  history = session_of(log)
+  expect find(history, history.period).stretch == history.stretches[before.size]
+}
+
+// A snapshot each nanosecond. A message is lost after the one at `gap_at`, unless that's the last.
+fn check_against_model(totals: [Int], gap_at: Int) {
+  var log = "", states = List<State>()
+  for time, total in totals {
+    sequence = if time > gap_at { time + 2 } else { time + 1 }
+    log.add(
+      "{sequence} {session_time.format(time)} {Report { total, delivery: :as_snapshot }.event()}\n"
+    )
+    orders: List<Order> = if total == 0 {
+      []
+    } else {
+      [Order { side: :buy, price: 1, quantity: total }]
+    }
+
+    is_doubtful = time == gap_at and time + 1 < totals.size
+    states.push(State { start: time, end: time + 1, orders, is_doubtful })
+  }
+
+  history = session_of(log)
+  for start in 0..totals.size {
+    expect find(history, Period { start, end: totals.size }).time
+      == thinnest_in(states, start, totals.size).start
+  }
+}
+
+// A total of 1 is just half of 2, and under half of 3.
+test "every short session has the thinnest moment that a plain model finds, from any time on" {
+  gap_at = each(2, 6)
+  for digits in 0..4.pow(6) {
+    check_against_model([0] + List.filled_by(6, place => digits / 4.pow(place) % 4), gap_at)
   }
 }
 
