@@ -5,17 +5,11 @@ SPEC.md is a brief, so these were decided here. The owner may want them otherwis
 - **Which log format?** None is given. The program reads a plain text one, which README.md describes.
 - **What is "thinnest"?** It's taken as the least quantity waiting, over both sides and all prices.
   The widest spread, or the thinner side alone, would sometimes pick another moment.
-- **When does the opening end?** It's taken to end when the total first falls. So in a log that
-  starts empty, one early cancel usually makes the next moment the thinnest, ahead of a later
-  collapse, until `--from` skips it. It could last until the first trade, or a set share of the peak.
 - **Should the main chart widen for the thinnest moment?** It doesn't, so that one brief moment can't
   flatten the session. If all the orders in its range are briefly pulled, the book at the dashed line
   is blank until `--low` and `--high` reach those that are left. The caption gives their best prices.
 - **Is a last line with no line break whole?** It's taken to be, so a log that was cut off inside a
   quantity is drawn with the shorter number. Refusing it would refuse some handwritten logs too.
-- **Can the opening or the close reach across a gap?** They can't, since the book may have filled or
-  emptied unseen. So after a loss during the real opening or close, the thin book next to that gap
-  can be the thinnest moment. Otherwise a collapse just before a loss could be skipped.
 - **What if a message contradicts the book,** as a fill for more than waits does? Such moments are
   what the engineers look for, so it's marked and reported, and the replay goes on.
 - **What if a sequence number repeats, or a number or a time goes back?** The log is refused.
@@ -30,6 +24,8 @@ SPEC.md is a brief, so these were decided here. The owner may want them otherwis
 5. A cell's shade comes from how much waited there and for how long, and a cell in which anything
    waited never looks empty.
 6. The enlarged view shows the thinnest moment, and not one that lost messages made look thin.
+7. A collapse that falls from at least half the usual total, and later rises to at least half, is
+   never skipped as the opening or the close.
 
 ## Other rules
 - Hatching starts at the last message before the loss, and is at least 3 pixels wide.
@@ -45,9 +41,15 @@ SPEC.md is a brief, so these were decided here. The owner may want them otherwis
 - Messages with the same time act as one: the states between them aren't drawn or chosen as thinnest.
   The book after the last message lasts one nanosecond.
 - The thinnest moment is looked for between `--from` and `--to`, and the first of a tie wins. It skips
-  gaps, the opening (while a book that started empty has only grown) and the close (while one that
-  ends empty only shrinks), unless there's nothing else. The opening ends at the first gap, and the
-  close starts after the last, so a log that starts or ends in a gap has no opening or no close.
+  gaps, the opening and the close, unless there's nothing else.
+- The usual total is the least total that the book is at or below for at least half of the log's time
+  outside gaps, which includes that last nanosecond. `--from` and `--to` don't affect it.
+- Only a book that starts empty has an opening, which ends at the first fall from a total that's at
+  least half of the usual total. Only one that ends empty has a close, which starts at the last rise
+  to such a total. With no such fall or rise, they take in the whole log.
+- Neither reaches across a gap: the opening ends at the first, and the close starts after the last.
+  So a log that starts or ends in a gap has no opening or no close, and after a loss during the real
+  opening or close, the thin book next to that gap can be the thinnest moment.
 - The prices shown take in every trade, the usual best prices and the orders near them. A caption
   says when orders or trades are out of view. The enlarged view stays within the main chart's prices,
   and of those it also takes in the thinnest moment's best prices and the orders near them.

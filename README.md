@@ -17,6 +17,10 @@ gaps and conflicts on standard error. It exits with 1 for a bad log, 2 for a bad
 that it can't read, 3 if it can't write, and 141 if its reader closes the pipe. Ten million messages
 take 5 to 8 seconds and 800 MB.
 
+The thinnest moment skips the opening of a book that starts empty, and the close of one that ends
+empty, as NOTES.md describes. So a collapse in a book that stays under half its usual size from the
+start, or to the end, counts as opening or close.
+
 ## The log
 It's text for one instrument, with a message on each line. Blank lines, and lines that begin with
 `#`, are skipped. [examples/small.log](examples/small.log) has every kind of message.
@@ -49,9 +53,10 @@ figures that are handed to the drawing code.
   next snapshot, or to the end if there's none. A log that joins late without a snapshot starts in
   one. A moment is marked as in a gap just when it is.
 - **The thinnest moment.** It's the one that NOTES.md describes, between `--from` and `--to`,
-  including which moments are the opening and the close, and that the first of a tie wins. It's in a
-  gap only if the whole view is. The enlarged period includes it, and the enlarged prices include
-  each of its best prices that the main chart's do.
+  including the usual total, which moments are the opening and the close, and that the first of a tie
+  wins. A collapse that falls from at least half the usual total, and later rises to at least half,
+  is never the opening or the close. The moment is in a gap only if the whole view is. The enlarged
+  period includes it, and the enlarged prices include each of its best prices that the main chart's do.
 - **Circles.** Merging two adds their volumes exactly. In each chart they add up to exactly the
   volume, on each side, and the number of the trades in view. For any log that's accepted, merging
   finishes and no sum in it overflows.

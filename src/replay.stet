@@ -8,6 +8,7 @@ import ./session {
   Conflict, ConflictKind, Period, Session, Stretch, Trade, are_in_time_order, covers, volume_of,
 }
 import ./session_time { Time }
+import ./usual { is_usual_total, marks_are_ignored, usual_total }
 
 // More was traded than an Int can count.
 pub type TooMuchTraded {}
@@ -153,10 +154,21 @@ pub fn Replay.finish(take self) -> Session {
     if result.period.has(at) { is_in_any(result.gaps, at) == @tracker.doubts(at) }
   }
 
-  claim every i, stretch in result.stretches {
-    stretch.is_opening_or_close
-      == ((@starts_empty and only_grows(result.stretches, i))
-        or (@book.total == 0 and only_shrinks(result.stretches, i)))
+  claim any usual: Int {
+    is_usual_total(usual, result.stretches) and every i, stretch in result.stretches {
+      stretch.is_opening_or_close
+        == ((@starts_empty and is_opening(result.stretches, i, usual))
+          or (@book.total == 0 and is_close(result.stretches, i, usual)))
+    }
+  }
+
+  // A collapse from at least half the usual total, which later recovers to that, is never skipped.
+  claim every usual: Int {
+    if is_usual_total(usual, result.stretches) {
+      every i, stretch in result.stretches {
+        if is_in_collapse(result.stretches, i, usual) { not stretch.is_opening_or_close }
+      }
+    }
   }
 
   claim identical(result.levels, @levels) and result.trades == @trades
@@ -173,8 +185,11 @@ pub fn Replay.finish(take self) -> Session {
   end = tracker.time + 1
   var stretches = ended
   stretches.push(stretch_of(book, Period { start: tracker.time, end }, tracker.is_in_gap()))
-  if starts_empty { mark_opening(edit stretches) }
-  if book.total == 0 { mark_close(edit stretches) }
+  usual = usual_total(stretches)
+  spec unmarked = stretches
+  if starts_empty { mark_opening(edit stretches, usual) }
+  if book.total == 0 { mark_close(edit stretches, usual) }
+  proof marks_are_ignored(unmarked, stretches, usual)
   Session(Period { start, end }, levels, stretches, trades, tracker.gaps(end), conflicts)
 }
 
@@ -194,49 +209,71 @@ fn stretch_of(book: Book, period: Period, is_in_gap: Bool) -> Stretch {
   }
 }
 
-// Whether the total waiting is known never to fall, from the first stretch to the one at `last`.
-// In a gap it may have done anything.
-spec fn only_grows(stretches: [Stretch], last: Int) -> Bool {
+// Whether the total waiting is known never to fall from half the usual total or more, between the
+// first stretch and the one at `last`. In a gap it may have done anything.
+spec fn is_opening(stretches: [Stretch], last: Int, usual: Int) -> Bool {
   (every i, stretch in stretches { i > last or not stretch.is_in_gap })
     and every i in 1..stretches.size {
-      if i <= last { stretches[i - 1].waiting <= stretches[i].waiting }
+      if i <= last and stretches[i - 1].waiting > stretches[i].waiting {
+        2 * stretches[i - 1].waiting < usual
+      }
     }
 }
 
-// Whether it's known never to rise, from the stretch at `first` on.
-spec fn only_shrinks(stretches: [Stretch], first: Int) -> Bool {
+// Whether it's known never to rise to that much, from the stretch at `first` on.
+spec fn is_close(stretches: [Stretch], first: Int, usual: Int) -> Bool {
   (every i, stretch in stretches { i < first or not stretch.is_in_gap })
     and every i in 1..stretches.size {
-      if i > first { stretches[i - 1].waiting >= stretches[i].waiting }
+      if i > first and stretches[i - 1].waiting < stretches[i].waiting {
+        2 * stretches[i].waiting < usual
+      }
     }
 }
 
-fn mark_opening(edit stretches: [Stretch]) {
+// Whether more waits both at some earlier time and at some later one, each time at least half the
+// usual total.
+spec fn is_in_collapse(stretches: [Stretch], at: Int, usual: Int) -> Bool {
+  any before, full in stretches {
+    any after, recovered in stretches {
+      least = min(full.waiting, recovered.waiting)
+      before < at < after and stretches[at].waiting < least and 2 * least >= usual
+    }
+  }
+}
+
+// Whether the total falls between these two, from at least half the usual total.
+fn falls_from_full(from: Stretch, to: Stretch, usual: Int) -> Bool {
+  from.waiting > to.waiting and from.waiting >= usual.ceil_div(2)
+}
+
+fn mark_opening(edit stretches: [Stretch], usual: Int) {
   claim every i, was in old stretches {
     stretches[i] == Stretch {
       ..was,
-      is_opening_or_close: was.is_opening_or_close or only_grows(old stretches, i),
+      is_opening_or_close: was.is_opening_or_close or is_opening(old stretches, i, usual),
     }
   }
 
   for index in 0..stretches.size {
     if stretches[index].is_in_gap { return }
-    if index > 0 and stretches[index].waiting < stretches[index - 1].waiting { return }
+    if index > 0 and falls_from_full(stretches[index - 1], stretches[index], usual) { return }
     stretches[index].is_opening_or_close = true
   }
 }
 
-fn mark_close(edit stretches: [Stretch]) {
+// The close is the opening, with time running backward.
+fn mark_close(edit stretches: [Stretch], usual: Int) {
   claim every i, was in old stretches {
     stretches[i] == Stretch {
       ..was,
-      is_opening_or_close: was.is_opening_or_close or only_shrinks(old stretches, i),
+      is_opening_or_close: was.is_opening_or_close or is_close(old stretches, i, usual),
     }
   }
 
   for index in reverse 0..stretches.size {
     if stretches[index].is_in_gap { return }
-    if index + 1 < stretches.size and stretches[index].waiting < stretches[index + 1].waiting {
+    if index + 1 < stretches.size
+        and falls_from_full(stretches[index + 1], stretches[index], usual) {
       return
     }
 

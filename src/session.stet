@@ -29,8 +29,8 @@ pub data Stretch {
   best_buy: Price?,
   best_sell: Price?,
   is_in_gap: Bool = false,
-  // The book started empty and has only grown so far, or it only shrinks from here until it's
-  // empty. Neither reaches into a gap or across one.
+  // The book started empty and hasn't yet fallen from half its usual total or more, or it ends
+  // empty and never again rises to that much. Neither reaches into a gap or across one.
   is_opening_or_close: Bool = false,
 }
 

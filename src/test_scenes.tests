@@ -109,7 +109,7 @@ fn usual_total_in(states: [State]) -> Int? {
 }
 
 // Whether no total is followed by a lower one, unless it's under half the usual total.
-fn never_falls_once_full(totals: [Int], usual: Int) -> Bool {
+pub fn never_falls_once_full(totals: [Int], usual: Int) -> Bool {
   for index in 1..totals.size {
     if totals[index] < totals[index - 1] and 2 * i128(totals[index - 1]) >= usual { return false }
   }

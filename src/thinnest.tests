@@ -1,7 +1,8 @@
 import ./market { Order }
 import ./session_time { second }
 import ./test_logs { session_of }
-import ./test_scenes { State, thinnest_in }
+import ./test_scenes { State, never_falls_once_full, thinnest_in }
+import ./usual { usual_total }
 
 // The second at which the book was thinnest. Message n comes at second n, and a blank one is lost.
 fn thinnest_second(events: [Str]) -> Int {
@@ -49,6 +50,13 @@ test "a collapse before a gap isn't the close, since the lost messages may have 
 test "a thin book after a gap isn't the opening, since it may have been full in between" {
   recovery = "snapshot 1\norder a buy 1 2"
   expect thinnest_second(["snapshot 0", "", recovery, resize(90), resize(80), resize(90)]) == 3
+}
+
+test "time in a gap doesn't count toward the usual total" {
+  (first, recovery) = (["add a buy 1 10", resize(5), resize(6)], "snapshot 1\norder a buy 1 90")
+  rest = [resize(6), resize(6), recovery, resize(90), resize(90), resize(90)]
+  expect thinnest_second(first + [resize(6)] + rest) == 2
+  expect thinnest_second(first + [""] + rest) == 7
 }
 
 test "with nothing better, the opening or a gap is chosen" {
@@ -167,9 +175,17 @@ test "losing messages neither hides a thin moment outside the gaps nor makes one
 
   (truth, history) = (session_of(sent), session_of(received))
   found = find(history, history.period)
-  for real in truth.stretches_in(history.period) {
+
+  // Only the time outside the gaps can say what's usual, so both sessions are judged by that.
+  usual = usual_total(history.stretches)
+  totals = truth.stretches.map(real => real.waiting)
+  starts_empty = not sent.lines()[0].ends_with("snapshot 1")
+  for index, real in truth.stretches {
+    if not history.period.has(real.period.start) { continue }
     if history.gaps.any(gap => gap.start <= real.period.start < gap.end) { continue }
     if real.period.has(found.time) { expect found.stretch.waiting == real.waiting }
-    if not real.is_opening_or_close { expect found.stretch.waiting <= real.waiting }
+    is_opening = starts_empty and never_falls_once_full(totals[..index + 1], usual)
+    is_close = totals.last() == 0 and never_falls_once_full(totals[index..].reversed(), usual)
+    if not is_opening and not is_close { expect found.stretch.waiting <= real.waiting }
   }
 }
