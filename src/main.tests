@@ -130,6 +130,27 @@ test "a small late order doesn't put off the close" with scenarios {
   })
 }
 
+test "a book with no bars at the dashed line says what waits above and below" with scenarios {
+  with_tool(() => {
+    svg = quietly_drawn("""
+      1 09:30:00 snapshot 4
+      order a buy 999 100
+      order b sell 1001 100
+      order c buy 900 700
+      order d sell 1100 1300
+      2 09:35:00 cancel a
+      3 09:35:00 cancel b
+      4 09:35:00.2 add e buy 999 100
+      5 09:35:00.2 add f sell 1001 100
+      6 09:40:00 fill f sell 1001 10
+
+      """)
+    expect svg.contains(">09:35:00 · 2,000 waiting ·")
+    expect not svg.contains(" to buy at ") and not svg.contains(" to sell at ")
+    expect svg.contains(">1,300 more above<") and svg.contains(">700 more below<")
+  })
+}
+
 test "a view with nothing in it is refused" with scenarios {
   with_tool(() => {
     expect run_command("draw log --from 10:00:00")
