@@ -96,6 +96,9 @@ fn check(scene: Scene) {
 
   check_shades([main, zoom], svg.group("legend"))
   check_ladder(svg.group("ladder"), zoom, thinnest)
+  check_beyond(svg.group("ladder"), zoom, thinnest)
+  check_book_adds_up(svg)
+  check_beyond_is_clear(svg)
   check_overview(svg.only("g").only("text.facts").text, main, scene, history.conflicts)
   check_book_caption(zoom.group.only("text.facts").text, thinnest)
 }
@@ -521,6 +524,115 @@ fn check_ladder(ladder: Element, zoom: Plot, book: State) {
     )
     expect label.text == totals[row].with_commas()
   }
+}
+
+// What waits outside the enlarged view's prices is written just over and just under the ladder.
+fn check_beyond(ladder: Element, zoom: Plot, book: State) {
+  above = book.orders.filter(order => order.price > zoom.prices.high).sum(order => order.quantity)
+  below = book.orders.filter(order => order.price < zoom.prices.low).sum(order => order.quantity)
+  lines = ladder.all("text.beyond")
+  expect lines.size == [above, below].count(quantity => quantity > 0)
+  for (quantity, place, edge) in [(above, "above", 0), (below, "below", zoom.height)] {
+    if quantity == 0 { continue }
+    expect lines.any(line => {
+      line.text == "{quantity.with_commas()} more {place}"
+        and (line.whole("y") - edge).abs() <= 20
+        and 0 <= line.whole("x") < ladder.only("rect.plot").whole("width")
+    })
+  }
+}
+
+fn first_figure(text: Str) -> Int { figures_in(text.replace(",", ""))[0] }
+
+// Nothing that waits at the dashed line is left out, or counted twice.
+fn check_book_adds_up(svg: Element) {
+  ladder = svg.group("ladder")
+  in_bars = ladder.all("rect").sum(bar => first_figure(bar.only("title").text))
+  in_lines = ladder.all("text.beyond").sum(line => first_figure(line.text))
+  expect in_bars + in_lines == first_figure(svg.group("enlarged").only("text.facts").text)
+}
+
+data Area { left: F64, top: F64, right: F64, bottom: F64 }
+
+fn Area.meets(self, other: Area) -> Bool {
+  @left < other.right and other.left < @right and @top < other.bottom and other.top < @bottom
+}
+
+// The room that a rectangle or a text takes in the picture, allowing for a wide font.
+fn area_of(mark: Element, group: Element) -> Area {
+  x = group.origin().x + (mark.get("x").to_float() else 0.0)
+  y = group.origin().y + ["y", "dy"].filter_map(name => mark.get(name).to_float()).sum()
+  if mark.tag == "rect" {
+    return Area {
+      left: x,
+      top: y,
+      right: x + mark.number("width"),
+      bottom: y + mark.number("height"),
+    }
+  }
+
+  class = mark.get("class")
+  size = match class[..] {
+    "heading" => 17.0
+    "facts" => 14.0
+    "small" => 10.0
+    else => 12.0
+  }
+
+  width = 0.6 * size * F64(mark.text.char_count())
+  left = match class[..] {
+    "price" => x - width
+    "time" => x - width / 2.0
+    else => x
+  }
+
+  Area { left, top: y - size, right: left + width, bottom: y + size / 4.0 }
+}
+
+// The "more" lines are on the page, and they and the headings over them cover nothing.
+fn check_beyond_is_clear(svg: Element) {
+  var lines = List<Area>(), others = List<Area>()
+  for group in ["total", "enlarged", "ladder", "legend"].map(id => svg.group(id)) {
+    for mark in group.children.filter(child => child.tag == "rect" or child.tag == "text") {
+      edit areas = if mark.get("class") == "beyond" { lines } else { others }
+      areas.push(area_of(mark, group))
+    }
+  }
+
+  for line in lines {
+    expect svg.only("g").origin().x + line.right <= svg.number("width")
+    expect line.bottom <= svg.number("height")
+    expect not others.any(other => other.meets(line))
+  }
+
+  title = area_of(svg.group("enlarged").only("text.heading"), svg.group("enlarged"))
+  expect others.count(other => other.meets(title)) == 1
+}
+
+test "the longest lines about what's out of view are clear of full bars and long labels" {
+  // The last time label is at the enlarged view's edge, and its top row stands out above it.
+  (far, most) = (999_999_999_999_999_999, 2_000_000_000_000_000_000)
+  svg = test_svg.parse(
+    picture.draw(
+      session_of("""
+        1 09:00:00 snapshot 4
+        order a sell {far} {most}
+        order b sell 8400 {most}
+        order c buy 0 {most}
+        order d buy -{far} {most}
+        2 09:00:00.000000001 fill b sell 8400 {most / 2}
+        3 09:00:00.000000001 fill a sell {far} 1
+        4 09:00:00.000000001 fill c buy 0 1
+        5 09:00:00.000008007 change a sell {far} {most}
+        """),
+      View { low: 0, high: 8400 },
+    )
+  )
+  expect svg.group("ladder").all("text.beyond").size == 2
+  expect svg.group("ladder").all("rect").any(bar => bar.number("y") < 0.0)
+  expect svg.group("enlarged").all("text.time").any(label => label.number("x") > 785.0)
+  check_book_adds_up(svg)
+  check_beyond_is_clear(svg)
 }
 
 test "what waits in a top row of just one tick can be seen" {
