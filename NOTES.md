@@ -5,9 +5,6 @@ SPEC.md is a brief, so these were decided here. The owner may want them otherwis
 - **Which log format?** None is given. The program reads a plain text one, which README.md describes.
 - **What is "thinnest"?** It's taken as the least quantity waiting, over both sides and all prices.
   The widest spread, or the thinner side alone, would sometimes pick another moment.
-- **Should the main chart widen for the thinnest moment?** It doesn't, so that one brief moment can't
-  flatten the session. If all the orders in its range are briefly pulled, the book at the dashed line
-  is blank until `--low` and `--high` reach those that are left. The caption gives their best prices.
 - **Is a last line with no line break whole?** It's taken to be, so a log that was cut off inside a
   quantity is drawn with the shorter number. Refusing it would refuse some handwritten logs too.
 - **What if a message contradicts the book,** as a fill for more than waits does? Such moments are
@@ -26,6 +23,7 @@ SPEC.md is a brief, so these were decided here. The owner may want them otherwis
 6. The enlarged view shows the thinnest moment, and not one that lost messages made look thin.
 7. A collapse that falls from at least half the usual total, and later rises to at least half, is
    never skipped as the opening or the close.
+8. The bars at the dashed line and the two "more" lines add up to exactly the caption's total.
 
 ## Other rules
 - Hatching starts at the last message before the loss, and is at least 3 pixels wide.
@@ -53,6 +51,10 @@ SPEC.md is a brief, so these were decided here. The owner may want them otherwis
 - The prices shown take in every trade, the usual best prices and the orders near them. A caption
   says when orders or trades are out of view. The enlarged view stays within the main chart's prices,
   and of those it also takes in the thinnest moment's best prices and the orders near them.
+- The main chart doesn't widen for the thinnest moment, so that one brief moment can't flatten the
+  session. The book at the dashed line has `1,300 more above` at its top and `700 more below` at its
+  bottom, for what waits at that moment beyond the prices shown, also with `--low` and `--high`. Each
+  adds up both sides, is left out when it's zero, and covers no bar, figure or heading.
 - If there are too many ticks for rows of 4 pixels, a row adds up several, and the caption says so.
   The top row has what's left over, and stands out above the chart if it would be under 4 pixels.
 - Both charts share one scale of shades, whose top is the 99th percentile of the cells that aren't

@@ -3,8 +3,8 @@
 `depth` replays an exchange's event log and draws the order book as one SVG: a heat map of what
 waited at each price and for how long, the best prices as steps, and the trades as circles. Gaps in
 the sequence numbers are hatched until the next snapshot. Below is an enlarged view of the thinnest
-moment, with the book at that instant. In a browser, point at a circle, a bar, a gap or a conflict's
-marker for its exact figures.
+moment, with the book at that instant and how much more waits above and below the prices shown. In a
+browser, point at a circle, a bar, a gap or a conflict's marker for its exact figures.
 
     stet build -o tmp/depth
     tmp/depth draw examples/small.log -o tmp/small.svg
@@ -73,8 +73,9 @@ finding conflicts, counting lost messages, keeping a gap that took no time, choo
 prices are in view and how long the enlarged period is, the top of the shades, placing circles and
 keeping them apart, and all the drawing.
 - src/drawn.tests reads the SVG back, and measures it against a plain model of the log: the axes,
-  cells, legend, best prices, total, hatching, circles, dashed line, frame, bars and captions. It
-  uses generated logs of up to 25 messages, at several scales of time, price and quantity. It takes
-  each chart's range and the list of conflicts from the program, and doesn't render the picture.
+  cells, legend, best prices, total, hatching, circles, dashed line, frame, bars, "more" lines and
+  captions. It uses generated logs of up to 25 messages, at several scales of time, price and
+  quantity. It takes each chart's range and the list of conflicts from the program. It doesn't render
+  the picture, so it estimates the width of text.
 - test/large.py checks the SVG's volumes, hatching and thinnest moment against a second replay of a
   million messages.

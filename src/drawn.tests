@@ -589,7 +589,7 @@ fn area_of(mark: Element, group: Element) -> Area {
   Area { left, top: y - size, right: left + width, bottom: y + size / 4.0 }
 }
 
-// The "more" lines are on the page, and they and the headings over them cover nothing.
+// The "more" lines are on the page and cover nothing, and nor does the title that moves up for one.
 fn check_beyond_is_clear(svg: Element) {
   var lines = List<Area>(), others = List<Area>()
   for group in ["total", "enlarged", "ladder", "legend"].map(id => svg.group(id)) {

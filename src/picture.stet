@@ -4,7 +4,7 @@ import ./captions
 import ./chart { Chart }
 import ./framing { View }
 import ./heat
-import ./ladder
+import ./ladder { Ladder }
 import ./legend
 import ./panel { Panel, px }
 import ./session { Period, Session }
@@ -35,7 +35,7 @@ const zoom_depth = 8
 pub data OutsideSession { session: Period }
 
 // What the picture shows.
-pub data Layout { main: Chart, zoom: Chart, moment: Thinnest }
+pub data Layout { main: Chart, zoom: Chart, moment: Thinnest, ladder: Ladder }
 
 pub fn lay_out(history: Session, view: View) -> Layout {
   claim fails == not any at: Time { history.period.has(at) and view.includes(at) }
@@ -70,11 +70,11 @@ pub fn lay_out(history: Session, view: View) -> Layout {
 
   moment = thinnest.find(history, period)
   zoom = Chart(history, zoom_panel(history, main.panel, moment))
-  Layout { main, zoom, moment }
+  Layout { main, zoom, moment, ladder: Ladder(history, zoom.panel, moment.time) }
 }
 
 pub fn draw(history: Session, view: View = View {}) -> Text {
-  Layout { main, zoom, moment: Thinnest { time: moment, stretch } } = lay_out(history, view)
+  Layout { main, zoom, moment: Thinnest { time: moment, stretch }, ladder } = lay_out(history, view)
   (period, prices) = (main.panel.period, main.panel.prices)
 
   // The charts share one scale of shades, so that a thin book looks thin in both.
@@ -83,6 +83,7 @@ pub fn draw(history: Session, view: View = View {}) -> Text {
   // The margin has room for the longest price.
   left = 40 + 7 * max(max("{prices.low}".size, "{prices.high}".size), 6)
   page_width = left + width + 64
+  headroom = ladder.headroom()
   svg: Html = """
     <svg xmlns="http://www.w3.org/2000/svg" width="{page_width}" height="{height}" viewBox="0 0 {page_width} {height}">
     <title>Order book depth</title>
@@ -96,13 +97,13 @@ pub fn draw(history: Session, view: View = View {}) -> Text {
     <g id="total" transform="translate(0 {strip_top})">
     {total_strip(history, main.panel, moment)}{main.panel.time_axis(strip_height)}</g>
     <g id="enlarged" transform="translate(0 {zoom_top})">
-    <text class="heading" y="-56">Thinnest moment</text>
-    <text class="facts" y="-36">{captions.book_at(moment, stretch)}</text>
-    <text y="-14">{captions.scales(history, zoom)}</text>
+    <text class="heading" y="{-56 - headroom}">Thinnest moment</text>
+    <text class="facts" y="{-36 - headroom}">{captions.book_at(moment, stretch)}</text>
+    <text y="{-14 - headroom}">{captions.scales(history, zoom)}</text>
     {zoom.draw(history, brightest)}{moment_line(zoom.panel, moment, zoom_height)}{zoom.panel.time_axis(zoom_height)}</g>
     <g id="ladder" transform="translate({ladder_left} {zoom_top})">
-    <text y="-14">The book at the dashed line</text>
-    {ladder.draw(history, zoom.panel, moment, ladder_width)}</g>
+    <text y="{-14 - headroom}">The book at the dashed line</text>
+    {ladder.draw(zoom.panel, ladder_width)}</g>
     <g id="legend" transform="translate({legend_left} {zoom_top})">
     {legend.draw(brightest)}</g>
     </g>

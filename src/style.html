@@ -21,6 +21,7 @@ text { fill: #9aa7b8; font: 12px "Helvetica Neue", Arial, "Liberation Sans", san
 .gap { fill: url(#hatch) }
 .gap-label { fill: #eef2f7; text-anchor: middle; stroke: #090d13; stroke-width: 4; paint-order: stroke }
 .small { font-size: 10px }
+.beyond { fill: #d5dce6 }
 .total { fill: none; stroke: #9aa7b8 }
 .total-area { fill: #222c3b }
 .zoom-frame { fill: none; stroke: #7df0c0; stroke-width: 1.5 }
