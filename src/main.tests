@@ -151,6 +151,33 @@ test "a book with no bars at the dashed line says what waits above and below" wi
   })
 }
 
+fn cut_warning(line_number: Int) -> Text {
+  "depth: warning: line {line_number} has no line break, so the log may have been cut off\n"
+}
+
+test "a log that's cut inside a number is drawn, with a warning" with scenarios {
+  with_tool(() => {
+    cut = "1 09:30:00 add a buy 100 500\n2 09:30:01 fill a buy 100 25"
+    expect run_command("draw - -o s.svg", input: cut) == CommandResult { stderr: cut_warning(2) }
+    svg = read_file("s.svg") else panic("the picture was saved")
+    expect svg.contains(">09:30:01 · 475 waiting ·")
+    expect not svg.contains(" more above") and not svg.contains(" more below")
+  })
+}
+
+test "a last comment needs no line break, and a refused log has only its error" with scenarios {
+  with_tool(() => {
+    first = "1 09:30:00 add a buy 100 500\n"
+    expect quietly_drawn(first + "2 09:30:01 fill a buy 100 250\n# the end")
+      .contains(">09:30:01 · 250 waiting ·")
+
+    write_file("cut.log", first + "2 09:30:01 fill a bu")
+    expect run_command("draw cut.log -o cut.svg")
+      == failure(1, "line 2: expected ID SIDE PRICE QUANTITY")
+    expect read_file("cut.svg") is none
+  })
+}
+
 test "a view with nothing in it is refused" with scenarios {
   with_tool(() => {
     expect run_command("draw log --from 10:00:00")
