@@ -5,8 +5,6 @@ SPEC.md is a brief, so these were decided here. The owner may want them otherwis
 - **Which log format?** None is given. The program reads a plain text one, which README.md describes.
 - **What is "thinnest"?** It's taken as the least quantity waiting, over both sides and all prices.
   The widest spread, or the thinner side alone, would sometimes pick another moment.
-- **Is a last line with no line break whole?** It's taken to be, so a log that was cut off inside a
-  quantity is drawn with the shorter number. Refusing it would refuse some handwritten logs too.
 - **What if a message contradicts the book,** as a fill for more than waits does? Such moments are
   what the engineers look for, so it's marked and reported, and the replay goes on.
 - **What if a sequence number repeats, or a number or a time goes back?** The log is refused.
@@ -24,6 +22,7 @@ SPEC.md is a brief, so these were decided here. The owner may want them otherwis
 7. A collapse that falls from at least half the usual total, and later rises to at least half, is
    never skipped as the opening or the close.
 8. The bars at the dashed line and the two "more" lines add up to exactly the caption's total.
+9. A log whose last message may be cut short is never drawn without a warning.
 
 ## Other rules
 - Hatching starts at the last message before the loss, and is at least 3 pixels wide.
@@ -63,3 +62,6 @@ SPEC.md is a brief, so these were decided here. The owner may want them otherwis
 - `-o` is refused if it's the log's own file, under any name, even one redirected to standard input.
   A log that comes through a pipe can't be recognized, so `cat log | depth draw - -o log` replaces it.
 - Warnings cover the whole log, whatever part is drawn, and don't change the exit code.
+- A log that ends in a message or an order with no line feed after it is still drawn. After the other
+  warnings comes `line 2 has no line break, so the log may have been cut off`, with that line's
+  number. A final comment or blank line gets no warning, and a refused log prints only its error.

@@ -12,10 +12,10 @@ browser, point at a circle, a bar, a gap or a conflict's marker for its exact fi
     tmp/depth draw tmp/session.log -o tmp/session.svg
     tmp/depth draw - --from 09:36:00 --to 09:37:00 --low 9970 --high 10010 < tmp/session.log > tmp/part.svg
 
-`sample` makes up a ten-minute session. `draw` prints the picture unless it's given `-o`, and lists
-gaps and conflicts on standard error. It exits with 1 for a bad log, 2 for a bad option or a file
-that it can't read, 3 if it can't write, and 141 if its reader closes the pipe. Ten million messages
-take 5 to 8 seconds and 800 MB.
+`sample` makes up a ten-minute session. `draw` prints the picture unless it's given `-o`. On standard
+error it warns of gaps, conflicts, and a last message that has no line break and so may be cut off.
+It exits with 1 for a bad log, 2 for a bad option or a file that it can't read, 3 if it can't write,
+and 141 if its reader closes the pipe. Ten million messages take 5 to 8 seconds and 800 MB.
 
 The thinnest moment skips the opening of a book that starts empty, and the close of one that ends
 empty, as NOTES.md describes. So a collapse in a book that stays under half its usual size from the
@@ -68,10 +68,10 @@ Prices are whole numbers by their type. Apart from the merging, the proofs are a
 return: other arithmetic and indexes are checked at run time, and a failure there stops the program.
 
 ## What's only tested
-Reading the lines and options, passing each message to the replay, refusing to replace the log,
-finding conflicts, counting lost messages, keeping a gap that took no time, choosing which other
-prices are in view and how long the enlarged period is, the top of the shades, placing circles and
-keeping them apart, and all the drawing.
+Reading the lines and options, warning of a cut log, passing each message to the replay, refusing to
+replace the log, finding conflicts, counting lost messages, keeping a gap that took no time, choosing
+which other prices are in view and how long the enlarged period is, the top of the shades, placing
+circles and keeping them apart, and all the drawing.
 - src/drawn.tests reads the SVG back, and measures it against a plain model of the log: the axes,
   cells, legend, best prices, total, hatching, circles, dashed line, frame, bars, "more" lines and
   captions. It uses generated logs of up to 25 messages, at several scales of time, price and
@@ -79,3 +79,4 @@ keeping them apart, and all the drawing.
   the picture, so it estimates the width of text.
 - test/large.py checks the SVG's volumes, hatching and thinnest moment against a second replay of a
   million messages.
+- test/cut_logs.py cuts a log at every byte, and checks the warning, from a file and from a pipe.

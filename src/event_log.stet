@@ -34,10 +34,15 @@ pub type Parser { snapshot: OpenSnapshot? }
 
 pub fn Parser.new() -> Parser { Parser { snapshot: none } }
 
+// Whether the line is blank or a comment.
+pub fn is_skipped(line: [u8]) -> Bool {
+  first_word = line.words().first() else return true
+  first_word.starts_with("#")
+}
+
 // Returns the message that this line completes, if it completes one.
 pub fn Parser.read_line(edit self, line: [u8]) -> Message? {
-  first_word = try line.words().first()
-  if first_word.starts_with("#") { return none }
+  if is_skipped(line) { return none }
 
   text = line.utf8() else fail Problem.not_utf8
   words = text.words().list()

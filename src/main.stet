@@ -1,6 +1,7 @@
 // The command line. This is the only module that reads or writes anything.
 import cli
 import io
+import streams { LineReader, LineTooLong }
 import system
 import ./framing { View }
 import ./log_reader { BadLog, LogReader }
@@ -64,15 +65,19 @@ fn Draw.view(self) -> View {
   View { from, to, low: @low, high: @high }
 }
 
-fn read_session(log: cli.FileOrDash) -> Session {
-  var reader = LogReader()
+data Replayed { history: Session, cut_line: Int? }
+
+fn read_session(log: cli.FileOrDash) -> Replayed {
+  var reader = LogReader(), lines = LineReader(system.no_limit)
   {
-    io.reader_or_stdin(log.path()).each_line(line => reader.read_line(line))
-    reader.finish()
+    var input = io.reader_or_stdin(log.path())
+    while lines.next(() => input.next()) { reader.read_line(lines.line_with_ending()) }
+    Replayed { cut_line: reader.cut_line, history: reader.finish() }
   } catch e {
     fail match e {
       BadLog(bad) => Failure { fault: :bad_log, message: bad.text() }
       io.Error(reason) => bad_request("{reason}")
+      LineTooLong(_) => panic("a line has no limit")
     }
   }
 }
@@ -99,7 +104,7 @@ fn warn(message: Str) { io.print_error("depth: warning: {message}") }
 fn draw(log: cli.FileOrDash, options: Draw) {
   refuse_to_replace_log(log, options.out)
   view = options.view()
-  history = read_session(log)
+  Replayed { history, cut_line } = read_session(log)
   svg = picture.draw(history, view) catch outside {
     fail bad_request("the log only covers {outside.session.text()}")
   }
@@ -107,6 +112,9 @@ fn draw(log: cli.FileOrDash, options: Draw) {
   write(options.out, svg)
   for gap in history.gaps { warn(gap.text()) }
   for conflict in history.conflicts { warn(conflict.text()) }
+  if cut_line is some(number) {
+    warn("line {number} has no line break, so the log may have been cut off")
+  }
 }
 
 fn print_sample(options: Sample) {

@@ -48,6 +48,7 @@ test "gaps and conflicts are drawn, and reported as warnings" with scenarios {
     expect drawn.stderr.lines() == [
       "depth: warning: 2 messages lost, starting at number 6: the book is uncertain from 09:30:11 to 09:30:20",
       "depth: warning: message 5 at 09:30:11 names an order that isn't waiting",
+      "depth: warning: line 6 has no line break, so the log may have been cut off",
     ]
   })
 }
