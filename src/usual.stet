@@ -25,9 +25,9 @@ pub spec fn is_usual_total(total: Int, stretches: [Stretch]) -> Bool {
     and every less in 0..total { not has_half_the_time(stretches, less) }
 }
 
-// Each pass over the stretches narrows the search to one of this many bands of totals. Sorting them
-// or halving the range would slow a long log down.
-const band_count = 1024
+// Each pass over the stretches narrows the search to one of at most this many bands of totals.
+// Sorting them or halving the range would slow a long log down.
+const max_bands = 65_536
 
 pub fn usual_total(stretches: [Stretch]) -> Int {
   claim is_usual_total(result, stretches)
@@ -46,11 +46,11 @@ pub fn usual_total(stretches: [Stretch]) -> Int {
     invariant 0 <= low <= high and has_half_the_time(stretches, high)
     invariant low == 0 or not has_half_the_time(stretches, low - 1)
 
-    width = (high - low) / band_count + 1
-    times = times_by_band(stretches, low, width)
+    width = (high - low) / max_bands + 1
+    times = times_by_band(stretches, low, width, band_count: (high - low) / width + 1)
     var band = 0, time = times[0]
     while 2 * time < whole {
-      invariant 0 <= band < band_count and time == times[..band + 1].sum()
+      invariant 0 <= band < times.size and time == times[..band + 1].sum()
       invariant time == time_up_to(stretches, low + band * width + width - 1)
       invariant band == 0 or not has_half_the_time(stretches, low + band * width - 1)
 
@@ -72,7 +72,7 @@ pub fn usual_total(stretches: [Stretch]) -> Int {
 
 // The time outside gaps for which the total is in each band, starting at `low`. The first band
 // takes in any lower total too.
-fn times_by_band(stretches: [Stretch], low: Int, width: Int) -> List<Int> {
+fn times_by_band(stretches: [Stretch], low: Int, width: Int, band_count: Size) -> List<Int> {
   require low >= 0, width >= 1
   claim result.size == band_count
   claim every count in 1..=band_count {
