@@ -57,6 +57,9 @@ figures that are handed to the drawing code.
   wins. A collapse that falls from at least half the usual total, and later rises to at least half,
   is never the opening or the close. The moment is in a gap only if the whole view is. The enlarged
   period includes it, and the enlarged prices include each of its best prices that the main chart's do.
+- **The book at the dashed line.** The quantities for its bars and its two "more" lines add up to
+  exactly the thinnest moment's total. The lines' quantities are just what waits above and below the
+  enlarged prices, on both sides. Which bar has which order, and writing them out, are only tested.
 - **Circles.** Merging two adds their volumes exactly. In each chart they add up to exactly the
   volume, on each side, and the number of the trades in view. For any log that's accepted, merging
   finishes and no sum in it overflows.

@@ -4,7 +4,7 @@ import ./heat { shade_count }
 import ./heat_layer
 import ./market { Side }
 import ./panel { Panel, px }
-import ./session { Session, waiting_at }
+import ./session { Session, quantity_at, total_recorded, waiting_at }
 import ./session_time { Time }
 
 // What waited in a row. It has both sides if the book was crossed, or the row has several ticks.
@@ -13,7 +13,30 @@ data Rung { buy: Int = 0, sell: Int = 0 }
 // A rung for each row of a panel, from the lowest up, and what waited at all the other prices.
 pub type Ladder { rungs: List<Rung>, above: Int = 0, below: Int = 0 }
 
+pub spec fn Ladder.total(self) -> Int { @rungs.sum(rung => rung.buy + rung.sell) + @above + @below }
+
+// `above` and `below` are just what waits beyond the panel's prices, on both sides.
+pub spec fn Ladder.has_the_rest(self, history: Session, panel: Panel, moment: Time) -> Bool {
+  levels = history.levels.entry_list()
+  above = levels.sum(level => if level.key.price > panel.prices.high {
+    quantity_at(level.value, moment)
+  } else {
+    0
+  })
+
+  below = levels.sum(level => if level.key.price < panel.prices.low {
+    quantity_at(level.value, moment)
+  } else {
+    0
+  })
+
+  @above == above and @below == below
+}
+
 pub fn Ladder.new(history: Session, panel: Panel, moment: Time) -> Ladder {
+  claim result.total() == total_recorded(history.levels, moment)
+  claim result.has_the_rest(history, panel, moment)
+
   grid = panel.grid()
   var ladder = Ladder { rungs: List.filled(grid.rows().size, Rung {}) }
   for level, steps in history.levels {

@@ -64,6 +64,12 @@ pub fn lay_out(history: Session, view: View) -> Layout {
     result.main.has_trades_of(history) and result.zoom.has_trades_of(history)
   }
 
+  // The bars at the dashed line and the two "more" lines add up to the caption's total.
+  claim if succeeds { result.ladder.total() == result.moment.stretch.waiting }
+  claim if succeeds {
+    result.ladder.has_the_rest(history, result.zoom.panel, result.moment.time)
+  }
+
   period = view.period(history.period) else fail OutsideSession { session: history.period }
   prices = view.prices(framing.prices_for(history, period, main_depth))
   main = Chart(history, Panel { width, height: main_height, period, prices })

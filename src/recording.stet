@@ -2,7 +2,7 @@
 import ./book { Book, Level, level_of, ordered_at }
 import ./event_log { Event }
 import ./market { Order }
-import ./session { Step, are_in_order, quantity_at, recorded }
+import ./session { Step, are_in_order, quantity_at, recorded, total_recorded }
 import ./session_time { Time }
 
 pub type Levels = Map<Level, List<Step>>
@@ -57,12 +57,19 @@ pub spec fn agree_before(levels: Levels, others: Levels, time: Time) -> Bool {
   }
 }
 
+pub spec fn totals_agree_before(levels: Levels, others: Levels, time: Time) -> Bool {
+  every at: Time {
+    if at < time { total_recorded(levels, at) == total_recorded(others, at) }
+  }
+}
+
 // Edits the book, and records what's left at each level that the event may have changed.
 pub fn apply_event(edit book: Book, edit levels: Levels, event: Event, now: Time) {
   proved require is_up_to_date(levels, book, now)
   claim fails == is_too_much(old book, event)
   claim is_up_to_date(levels, book, now)
   claim agree_before(levels, old levels, now)
+  claim totals_agree_before(levels, old levels, now)
   claim if succeeds {
     every id: Text {
       book.orders.get(id) == order_after(old book.orders, event, id)
@@ -99,6 +106,7 @@ fn level_of_id(book: Book, id: Str) -> Level? { level_of(try book.orders.get(id)
 fn record_all(edit levels: Levels, book: Book, orders: Map<Text, Order>, now: Time) {
   proved require ends_by(levels, now)
   claim ends_by(levels, now)
+  claim totals_agree_before(levels, old levels, now)
   claim every level: Level {
     every at: Time {
       recorded(levels, level, at)
@@ -112,6 +120,7 @@ fn record_all(edit levels: Levels, book: Book, orders: Map<Text, Order>, now: Ti
 
   listed = orders.values()
   for done, order in listed {
+    invariant totals_agree_before(levels, old levels, now)
     invariant every level: Level {
       every at: Time {
         recorded(levels, level, at)
@@ -131,6 +140,7 @@ fn record_all(edit levels: Levels, book: Book, orders: Map<Text, Order>, now: Ti
 fn record(edit levels: Levels, book: Book, level: Level, now: Time) {
   proved require ends_by(levels, now)
   claim ends_by(levels, now)
+  claim totals_agree_before(levels, old levels, now)
   claim every other: Level {
     every at: Time {
       recorded(levels, other, at)
@@ -156,4 +166,53 @@ fn add_step(edit steps: List<Step>, step: Step) {
 
   if steps.last()?.time == step.time { _ = steps.pop() }
   if steps.last()?.quantity != step.quantity { steps.push(step) }
+}
+
+// Each order is at just one level, so the levels add up to the book's total.
+pub proof fn total_is_recorded(levels: Levels, book: Book, now: Time) {
+  require is_up_to_date(levels, book, now)
+  claim every at: Time {
+    if at >= now { total_recorded(levels, at) == book.total }
+  } by {
+    if at >= now { levels_add_up(levels, book.orders, at) }
+  }
+}
+
+proof fn levels_add_up(levels: Levels, orders: Map<Text, Order>, at: Time) {
+  require every level: Level { recorded(levels, level, at) == ordered_at(orders, level) }
+  claim total_recorded(levels, at) == orders.values().sum(order => order.quantity)
+
+  prove every entry in levels.entry_list() {
+    quantity_at(entry.value, at) == ordered_at(orders, entry.key)
+  }
+
+  prove every order in orders.values() { ordered_at(orders, level_of(order)) > 0 }
+  prove every order in orders.values() { levels.has(level_of(order)) }
+
+  sum_by_level(levels, orders.values())
+}
+
+spec fn ordered_in(orders: [Order], level: Level) -> Int {
+  orders.sum(order => if order.side == level.side and order.price == level.price {
+    order.quantity
+  } else {
+    0
+  })
+}
+
+proof fn sum_by_level(levels: Levels, orders: [Order]) {
+  require every order in orders { levels.has(level_of(order)) }
+  claim levels.entry_list().sum(entry => ordered_in(orders, entry.key))
+    == orders.sum(order => order.quantity)
+
+  last = orders.last() else return
+  rest = orders[..orders.size - 1]
+  sum_by_level(levels, rest)
+  at = levels.entry_list().find_where(entry => entry.key == level_of(last)) else return
+  sum_differs_at(
+    levels.entry_list(),
+    at,
+    entry => ordered_in(orders, entry.key),
+    entry => ordered_in(rest, entry.key),
+  )
 }

@@ -3,9 +3,12 @@ import ./book { Book, is_best }
 import ./event_log { Event, Message }
 import ./gaps { Tracker, is_in_any }
 import ./market { Order }
-import ./recording { Levels, agree_before, apply_event, is_too_much, is_up_to_date, order_after }
+import ./recording {
+  Levels, agree_before, apply_event, is_too_much, is_up_to_date, order_after, total_is_recorded,
+}
 import ./session {
-  Conflict, ConflictKind, Period, Session, Stretch, Trade, are_in_time_order, covers, volume_of,
+  Conflict, ConflictKind, Period, Session, Stretch, Trade, are_in_time_order, are_totals_of, covers,
+  volume_of,
 }
 import ./session_time { Time }
 import ./usual { is_usual_total, marks_are_ignored, usual_total }
@@ -29,6 +32,7 @@ pub type Replay {
   claim are_in_time_order(@trades)
     and every trade in @trades { @start <= trade.time <= @tracker.time }
   claim covers(@stretches, @start, @tracker.time)
+  claim are_totals_of(@stretches, @levels)
   claim every stretch in @stretches {
     not stretch.is_opening_or_close and every at: Time {
       if stretch.period.has(at) { stretch.is_in_gap == @tracker.doubts(at) }
@@ -122,6 +126,7 @@ pub fn Replay.apply(edit self, message: Message) {
 
   claim if succeeds { @trades == old @trades + trades_of(message) }
 
+  proof total_is_recorded(@levels, @book, @tracker.time)
   previous = @tracker.time
   was_complete = @tracker.advance(message.sequence, message.time, message.event is :snapshot(_))
   if message.time > previous {
@@ -182,6 +187,7 @@ pub fn Replay.finish(take self) -> Session {
 
   Replay { book, tracker, start, starts_empty, levels, trades, conflicts, stretches: ended, .. } =
     take self
+  proof total_is_recorded(levels, book, tracker.time)
   end = tracker.time + 1
   var stretches = ended
   stretches.push(stretch_of(book, Period { start: tracker.time, end }, tracker.is_in_gap()))

@@ -79,6 +79,7 @@ pub type Session {
   claim covers(@stretches, @period.start, @period.end)
   claim are_marked_by(@stretches, @gaps)
   claim every _, steps in @levels { are_in_order(steps) }
+  claim are_totals_of(@stretches, @levels)
   claim are_in_time_order(@trades) and volume_of(@trades) <= Int.max_value()
 
 // The stretches run from `start` to `end`, with no hole and no overlap.
@@ -112,6 +113,7 @@ pub fn Session.new(
   proved require covers(stretches, period.start, period.end)
   proved require are_marked_by(stretches, gaps)
   proved require every _, steps in levels { are_in_order(steps) }
+  proved require are_totals_of(stretches, levels)
   proved require are_in_time_order(trades) and volume_of(trades) <= Int.max_value()
 
   Session { period, levels, stretches, trades, gaps, conflicts }
@@ -131,6 +133,19 @@ pub spec fn quantity_at(steps: [Step], at: Time) -> Int {
 
 pub spec fn recorded(levels: Map<Level, List<Step>>, level: Level, at: Time) -> Int {
   if levels.get(level) is some(steps) { quantity_at(steps, at) } else { 0 }
+}
+
+pub spec fn total_recorded(levels: Map<Level, List<Step>>, at: Time) -> Int {
+  levels.entry_list().sum(entry => quantity_at(entry.value, at))
+}
+
+// All through each stretch, its total is what the levels add up to.
+pub spec fn are_totals_of(stretches: [Stretch], levels: Map<Level, List<Step>>) -> Bool {
+  every stretch in stretches {
+    every at: Time {
+      if stretch.period.has(at) { stretch.waiting == total_recorded(levels, at) }
+    }
+  }
 }
 
 pub fn waiting_at(steps: [Step], time: Time) -> Int {
