@@ -1,14 +1,7 @@
 # Notes
 
 ## Open questions
-SPEC.md is a brief, so these were decided here. The owner may want them otherwise.
-- **Which log format?** None is given. The program reads a plain text one, which README.md describes.
-- **What is "thinnest"?** It's taken as the least quantity waiting, over both sides and all prices.
-  The widest spread, or the thinner side alone, would sometimes pick another moment.
-- **What if a message contradicts the book,** as a fill for more than waits does? Such moments are
-  what the engineers look for, so it's marked and reported, and the replay goes on.
-- **What if a sequence number repeats, or a number or a time goes back?** The log is refused.
-  Skipping the line could hide a trade, and applying it could count one twice.
+None.
 
 ## Rules that must always hold
 1. The quantity shown at a price is what the orders there add up to, and is never negative.
@@ -25,11 +18,15 @@ SPEC.md is a brief, so these were decided here. The owner may want them otherwis
 9. A log whose last message may be cut short is never drawn without a warning.
 
 ## Other rules
+- The log is the plain text format that README.md describes.
+- A log is refused if a sequence number repeats, or a number or a time goes back. Skipping the line
+  could hide a trade, and applying it could count one twice.
 - Hatching starts at the last message before the loss, and is at least 3 pixels wide.
 - A log whose first number is above 1 starts in a gap, unless it begins with a snapshot.
 - A snapshot with fewer orders than it announces is an error, and so is a log with no messages.
 - A conflict is an add of an order that's waiting, a message for an unknown order or the wrong side,
   a fill for more than waits, or a snapshot that differs from the book. None is reported in a gap.
+  Any other is marked and reported, and the replay goes on.
 - An add or a change always leaves the order as the message gives it. A fill is always drawn with
   its full volume at its own price, even if its order is unknown or smaller. A snapshot replaces the
   book.
@@ -37,8 +34,9 @@ SPEC.md is a brief, so these were decided here. The owner may want them otherwis
   color of the larger, and the shade of their sum.
 - Messages with the same time act as one: the states between them aren't drawn or chosen as thinnest.
   The book after the last message lasts one nanosecond.
-- The thinnest moment is looked for between `--from` and `--to`, and the first of a tie wins. It skips
-  gaps, the opening and the close, unless there's nothing else.
+- The thinnest moment has the least quantity waiting, over both sides and all prices. It's looked for
+  between `--from` and `--to`, and the first of a tie wins. It skips gaps, the opening and the close,
+  unless there's nothing else.
 - The usual total is the least total that the book is at or below for at least half of the log's time
   outside gaps, which includes that last nanosecond. `--from` and `--to` don't affect it.
 - Only a book that starts empty has an opening, which ends at the first fall from a total that's at
