@@ -120,7 +120,6 @@ fn record_all(edit levels: Levels, book: Book, orders: Map<Text, Order>, now: Ti
 
   listed = orders.values()
   for done, order in listed {
-    invariant totals_agree_before(levels, old levels, now)
     invariant every level: Level {
       every at: Time {
         recorded(levels, level, at)
@@ -181,13 +180,6 @@ pub proof fn total_is_recorded(levels: Levels, book: Book, now: Time) {
 proof fn levels_add_up(levels: Levels, orders: Map<Text, Order>, at: Time) {
   require every level: Level { recorded(levels, level, at) == ordered_at(orders, level) }
   claim total_recorded(levels, at) == orders.values().sum(order => order.quantity)
-
-  prove every entry in levels.entry_list() {
-    quantity_at(entry.value, at) == ordered_at(orders, entry.key)
-  }
-
-  prove every order in orders.values() { ordered_at(orders, level_of(order)) > 0 }
-  prove every order in orders.values() { levels.has(level_of(order)) }
 
   sum_by_level(levels, orders.values())
 }

@@ -51,21 +51,16 @@ pub fn usual_total(stretches: [Stretch]) -> Int {
     var band = 0, time = times[0]
     while 2 * time < whole {
       invariant 0 <= band < times.size and time == times[..band + 1].sum()
-      invariant time == time_up_to(stretches, low + band * width + width - 1)
-      invariant band == 0 or not has_half_the_time(stretches, low + band * width - 1)
 
       band += 1
       time += times[band]
     }
 
-    proof time_grows(stretches, high, low + band * width - 1)
     low += band * width
     high = low + min(high - low, width - 1)
   }
 
-  prove every less in 0..low { not has_half_the_time(stretches, less) } by {
-    time_grows(stretches, less, low - 1)
-  }
+  prove every less in 0..low { not has_half_the_time(stretches, less) }
 
   low
 }
@@ -88,10 +83,6 @@ fn times_by_band(stretches: [Stretch], low: Int, width: Int, band_count: Size) -
   times
 }
 
-proof fn time_grows(stretches: [Stretch], less: Int, more: Int) {
-  claim if less <= more { time_up_to(stretches, less) <= time_up_to(stretches, more) }
-}
-
 // The usual total doesn't depend on which stretches are marked as the opening or the close.
 pub proof fn marks_are_ignored(a: [Stretch], b: [Stretch], total: Int) {
   require a.size == b.size
@@ -101,20 +92,5 @@ pub proof fn marks_are_ignored(a: [Stretch], b: [Stretch], total: Int) {
 
   claim is_usual_total(total, a) == is_usual_total(total, b)
 
-  same_times(a, b, total)
-  prove every less in 0..total { time_up_to(a, less) == time_up_to(b, less) } by {
-    same_times(a, b, less)
-  }
-}
-
-proof fn same_times(a: [Stretch], b: [Stretch], total: Int) {
-  require a.size == b.size
-  require every i, stretch in a {
-    b[i] == Stretch { ..stretch, is_opening_or_close: b[i].is_opening_or_close }
-  }
-
-  claim time_outside_gaps(a) == time_outside_gaps(b)
-    and time_up_to(a, total) == time_up_to(b, total)
-
-  if a.size > 0 { same_times(a[..a.size - 1], b[..b.size - 1], total) }
+  prove every less in 0..total { time_up_to(a, less) == time_up_to(b, less) }
 }
