@@ -11,11 +11,16 @@ None.
 4. Circles that are merged keep their exact combined volume: no trade is lost or counted twice.
 5. A cell's shade comes from how much waited there and for how long, and a cell in which anything
    waited never looks empty.
-6. The enlarged view shows the thinnest moment, and not one that lost messages made look thin.
+6. Without `--at`, the enlarged view shows the thinnest moment, and not one that lost messages made
+   look thin.
 7. A collapse that falls from at least half the usual total, and later rises to at least half, is
    never skipped as the opening or the close.
 8. The bars at the dashed line and the two "more" lines add up to exactly the caption's total.
-9. A log whose last message may be cut short is never drawn without a warning.
+9. A log whose last message may be cut short is never drawn or listed without a warning.
+10. Every odd moment is listed exactly once, and nothing that lost messages could have caused is
+    listed, except the gap.
+11. Each chart's marks account for exactly its lines of that list, other than gaps and conflicts.
+12. At a period's listed time, `--at` shows a book in that state.
 
 ## Other rules
 - The log is the plain text format that README.md describes.
@@ -47,8 +52,8 @@ None.
   opening or close, the thin book next to that gap can be the thinnest moment.
 - The prices shown take in every trade, the usual best prices and the orders near them. A caption
   says when orders or trades are out of view. The enlarged view stays within the main chart's prices,
-  and of those it also takes in the thinnest moment's best prices and the orders near them.
-- The main chart doesn't widen for the thinnest moment, so that one brief moment can't flatten the
+  and of those it also takes in the enlarged moment's best prices and the orders near them.
+- The main chart doesn't widen for the enlarged moment, so that one brief moment can't flatten the
   session. The book at the dashed line has `1,300 more above` at its top and `700 more below` at its
   bottom, for what waits at that moment beyond the prices shown, also with `--low` and `--high`. Each
   adds up both sides, is left out when it's zero, and covers no bar, figure or heading.
@@ -63,3 +68,19 @@ None.
 - A log that ends in a message or an order with no line feed after it is still drawn. After the other
   warnings comes `line 2 has no line break, so the log may have been cut off`, with that line's
   number. A final comment or blank line gets no warning, and a refused log prints only its error.
+- A fill is judged against the book just before that message, and not in a gap. It may be both
+  off-price and out-of-turn, but one that's a conflict is only that. Its turn goes by its order's price.
+- A crossed, wide, no-buy or no-sell period is a longest unbroken run of time outside gaps, so a gap
+  that took no time doesn't break one. Its SEQ is that of the last message at its start.
+- A wide, no-buy or no-sell period is left out if all of it is in the opening or the close. Otherwise
+  it's listed whole.
+- `odd` keeps, unchanged, each line that touches the times from `--from` to `--to`. A line touches its
+  own time, and all up to but not including its `until`. As in `draw`, times that miss the log
+  altogether are refused. Its only warning is the cut log's, and it prints an ID just as the log has it.
+- Each chart marks the lines that touch its times, other than gaps and conflicts, in a lane above the
+  conflicts' markers. A mark covers its lines' times, is at least 3 pixels wide and hides no text.
+  Marks that would overlap become one, which shows the first five lines and how many more.
+- The first caption counts the main chart's marked lines, even if there are none.
+- `--at` enlarges its moment, framed as the thinnest would be, under the heading `Chosen moment`. In a
+  gap the caption says that it's uncertain. A time outside the log, or outside `--from` and `--to`,
+  exits with 2, names `--at` and saves nothing.
