@@ -9,6 +9,14 @@ pub type Event =
   | fill(id: Text, traded: Order)  // The waiting order's side, and the trade's price and quantity.
   | snapshot(orders: Map<Text, Order>)
 
+// The order that the event names.
+pub fn Event.id(self) -> Str? {
+  match self {
+    :add(id, _) | :change(id, _) | :cancel(id) | :fill(id, _) => id
+    :snapshot(_) => none
+  }
+}
+
 pub data Message { sequence: Int, time: Time, event: Event }
 
 pub table Problem | message: LogLine {

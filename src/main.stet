@@ -6,14 +6,16 @@ import system
 import ./framing { View }
 import ./log_reader { BadLog, LogReader }
 import ./market { Price }
+import ./odd
 import ./picture
 import ./sample
-import ./session { Session }
+import ./session { Period, Session }
 import ./session_time { Time }
 
 // Draws an order book's depth over time, from an event log.
 type Command =
   | draw(log: cli.FileOrDash, Draw)  // replay a log, or - for standard input, and draw it as SVG
+  | odd(log: cli.FileOrDash, Odd)    // replay a log, and list its odd moments
   | sample(Sample)                   // print the log of a made-up session
 
 data Draw {
@@ -22,6 +24,11 @@ data Draw {
   to: Text?,       // the last time to show
   low: Price?,     // the lowest price to show, in ticks
   high: Price?,    // the highest price to show
+}
+
+data Odd {
+  from: Text?,  // the first time to list, such as 09:36:20
+  to: Text?,    // the last time to list
 }
 
 data Sample {
@@ -33,6 +40,7 @@ type MessageCount = Int where it >= 1
 
 Command is cli.Cli
 Draw is cli.Cli { out as "-o --out", from as "--from TIME", to as "--to TIME" }
+Odd is cli.Cli { from as "--from TIME", to as "--to TIME" }
 Sample is cli.Cli
 
 table Fault   | exit_code: u8 {
@@ -47,22 +55,29 @@ fn bad_request(message: Str) -> Failure { Failure { fault: :bad_request, message
 
 fn output_lost(message: Str) -> Failure { Failure { fault: :output_lost, message } }
 
+fn outside_log(whole: Period) -> Failure { bad_request("the log only covers {whole.text()}") }
+
 fn parse_time(option: Str, text: Text?) -> Time? {
   given = try text
   session_time.parse(given) else fail bad_request("{option} needs a time such as 09:36:20.5")
 }
 
-fn Draw.view(self) -> View {
-  (from, to) = (parse_time("--from", @from), parse_time("--to", @to))
+fn parse_times(from_text: Text?, to_text: Text?) -> View {
+  (from, to) = (parse_time("--from", from_text), parse_time("--to", to_text))
   if from is some(first) and to is some(last) and first > last {
     fail bad_request("--from is after --to")
   }
 
+  View { from, to }
+}
+
+fn Draw.view(self) -> View {
+  times = parse_times(@from, @to)
   if @low is some(low) and @high is some(high) and low > high {
     fail bad_request("--low is above --high")
   }
 
-  View { from, to, low: @low, high: @high }
+  View { ..times, low: @low, high: @high }
 }
 
 data Replayed { history: Session, cut_line: Int? }
@@ -101,20 +116,34 @@ fn refuse_to_replace_log(log: cli.FileOrDash, out: cli.File?) {
 
 fn warn(message: Str) { io.print_error("depth: warning: {message}") }
 
+fn warn_if_cut(cut_line: Int?) {
+  if cut_line is some(number) {
+    warn("line {number} has no line break, so the log may have been cut off")
+  }
+}
+
 fn draw(log: cli.FileOrDash, options: Draw) {
   refuse_to_replace_log(log, options.out)
   view = options.view()
   Replayed { history, cut_line } = read_session(log)
-  svg = picture.draw(history, view) catch outside {
-    fail bad_request("the log only covers {outside.session.text()}")
-  }
+  svg = picture.draw(history, view) catch outside { fail outside_log(outside.session) }
 
   write(options.out, svg)
   for gap in history.gaps { warn(gap.text()) }
   for conflict in history.conflicts { warn(conflict.text()) }
-  if cut_line is some(number) {
-    warn("line {number} has no line break, so the log may have been cut off")
+  warn_if_cut(cut_line)
+}
+
+fn list_odd_moments(log: cli.FileOrDash, options: Odd) {
+  view = parse_times(options.from, options.to)
+  Replayed { history, cut_line } = read_session(log)
+  period = view.period(history.period) else fail outside_log(history.period)
+  lines = odd.list(history, period)
+  io.with_stdout(add => for line in lines { add("{line.text()}\n") }) catch e {
+    fail output_lost("{e}")
   }
+
+  warn_if_cut(cut_line)
 }
 
 fn print_sample(options: Sample) {
@@ -128,6 +157,7 @@ fn main() -> u8 {
   {
     match command {
       :draw(log, options) => draw(log, options)
+      :odd(log, options) => list_odd_moments(log, options)
       :sample(options) => print_sample(options)
     }
   } catch failure {

@@ -193,3 +193,69 @@ test "a view with nothing in it is refused" with scenarios {
 test "whatever fails, a saved picture is the old one or the new one" with scenarios {
   with_tool(() => check_all_or_nothing("draw log -o old.svg"))
 }
+
+fn listed(text: Str, options: Str = "") -> List<Text> {
+  write_file("s.log", text + "\n")
+  ran = run_command("odd s.log {options}".trim())
+  expect ran.exit_code == 0 and ran.stderr == ""
+  expect ran.stdout.is_empty() or ran.stdout.ends_with("\n")
+  ran.stdout.lines().map(line => "{line}")
+}
+
+test "gaps and conflicts are listed, and not warned of" with scenarios {
+  with_tool(() => {
+    expect run_command("odd log") == CommandResult {}
+    troubled = log + """
+      5 09:30:11.5 cancel x
+      1206 09:30:11.5 snapshot 2
+      order b1 buy 100 50
+      order s1 sell 102 40
+      1207 09:30:12 snapshot 2
+      order b1 buy 100 51
+      order s1 sell 102 40
+      1209 09:30:13 cancel y
+      """
+    lines: List<Text> = [
+      "09:30:11.500 5 conflict order x, names an order that isn't waiting",
+      "09:30:11.500 6 gap until 09:30:11.500, 1200 lost",
+      "09:30:12 1207 conflict is a snapshot that differs from the replayed book",
+      "09:30:12 1208 gap until the end, 1 lost",
+    ]
+    expect listed(troubled) == lines
+    expect listed(troubled, "--from 09:30:11.5 --to 09:30:11.5") == lines[..2]
+    expect listed(troubled, "--from 09:30:13") == lines[3..]
+  })
+}
+
+test "a gap that the last message ends has that message's time" with scenarios {
+  with_tool(() => {
+    expect listed("4 09:30:00 cancel a\n5 09:30:01 snapshot 2\norder a buy 1 1\norder b sell 2 1")
+      == ["09:30:00 1 gap until 09:30:01, 3 lost"]
+  })
+}
+
+test "the list is refused just as the picture is, and warns of a cut log" with scenarios {
+  with_tool(() => {
+    write_file(
+      "s.log",
+      """
+        1 09:30:00 add a buy 100 500
+        2 09:30:01 fill a buy 101 10
+        3 09:30:00 cancel a
+
+        """,
+    )
+    expect run_command("odd s.log") == failure(1, "line 3: the time is before the last message's")
+    for rest in [
+      "missing",
+      "log --from 10:00:00",
+      "log --from 09:30:02 --to 09:30:01",
+      "log --to x",
+    ] {
+      refused = run_command("odd {rest}")
+      expect refused.exit_code == 2 and refused == run_command("draw {rest}")
+    }
+
+    expect run_command("odd -", input: log.trim()) == CommandResult { stderr: cut_warning(4) }
+  })
+}

@@ -289,7 +289,8 @@ fn mark_close(edit stretches: [Stretch], usual: Int) {
 
 fn Replay.note_conflict(edit self, message: Message) {
   if conflict_with(@book.orders, message.event) is some(kind) {
-    @conflicts.push(Conflict { sequence: message.sequence, time: message.time, kind })
+    id = message.event.id()
+    @conflicts.push(Conflict { sequence: message.sequence, time: message.time, id, kind })
   }
 }
 

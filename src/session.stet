@@ -60,8 +60,8 @@ pub table ConflictKind | message: Str {
   snapshot_differs     | "is a snapshot that differs from the replayed book"
 }
 
-// A message that contradicted the book, with no gap to explain it.
-pub data Conflict { sequence: Int, time: Time, kind: ConflictKind }
+// A message that contradicted the book, with no gap to explain it. A snapshot names no order.
+pub data Conflict { sequence: Int, time: Time, id: Text?, kind: ConflictKind }
 
 pub fn Conflict.text(self) -> Text {
   "message {@sequence} at {session_time.format(@time)} {@kind.message}"

@@ -24,7 +24,8 @@ test "a gap that took no time is still hatched" {
 }
 
 test "conflicts that are close together share a marker, which counts them all" {
-  conflicts = List.filled_by(9, n => Conflict { sequence: n, time: 999 + n, kind: :overfill })
+  conflicts =
+    List.filled_by(9, n => Conflict { sequence: n, time: 999 + n, id: "a", kind: :overfill })
   markers = conflict_markers(test_panel, conflicts).into_text()
   expect markers.count("<path") == 1 and markers.contains("and 3 more")
   expect markers.contains("message 1 at 00:00:00.000001 fills more than is waiting")

@@ -1,0 +1,71 @@
+// Lists a session's odd moments. README.md describes each kind.
+import ./gaps { Gap }
+import ./session { Conflict, ConflictKind, Period, Session }
+import ./session_time { Time }
+
+// An `until` is none if the log never ends it.
+pub type Oddity = gap(until: Time?, lost_count: Int) | conflict(id: Str?, kind: ConflictKind)
+
+// One line of the list.
+pub data OddMoment { time: Time, sequence: Int, oddity: Oddity }
+
+// The first time after the line's own that it doesn't touch, or none if it lasts to the log's end.
+pub fn OddMoment.end(self) -> Int? {
+  match @oddity {
+    :gap(until, _) => max(try until, @time + 1)
+    :conflict(_, _) => @time + 1
+  }
+}
+
+pub fn OddMoment.touches(self, period: Period) -> Bool {
+  @time < period.end and (@end() else period.end) > period.start
+}
+
+// Lines are sorted by this.
+fn OddMoment.place(self) -> (Int, Int, Int) {
+  rank = match @oddity {
+    :gap(_, _) => 0
+    :conflict(_, _) => 1
+  }
+
+  (@time, @sequence, rank)
+}
+
+fn until_text(until: Time?) -> Text {
+  if until is some(time) { "until {session_time.format(time)}" } else { "until the end" }
+}
+
+pub fn OddMoment.text(self) -> Text {
+  details = match @oddity {
+    :gap(until, lost_count) => "gap {until_text(until)}, {lost_count} lost"
+    :conflict(some(id), kind) => "conflict order {id}, {kind.message}"
+    :conflict(none, kind) => "conflict {kind.message}"
+  }
+
+  "{session_time.format(@time)} {@sequence} {details}"
+}
+
+// No message comes at the session's end, so what lasts until then was never ended.
+fn until(end: Time, whole: Period) -> Time? {
+  if end < whole.end { end } else { none }
+}
+
+fn of_gap(gap: Gap, whole: Period) -> OddMoment {
+  oddity = Oddity.gap(until(gap.end, whole), gap.lost_count)
+  OddMoment { time: gap.start, sequence: gap.first_lost, oddity }
+}
+
+fn of_conflict(conflict: Conflict) -> OddMoment {
+  oddity = Oddity.conflict(conflict.id, conflict.kind)
+  OddMoment { time: conflict.time, sequence: conflict.sequence, oddity }
+}
+
+// The lines that touch the period, in order.
+pub fn list(history: Session, period: Period) -> List<OddMoment> {
+  var lines = List<OddMoment>()
+  for gap in history.gaps { lines.push(of_gap(gap, history.period)) }
+  for conflict in history.conflicts { lines.push(of_conflict(conflict)) }
+  lines.retain(line => line.touches(period))
+  lines.sort_by(line => line.place())
+  lines
+}
