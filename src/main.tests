@@ -259,3 +259,44 @@ test "the list is refused just as the picture is, and warns of a cut log" with s
     expect run_command("odd -", input: log.trim()) == CommandResult { stderr: cut_warning(4) }
   })
 }
+
+test "a fill may be off-price and out of turn, but a conflict is only that" with scenarios {
+  with_tool(() => {
+    expect listed("""
+      1 09:30:00 snapshot 4
+      order a buy 100 500
+      order b buy 99 500
+      order c sell 1002 500
+      order d sell 1003 500
+      2 09:30:01 fill a buy 101 10
+      3 09:30:02 fill b buy 99 10
+      4 09:30:03 fill d sell 1004 10
+      5 09:30:04 fill c sell 1002 500
+      6 09:30:04 fill d sell 1003 10
+      7 09:30:05 fill b buy 98 600
+      8 09:30:06 cancel z
+      9 09:30:07 snapshot 2
+      order a buy 100 490
+      order d sell 1003 400
+      """)
+      == [
+        "09:30:01 2 off-price order a at 100, filled at 101",
+        "09:30:02 3 out-of-turn order b at 99, best was 100",
+        "09:30:03 4 off-price order d at 1003, filled at 1004",
+        "09:30:03 4 out-of-turn order d at 1003, best was 1002",
+        "09:30:05 7 conflict order b, fills more than is waiting",
+        "09:30:06 8 conflict order z, names an order that isn't waiting",
+        "09:30:07 9 conflict is a snapshot that differs from the replayed book",
+      ]
+  })
+}
+
+test "a fill's turn goes by its order's price, and none is judged after a loss" with scenarios {
+  with_tool(() => {
+    expect listed(log + "5 09:30:11 fill s2 sell 102 1\n7 09:30:11 fill s2 sell 102 1") == [
+      "09:30:11 5 off-price order s2 at 103, filled at 102",
+      "09:30:11 5 out-of-turn order s2 at 103, best was 102",
+      "09:30:11 6 gap until the end, 1 lost",
+    ]
+  })
+}

@@ -1,10 +1,15 @@
 // Lists a session's odd moments. README.md describes each kind.
 import ./gaps { Gap }
-import ./session { Conflict, ConflictKind, Period, Session }
+import ./market { Price }
+import ./session { Conflict, ConflictKind, OddFill, Period, Session }
 import ./session_time { Time }
 
 // An `until` is none if the log never ends it.
-pub type Oddity = gap(until: Time?, lost_count: Int) | conflict(id: Str?, kind: ConflictKind)
+pub type Oddity =
+  | gap(until: Time?, lost_count: Int)
+  | conflict(id: Str?, kind: ConflictKind)
+  | off_price(id: Str, price: Price, filled_at: Price)
+  | out_of_turn(id: Str, price: Price, best: Price)
 
 // One line of the list.
 pub data OddMoment { time: Time, sequence: Int, oddity: Oddity }
@@ -13,7 +18,7 @@ pub data OddMoment { time: Time, sequence: Int, oddity: Oddity }
 pub fn OddMoment.end(self) -> Int? {
   match @oddity {
     :gap(until, _) => max(try until, @time + 1)
-    :conflict(_, _) => @time + 1
+    :conflict(_, _) | :off_price(_, _, _) | :out_of_turn(_, _, _) => @time + 1
   }
 }
 
@@ -26,6 +31,8 @@ fn OddMoment.place(self) -> (Int, Int, Int) {
   rank = match @oddity {
     :gap(_, _) => 0
     :conflict(_, _) => 1
+    :off_price(_, _, _) => 2
+    :out_of_turn(_, _, _) => 3
   }
 
   (@time, @sequence, rank)
@@ -40,6 +47,8 @@ pub fn OddMoment.text(self) -> Text {
     :gap(until, lost_count) => "gap {until_text(until)}, {lost_count} lost"
     :conflict(some(id), kind) => "conflict order {id}, {kind.message}"
     :conflict(none, kind) => "conflict {kind.message}"
+    :off_price(id, price, filled_at) => "off-price order {id} at {price}, filled at {filled_at}"
+    :out_of_turn(id, price, best) => "out-of-turn order {id} at {price}, best was {best}"
   }
 
   "{session_time.format(@time)} {@sequence} {details}"
@@ -60,11 +69,25 @@ fn of_conflict(conflict: Conflict) -> OddMoment {
   OddMoment { time: conflict.time, sequence: conflict.sequence, oddity }
 }
 
+fn off_price(fill: OddFill) -> OddMoment? {
+  if fill.filled_at == fill.price { return none }
+  oddity = Oddity.off_price(fill.id, fill.price, fill.filled_at)
+  OddMoment { time: fill.time, sequence: fill.sequence, oddity }
+}
+
+fn out_of_turn(fill: OddFill) -> OddMoment? {
+  if fill.price == fill.best { return none }
+  oddity = Oddity.out_of_turn(fill.id, fill.price, fill.best)
+  OddMoment { time: fill.time, sequence: fill.sequence, oddity }
+}
+
 // The lines that touch the period, in order.
 pub fn list(history: Session, period: Period) -> List<OddMoment> {
   var lines = List<OddMoment>()
   for gap in history.gaps { lines.push(of_gap(gap, history.period)) }
   for conflict in history.conflicts { lines.push(of_conflict(conflict)) }
+  lines.append(history.odd_fills.filter_map(fill => off_price(fill)))
+  lines.append(history.odd_fills.filter_map(fill => out_of_turn(fill)))
   lines.retain(line => line.touches(period))
   lines.sort_by(line => line.place())
   lines

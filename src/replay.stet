@@ -7,8 +7,8 @@ import ./recording {
   Levels, agree_before, apply_event, is_too_much, is_up_to_date, order_after, total_is_recorded,
 }
 import ./session {
-  Conflict, ConflictKind, Period, Session, Stretch, Trade, are_in_time_order, are_totals_of, covers,
-  volume_of,
+  Conflict, ConflictKind, OddFill, Period, Session, Stretch, Trade, are_in_time_order,
+  are_totals_of, covers, volume_of,
 }
 import ./session_time { Time }
 import ./usual { is_usual_total, marks_are_ignored, usual_total }
@@ -26,6 +26,7 @@ pub type Replay {
   stretches: List<Stretch> = [],
   trades: List<Trade> = [],
   conflicts: List<Conflict> = [],
+  odd_fills: List<OddFill> = [],
 }
   claim is_up_to_date(@levels, @book, @tracker.time)
   claim @volume == volume_of(@trades)
@@ -80,7 +81,7 @@ pub fn Replay.new(first: Message) -> Replay {
   }
 
   var replay = Replay { book: Book(), tracker, start: first.time, starts_empty }
-  if not is_snapshot and not replay.tracker.is_in_gap() { replay.note_conflict(first) }
+  if not is_snapshot and not replay.tracker.is_in_gap() { replay.judge(first) }
   replay.take_event(first.event)
   replay
 }
@@ -135,7 +136,7 @@ pub fn Replay.apply(edit self, message: Message) {
   }
 
   // After a loss, messages are bound to name orders that the book has missed.
-  if was_complete { @note_conflict(message) }
+  if was_complete { @judge(message) }
   @take_event(message.event)
 }
 
@@ -185,8 +186,19 @@ pub fn Replay.finish(take self) -> Session {
 
   claim describes(result.stretches[@stretches.size], @book.orders)
 
-  Replay { book, tracker, start, starts_empty, levels, trades, conflicts, stretches: ended, .. } =
-    take self
+  Replay {
+    book,
+    tracker,
+    start,
+    starts_empty,
+    levels,
+    trades,
+    conflicts,
+    odd_fills,
+    stretches: ended,
+    ..,
+  } = take self
+
   proof total_is_recorded(levels, book, tracker.time)
   end = tracker.time + 1
   var stretches = ended
@@ -196,7 +208,7 @@ pub fn Replay.finish(take self) -> Session {
   if starts_empty { mark_opening(edit stretches, usual) }
   if book.total == 0 { mark_close(edit stretches, usual) }
   proof marks_are_ignored(unmarked, stretches, usual)
-  Session(Period { start, end }, levels, stretches, trades, tracker.gaps(end), conflicts)
+  Session(Period { start, end }, levels, stretches, trades, tracker.gaps(end), conflicts, odd_fills)
 }
 
 spec fn describes(stretch: Stretch, orders: Map<Text, Order>) -> Bool {
@@ -287,11 +299,25 @@ fn mark_close(edit stretches: [Stretch], usual: Int) {
   }
 }
 
-fn Replay.note_conflict(edit self, message: Message) {
+// Notes what's odd about a message that's about to be applied to a complete book.
+fn Replay.judge(edit self, message: Message) {
   if conflict_with(@book.orders, message.event) is some(kind) {
     id = message.event.id()
     @conflicts.push(Conflict { sequence: message.sequence, time: message.time, id, kind })
+  } else if odd_fill(@book, message) is some(fill) {
+    @odd_fills.push(fill)
   }
+}
+
+// The message mustn't be a conflict.
+fn odd_fill(book: Book, message: Message) -> OddFill? {
+  :fill(id, traded) = message.event else return none
+  order = book.orders.get(id) else panic("a fill of an unknown order is a conflict")
+  best = book.best(order.side) else panic("the order waits on that side")
+  if traded.price == order.price and order.price == best { return none }
+
+  (sequence, time) = (message.sequence, message.time)
+  OddFill { sequence, time, id, price: order.price, filled_at: traded.price, best }
 }
 
 fn conflict_with(orders: Map<Text, Order>, event: Event) -> ConflictKind? {

@@ -67,6 +67,17 @@ pub fn Conflict.text(self) -> Text {
   "message {@sequence} at {session_time.format(@time)} {@kind.message}"
 }
 
+// A fill that's no conflict, but wasn't at its order's price or whose order wasn't at the best.
+// `price` is the order's, and `best` is its side's best price just before the fill.
+pub data OddFill {
+  sequence: Int,
+  time: Time,
+  id: Text,
+  price: Price,
+  filled_at: Price,
+  best: Price,
+}
+
 // Every list is in order of time.
 pub type Session {
   pub readonly period: Period,
@@ -75,6 +86,7 @@ pub type Session {
   pub readonly trades: List<Trade>,
   pub readonly gaps: List<Gap>,
   pub readonly conflicts: List<Conflict>,
+  pub readonly odd_fills: List<OddFill>,
 }
   claim covers(@stretches, @period.start, @period.end)
   claim are_marked_by(@stretches, @gaps)
@@ -109,6 +121,7 @@ pub fn Session.new(
   take trades: List<Trade>,
   take gaps: List<Gap>,
   take conflicts: List<Conflict>,
+  take odd_fills: List<OddFill>,
 ) -> Session {
   proved require covers(stretches, period.start, period.end)
   proved require are_marked_by(stretches, gaps)
@@ -116,7 +129,7 @@ pub fn Session.new(
   proved require are_totals_of(stretches, levels)
   proved require are_in_time_order(trades) and volume_of(trades) <= Int.max_value()
 
-  Session { period, levels, stretches, trades, gaps, conflicts }
+  Session { period, levels, stretches, trades, gaps, conflicts, odd_fills }
 }
 
 pub spec fn are_in_order(steps: [Step]) -> Bool {
