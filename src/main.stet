@@ -7,6 +7,7 @@ import ./framing { View }
 import ./log_reader { BadLog, LogReader }
 import ./market { Price }
 import ./odd
+import ./periods { Spread }
 import ./picture
 import ./sample
 import ./session { Period, Session }
@@ -27,8 +28,9 @@ data Draw {
 }
 
 data Odd {
-  from: Text?,  // the first time to list, such as 09:36:20
-  to: Text?,    // the last time to list
+  from: Text?,      // the first time to list, such as 09:36:20
+  to: Text?,        // the last time to list
+  spread: Spread?,  // also list the times when the best sell is N or more above the best buy
 }
 
 data Sample {
@@ -40,7 +42,11 @@ type MessageCount = Int where it >= 1
 
 Command is cli.Cli
 Draw is cli.Cli { out as "-o --out", from as "--from TIME", to as "--to TIME" }
-Odd is cli.Cli { from as "--from TIME", to as "--to TIME" }
+
+Odd is cli.Cli {
+  from as "--from TIME", to as "--to TIME", spread as "--spread N"
+}
+
 Sample is cli.Cli
 
 table Fault   | exit_code: u8 {
@@ -138,7 +144,7 @@ fn list_odd_moments(log: cli.FileOrDash, options: Odd) {
   view = parse_times(options.from, options.to)
   Replayed { history, cut_line } = read_session(log)
   period = view.period(history.period) else fail outside_log(history.period)
-  lines = odd.list(history, period)
+  lines = odd.list(history, period, options.spread)
   io.with_stdout(add => for line in lines { add("{line.text()}\n") }) catch e {
     fail output_lost("{e}")
   }

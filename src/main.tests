@@ -300,3 +300,108 @@ test "a fill's turn goes by its order's price, and none is judged after a loss" 
     ]
   })
 }
+
+const crossing_log = """
+  1 09:30:00 snapshot 2
+  order a buy 100 200
+  order b sell 102 200
+  2 09:30:01 add c buy 102 50
+  3 09:30:01 fill b sell 102 50
+  4 09:30:01 cancel c
+  5 09:30:02 add d buy 102 100
+  6 09:30:02 add e sell 105 50
+  7 09:30:03 change d buy 104 100
+  8 09:30:04.001 cancel d
+  9 09:30:05 add f sell 100 10
+  10 09:30:05.000001 cancel f
+  11 09:30:06 fill e sell 105 10
+  12 09:30:08 add g sell 99 10
+  """
+
+test "a crossed book is listed, however briefly it lasts, unless it takes no time" with scenarios {
+  with_tool(() => {
+    expect listed(crossing_log) == [
+      "09:30:02 6 crossed until 09:30:04.001, by up to 2",
+      "09:30:05 9 crossed until 09:30:05.000001, by up to 0",
+      "09:30:06 11 out-of-turn order e at 105, best was 102",
+      "09:30:08 12 crossed until the end, by up to 1",
+    ]
+  })
+}
+
+test "a gap ends a period, and is all that's listed until the next snapshot" with scenarios {
+  with_tool(() => {
+    expect listed("""
+      1 09:30:00 snapshot 3
+      order a buy 100 100
+      order b sell 102 100
+      order c sell 104 100
+      2 09:30:01 add d buy 103 100
+      3 09:30:02 fill c sell 104 10
+      1204 09:30:03 change d buy 110 100
+      1205 09:30:04 fill a buy 95 10
+      1206 09:30:05 cancel z
+      1207 09:30:06 snapshot 2
+      order d buy 102 100
+      order b sell 102 100
+      1208 09:30:07 change d buy 101 100
+      1210 09:30:08 cancel b
+      """)
+      == [
+        "09:30:01 2 crossed until 09:30:02, by up to 1",
+        "09:30:02 3 out-of-turn order c at 104, best was 102",
+        "09:30:02 4 gap until 09:30:06, 1200 lost",
+        "09:30:06 1207 crossed until 09:30:07, by up to 0",
+        "09:30:07 1209 gap until the end, 1 lost",
+      ]
+  })
+}
+
+test "a gap that took no time doesn't break a period" with scenarios {
+  with_tool(() => {
+    book = "snapshot 2\norder a buy 101 5\norder b sell 100 5"
+    expect listed("1 09:30:00 {book}\n2 09:30:01 {book}\n4 09:30:01 {book}")
+      == ["09:30:00 1 crossed until the end, by up to 1", "09:30:01 3 gap until 09:30:01, 1 lost"]
+  })
+}
+
+const thinning_log = """
+  1 09:30:00 add a buy 100 500
+  2 09:30:01 add s sell 150 10
+  3 09:30:02 add b sell 102 500
+  4 09:35:00 fill b sell 102 500
+  5 09:35:01 fill s sell 150 10
+  6 09:35:02 cancel a
+  7 09:35:03 add c buy 100 500
+  8 09:35:04 add d sell 110 500
+  9 09:35:05 change d sell 109 500
+  10 09:39:00 add e buy 99 10
+  11 09:40:00 cancel d
+  12 09:40:01 cancel e
+  13 09:40:02 cancel c
+  """
+
+test "a wide or one-sided book is listed, except in the opening and the close" with scenarios {
+  with_tool(() => {
+    lines: List<Text> = [
+      "09:35:00 4 wide until 09:35:01, by up to 50",
+      "09:35:01 5 no-sell until 09:35:04",
+      "09:35:02 6 no-buy until 09:35:03",
+      "09:35:04 8 wide until 09:35:05, by up to 10",
+    ]
+    expect listed(thinning_log, "--spread 10") == lines
+    expect listed(thinning_log) == lines[1..3]
+    refused = run_command("odd log --spread 0")
+    expect refused.exit_code == 2 and refused.stderr.contains("--spread")
+  })
+}
+
+test "--from and --to keep each line that touches them, unchanged" with scenarios {
+  with_tool(() => {
+    expect run_command("odd - --from 09:35:03 --to 09:35:04 --spread 10", input: thinning_log)
+      == CommandResult {
+        stdout: "09:35:01 5 no-sell until 09:35:04\n09:35:04 8 wide until 09:35:05, by up to 10\n",
+        stderr: cut_warning(13),
+      }
+  })
+}

@@ -1,7 +1,8 @@
 // Lists a session's odd moments. README.md describes each kind.
 import ./gaps { Gap }
-import ./market { Price }
-import ./session { Conflict, ConflictKind, OddFill, Period, Session }
+import ./market { Price, Side }
+import ./periods { Spread, State, greatest_difference }
+import ./session { Conflict, ConflictKind, OddFill, Period, Session, Stretch }
 import ./session_time { Time }
 
 // An `until` is none if the log never ends it.
@@ -10,6 +11,9 @@ pub type Oddity =
   | conflict(id: Str?, kind: ConflictKind)
   | off_price(id: Str, price: Price, filled_at: Price)
   | out_of_turn(id: Str, price: Price, best: Price)
+  | crossed(until: Time?, by_up_to: Int)
+  | wide(until: Time?, by_up_to: Int)
+  | missing(until: Time?, side: Side)
 
 // One line of the list.
 pub data OddMoment { time: Time, sequence: Int, oddity: Oddity }
@@ -17,7 +21,8 @@ pub data OddMoment { time: Time, sequence: Int, oddity: Oddity }
 // The first time after the line's own that it doesn't touch, or none if it lasts to the log's end.
 pub fn OddMoment.end(self) -> Int? {
   match @oddity {
-    :gap(until, _) => max(try until, @time + 1)
+    :gap(until, _) | :crossed(until, _) | :wide(until, _) | :missing(until, _) =>
+      max(try until, @time + 1)
     :conflict(_, _) | :off_price(_, _, _) | :out_of_turn(_, _, _) => @time + 1
   }
 }
@@ -33,6 +38,10 @@ fn OddMoment.place(self) -> (Int, Int, Int) {
     :conflict(_, _) => 1
     :off_price(_, _, _) => 2
     :out_of_turn(_, _, _) => 3
+    :crossed(_, _) => 4
+    :wide(_, _) => 5
+    :missing(_, :buy) => 6
+    :missing(_, :sell) => 7
   }
 
   (@time, @sequence, rank)
@@ -49,6 +58,9 @@ pub fn OddMoment.text(self) -> Text {
     :conflict(none, kind) => "conflict {kind.message}"
     :off_price(id, price, filled_at) => "off-price order {id} at {price}, filled at {filled_at}"
     :out_of_turn(id, price, best) => "out-of-turn order {id} at {price}, best was {best}"
+    :crossed(until, most) => "crossed {until_text(until)}, by up to {most}"
+    :wide(until, most) => "wide {until_text(until)}, by up to {most}"
+    :missing(until, side) => "no-{side.name} {until_text(until)}"
   }
 
   "{session_time.format(@time)} {@sequence} {details}"
@@ -81,13 +93,33 @@ fn out_of_turn(fill: OddFill) -> OddMoment? {
   OddMoment { time: fill.time, sequence: fill.sequence, oddity }
 }
 
-// The lines that touch the period, in order.
-pub fn list(history: Session, period: Period) -> List<OddMoment> {
+fn of_run(run: [Stretch], state: State, whole: Period) -> OddMoment {
+  end = until(run[run.size - 1].period.end, whole)
+  oddity: Oddity = match state {
+    :crossed => :crossed(end, greatest_difference(run))
+    :wide(_) => :wide(end, greatest_difference(run))
+    :missing(side) => :missing(end, side)
+  }
+
+  OddMoment { time: run[0].period.start, sequence: run[0].sequence, oddity }
+}
+
+fn of_periods(history: Session, state: State) -> List<OddMoment> {
+  runs = periods.find(history.stretches, state)
+  runs.map(run => of_run(history.stretches[run.first..run.end], state, history.period))
+}
+
+// The lines that touch the period, in order. Without a `spread`, the book is never too wide.
+pub fn list(history: Session, period: Period, spread: Spread?) -> List<OddMoment> {
   var lines = List<OddMoment>()
   for gap in history.gaps { lines.push(of_gap(gap, history.period)) }
   for conflict in history.conflicts { lines.push(of_conflict(conflict)) }
   lines.append(history.odd_fills.filter_map(fill => off_price(fill)))
   lines.append(history.odd_fills.filter_map(fill => out_of_turn(fill)))
+  lines.append(of_periods(history, :crossed))
+  if spread is some(least) { lines.append(of_periods(history, :wide(least))) }
+  lines.append(of_periods(history, :missing(:buy)))
+  lines.append(of_periods(history, :missing(:sell)))
   lines.retain(line => line.touches(period))
   lines.sort_by(line => line.place())
   lines

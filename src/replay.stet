@@ -128,11 +128,11 @@ pub fn Replay.apply(edit self, message: Message) {
   claim if succeeds { @trades == old @trades + trades_of(message) }
 
   proof total_is_recorded(@levels, @book, @tracker.time)
-  previous = @tracker.time
+  (previous, previous_sequence) = (@tracker.time, @tracker.sequence)
   was_complete = @tracker.advance(message.sequence, message.time, message.event is :snapshot(_))
   if message.time > previous {
     period = Period { start: previous, end: message.time }
-    @stretches.push(stretch_of(@book, period, is_in_gap: not was_complete))
+    @stretches.push(stretch_of(@book, period, previous_sequence, is_in_gap: not was_complete))
   }
 
   // After a loss, messages are bound to name orders that the book has missed.
@@ -202,7 +202,8 @@ pub fn Replay.finish(take self) -> Session {
   proof total_is_recorded(levels, book, tracker.time)
   end = tracker.time + 1
   var stretches = ended
-  stretches.push(stretch_of(book, Period { start: tracker.time, end }, tracker.is_in_gap()))
+  last = Period { start: tracker.time, end }
+  stretches.push(stretch_of(book, last, tracker.sequence, tracker.is_in_gap()))
   usual = usual_total(stretches)
   spec unmarked = stretches
   if starts_empty { mark_opening(edit stretches, usual) }
@@ -217,9 +218,10 @@ spec fn describes(stretch: Stretch, orders: Map<Text, Order>) -> Bool {
     and is_best(orders, :sell, stretch.best_sell)
 }
 
-fn stretch_of(book: Book, period: Period, is_in_gap: Bool) -> Stretch {
+fn stretch_of(book: Book, period: Period, sequence: Int, is_in_gap: Bool) -> Stretch {
   Stretch {
     period,
+    sequence,
     waiting: book.total,
     best_buy: book.best(:buy),
     best_sell: book.best(:sell),

@@ -25,6 +25,7 @@ pub data Step { time: Time, quantity: Int } where quantity >= 0
 // The book between one message's time and the next. States that lasted no time aren't kept.
 pub data Stretch {
   period: Period,
+  sequence: Int,  // The number of the last message at its start.
   waiting: Int,
   best_buy: Price?,
   best_sell: Price?,

@@ -6,6 +6,7 @@ data Spell { total: Total, length: Length, is_in_gap: Bool }
 
 fn usual_of(spells: [Spell]) -> Int {
   usual_total(spells.map(spell => Stretch {
+    sequence: 1,
     period: Period { start: 0, end: spell.length },
     waiting: spell.total,
     best_buy: none,
