@@ -23,6 +23,7 @@ pub table Figures | base: Int                | spacing: Int | lot: Int {
 pub type Lines = List<Line> where it.size <= 24
 pub type Percent = Int where 0 <= it <= 100
 pub type Bound = Int where -4 <= it <= 6
+pub type Width = Int where 1 <= it <= 4
 
 pub data Scene {
   lines: Lines,
@@ -30,9 +31,10 @@ pub data Scene {
   figures: Figures,
   times: (Percent, Percent)? = none,  // The part of the session to show, in either order.
   prices: (Bound, Bound)? = none,
+  width: Width? = none,  // The spread that counts as wide, before it's scaled.
 }
 
-fn Scene.scale(self) -> Scale {
+pub fn Scene.scale(self) -> Scale {
   Scale {
     opening: @pace.opening,
     pace: @pace.nanoseconds,
@@ -45,7 +47,7 @@ fn Scene.scale(self) -> Scale {
 pub fn Scene.log(self) -> Text { log_of(@lines, @scale()) }
 
 // When the log's first snapshot comes, and then each line, before they're scaled.
-fn Scene.beats(self) -> List<Int> {
+pub fn Scene.beats(self) -> List<Int> {
   List.filled_by(@lines.size + 1, count => @lines[..count].sum(line => line.pause))
 }
 
@@ -66,6 +68,8 @@ pub fn Scene.view(self) -> View {
 
   view
 }
+
+pub fn Scene.spread(self) -> Int? { (try @width) * @figures.spacing }
 
 // The book from `start`, up to but not including `end`.
 pub data State { start: Int, end: Int, orders: List<Order>, is_doubtful: Bool }
@@ -117,8 +121,8 @@ pub fn never_falls_once_full(totals: [Int], usual: Int) -> Bool {
   true
 }
 
-// The rule in NOTES.md for the thinnest moment, which is the start of the state that's returned.
-pub fn thinnest_in(states: [State], start: Int, end: Int) -> State {
+// The states that are neither the opening nor the close.
+pub fn between_opening_and_close(states: [State]) -> List<State> {
   totals = states.map(state => state.total())
   var between = List<State>()
   if usual_total_in(states) is some(usual) {
@@ -132,8 +136,13 @@ pub fn thinnest_in(states: [State], start: Int, end: Int) -> State {
     }
   }
 
+  between
+}
+
+// The rule in NOTES.md for the thinnest moment, which is the start of the state that's returned.
+pub fn thinnest_in(states: [State], start: Int, end: Int) -> State {
   choices = [
-    between.filter(state => not state.is_doubtful),
+    between_opening_and_close(states).filter(state => not state.is_doubtful),
     states.filter(state => not state.is_doubtful),
     copy states,
   ]
