@@ -2,12 +2,13 @@
 import ./chart { Chart }
 import ./circles { largest_volume }
 import ./market { Side }
-import ./session { Period, Session, Stretch, waited_in }
+import ./session { Session, Stretch, waited_in }
 import ./session_time { Time }
 
 const separator = " · "
 
-pub fn overview(history: Session, period: Period) -> Text {
+pub fn overview(history: Session, main: Chart) -> Text {
+  period = main.panel.period
   trades = history.trades_in(period)
   volume = trades.sum(trade => trade.traded.quantity)
   gap_count = history.gaps.count(gap => gap.touches(period.start, period.end))
@@ -17,6 +18,7 @@ pub fn overview(history: Session, period: Period) -> Text {
     "{volume.with_commas()} traded in {trades.size.with_noun("trade", "trades")}",
     gap_count.with_noun("gap", "gaps"),
     conflict_count.with_noun("conflict", "conflicts"),
+    main.marks.sum(mark => mark.lines.size).with_noun("other odd moment", "other odd moments"),
   ]
   parts.join(separator)
 }

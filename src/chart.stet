@@ -3,13 +3,15 @@ import markup
 import ./circles { Circle, volume_on }
 import ./heat { Heat }
 import ./heat_layer
+import ./marks { Mark }
+import ./odd { OddMoment }
 import ./panel { Panel }
 import ./session { Session }
 import ./step_layer
 import ./trade_layer
 import ./warning_layer
 
-pub data Chart { panel: Panel, heat: Heat, circles: List<Circle> }
+pub data Chart { panel: Panel, heat: Heat, circles: List<Circle>, marks: List<Mark> }
 
 // The circles add up to just the session's trades that are in the panel.
 pub spec fn Chart.has_trades_of(self, history: Session) -> Bool {
@@ -23,7 +25,7 @@ pub spec fn Chart.has_trades_of(self, history: Session) -> Bool {
     and @circles.sum(circle => circle.trade_count) == shown.size
 }
 
-pub fn Chart.new(history: Session, panel: Panel) -> Chart {
+pub fn Chart.new(history: Session, panel: Panel, lines: [OddMoment]) -> Chart {
   claim result.panel == panel and result.has_trades_of(history)
 
   trades = history.trades_in(panel.period).filter(trade => panel.prices.has(trade.traded.price))
@@ -36,6 +38,7 @@ pub fn Chart.new(history: Session, panel: Panel) -> Chart {
     panel,
     heat: heat.measure(history, panel.grid()),
     circles: circles.arrange(trades, panel),
+    marks: marks.arrange(lines, panel),
   }
 }
 
@@ -48,6 +51,7 @@ pub fn Chart.draw(self, history: Session, brightest: F64) -> Html {
     warning_layer.gap_labels(@panel, history.gaps),
     trade_layer.draw(@panel, @circles),
     warning_layer.conflict_markers(@panel, history.conflicts),
+    marks.draw(@marks),
     @panel.price_axis(),
   ])
 }

@@ -7,6 +7,7 @@ import ./panel { Panel }
 import ./picture
 import ./session { Conflict, Trade }
 import ./session_time
+import ./test_lists { Listed, lines_in }
 import ./test_logs { session_of }
 import ./test_scenes { Figures, Outage, Pace, Scene, State, eventful, states_in, thinnest_in }
 import ./test_svg { Element, Point, is_near, passes_through }
@@ -14,7 +15,7 @@ import ./test_svg { Element, Point, is_near, passes_through }
 test "the picture shows what a plain model of the log does" (scene: Scene) { check(scene) }
 
 test "an eventful session is drawn truly at every scale, whole or in part" {
-  whole = Scene { lines: eventful(), pace: each(Pace.all), figures: each(Figures.all) }
+  whole = Scene { lines: eventful(), pace: each(Pace.all), figures: each(Figures.all), width: 3 }
   check(each(whole, Scene { ..whole, times: (10, 60), prices: (0, 2) }))
 }
 
@@ -90,6 +91,7 @@ fn check(scene: Scene) {
   for plot in [main, zoom] {
     check_best_prices(plot)
     check_conflicts(plot, history.conflicts)
+    check_marks(plot, plot.marked_lines(scene))
     check_circles(plot, scene.trades())
     check_scales(plot, scene.trades())
   }
@@ -99,6 +101,7 @@ fn check(scene: Scene) {
   check_beyond(svg.group("ladder"), zoom, thinnest)
   check_book_adds_up(svg)
   check_beyond_is_clear(svg)
+  check_marks_are_clear(svg)
   check_overview(svg.only("g").only("text.facts").text, main, scene, history.conflicts)
   check_book_caption(zoom.group.only("text.facts").text, thinnest)
 }
@@ -270,6 +273,57 @@ fn check_conflicts(plot: Plot, conflicts: [Conflict]) {
   tips = plot.group.all("path.conflict").map(marker => marker.strokes()[0][0])
   expect tips.all(tip => columns.has(tip.x) and tip.y == 0.0)
   expect columns.all(column => tips.any(tip => 0.0 <= column - tip.x < 10.0))
+}
+
+fn Plot.marked_lines(self, scene: Scene) -> List<Listed> {
+  lines_in(scene, @start, @end).filter(line => line.kind != "gap" and line.kind != "conflict")
+}
+
+// From left to right, the marks' titles give each line once. A mark is just as wide as its lines'
+// marks would be together, and it has several lines only if those would overlap.
+fn check_marks(plot: Plot, lines: [Listed]) {
+  var done = 0, edge = 0.0
+  for mark in plot.group.all("rect.odd") {
+    shown = mark.only("title").text.lines()
+    count = if shown.size > 5 { 5 + first_figure(shown[5]) } else { shown.size }
+    own = lines[done..done + count]
+    var expected = own.first_items(5).map(line => line.text())
+    if count > 5 { expected.push("and {count - 5} more") }
+    expect count > 0 and mark.only("title").text == expected.join("\n")
+
+    (left, width) = (mark.number("x"), mark.number("width"))
+    expect width >= 3.0 and left >= edge - 0.001
+    var reach = 0.0
+    for index, line in own {
+      from = plot.x(line.time).clamp(0.0, F64(plot.width - 3))
+      if index == 0 { expect is_near(left, from) } else { expect from < reach + 0.001 }
+      reach = max(reach, max(plot.x(max(line.until, line.time + 1).clamp(0, plot.end)), from + 3.0))
+    }
+
+    edge = left + width
+    expect is_near(edge, reach)
+    done += count
+  }
+
+  expect done == lines.size
+}
+
+// The marks are just above their chart, and clear of all the text and of the conflicts' markers.
+fn check_marks_are_clear(svg: Element) {
+  groups = ["session", "total", "enlarged", "ladder", "legend"].map(id => svg.group(id))
+  texts = groups.flat_map(group => {
+    group.children.filter(child => child.tag == "text").map(text => area_of(text, group))
+  })
+
+  for chart in [svg.group("session"), svg.group("enlarged")] {
+    corners = chart.all("path.conflict").flat_map(marker => marker.strokes()[0])
+    for mark in chart.all("rect.odd") {
+      (top, bottom) = (mark.number("y"), mark.number("y") + mark.number("height"))
+      expect -20.0 <= top and top + 3.0 <= bottom <= -4.0
+      expect corners.all(corner => corner.y >= bottom)
+      expect not texts.any(text => text.meets(area_of(mark, chart)))
+    }
+  }
 }
 
 fn Plot.trades(self, all: [Trade]) -> List<Trade> {
@@ -696,6 +750,7 @@ fn check_overview(caption: Str, main: Plot, scene: Scene, conflicts: [Conflict])
     "{volume.with_commas()} traded in {trades.size.with_noun("trade", "trades")}",
     gaps.with_noun("gap", "gaps"),
     conflict_count.with_noun("conflict", "conflicts"),
+    main.marked_lines(scene).size.with_noun("other odd moment", "other odd moments"),
   ]
 }
 
@@ -765,4 +820,15 @@ test "the legend names each side's line and circle" {
   ] {
     expect legend.all("text").any(text => text.text == words and (text.number("y") - y).abs() < 6.0)
   }
+}
+
+test "the legend explains the odd moments' marks, and all of it is on the page" {
+  svg = eventful_picture()
+  legend = svg.group("legend")
+  y = legend.only("rect.odd").number("y")
+  expect legend.all("text").any(text => {
+    text.text == "Other odd moments" and 0.0 < text.number("y") - y < 12.0
+  })
+
+  expect legend.all("text").all(text => area_of(text, legend).bottom <= svg.number("height"))
 }

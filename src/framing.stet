@@ -1,10 +1,17 @@
 // Chooses which times and prices a panel shows.
 import ./market { Price, PriceRange, Side, max_price }
+import ./periods { Spread }
 import ./session { Period, Session, waited_in }
 import ./session_time { Time }
 
-// The bounds that the user asked for. Each is included.
-pub data View { from: Time? = none, to: Time? = none, low: Price? = none, high: Price? = none }
+// What the user asked to see. Each bound is included.
+pub data View {
+  from: Time? = none,
+  to: Time? = none,
+  low: Price? = none,
+  high: Price? = none,
+  spread: Spread? = none,
+}
 
 pub spec fn View.includes(self, at: Time) -> Bool { (@from else at) <= at <= (@to else at) }
 

@@ -41,9 +41,12 @@ pub fn draw(brightest: F64) -> Html {
     <text x="32" y="188">Trades that filled buy orders</text>
     <text class="small" x="32" y="205">Area is volume. Close trades are merged.</text>
     <text class="small" x="32" y="218">Point at a circle for its exact figures.</text>
-    <rect class="gap" y="242" width="22" height="16"/><text x="32" y="254">Gap, until the next snapshot</text>
-    <path class="conflict" d="M11 279l-5 -9h10z"/><text x="32" y="278">Message in conflict with the book</text>
-    <rect class="zoom-frame" x="1" y="291" width="20" height="14"/><text x="32" y="302">Enlarged part</text>
+    <rect class="gap" y="232" width="22" height="16"/><text x="32" y="244">Gap, until the next snapshot</text>
+    <path class="conflict" d="M11 267l-5 -9h10z"/><text x="32" y="266">Message in conflict with the book</text>
+    <rect class="odd" y="280" width="22" height="7"/><text x="32" y="288">Other odd moments</text>
+    <text class="small" x="32" y="302">Odd fills, or a crossed, wide or one-sided</text>
+    <text class="small" x="32" y="315">book. Point at a mark to see which.</text>
+    <rect class="zoom-frame" x="1" y="326" width="20" height="14"/><text x="32" y="337">Enlarged part</text>
 
     """
 }

@@ -20,11 +20,12 @@ type Command =
   | sample(Sample)                   // print the log of a made-up session
 
 data Draw {
-  out: cli.File?,  // save the picture here, and don't print it
-  from: Text?,     // the first time to show, such as 09:36:20
-  to: Text?,       // the last time to show
-  low: Price?,     // the lowest price to show, in ticks
-  high: Price?,    // the highest price to show
+  out: cli.File?,   // save the picture here, and don't print it
+  from: Text?,      // the first time to show, such as 09:36:20
+  to: Text?,        // the last time to show
+  low: Price?,      // the lowest price to show, in ticks
+  high: Price?,     // the highest price to show
+  spread: Spread?,  // also mark the times when the best sell is N or more above the best buy
 }
 
 data Odd {
@@ -41,7 +42,10 @@ data Sample {
 type MessageCount = Int where it >= 1
 
 Command is cli.Cli
-Draw is cli.Cli { out as "-o --out", from as "--from TIME", to as "--to TIME" }
+
+Draw is cli.Cli {
+  out as "-o --out", from as "--from TIME", to as "--to TIME", spread as "--spread N"
+}
 
 Odd is cli.Cli {
   from as "--from TIME", to as "--to TIME", spread as "--spread N"
@@ -83,7 +87,7 @@ fn Draw.view(self) -> View {
     fail bad_request("--low is above --high")
   }
 
-  View { ..times, low: @low, high: @high }
+  View { ..times, low: @low, high: @high, spread: @spread }
 }
 
 data Replayed { history: Session, cut_line: Int? }

@@ -405,3 +405,21 @@ test "--from and --to keep each line that touches them, unchanged" with scenario
       }
   })
 }
+
+test "the picture marks and counts the odd moments, and doesn't warn of them" with scenarios {
+  with_tool(() => {
+    expect quietly_drawn(thinning_log + "\n").contains(" · 0 conflicts · 2 other odd moments<")
+    svg = run_command("draw s.log --spread 10").stdout
+    expect svg.contains(" · 4 other odd moments<")
+    expect svg.contains("<title>09:35:00 4 wide until 09:35:01, by up to 50\n")
+  })
+}
+
+test "an ID is listed as it is, and can't break the picture" with scenarios {
+  with_tool(() => {
+    id = "</title>&\u{1}é"
+    odd_log = log + "5 09:30:11 add {id} buy 100 5\n6 09:30:11 fill {id} buy 99 5\n"
+    expect listed(odd_log) == ["09:30:11 6 off-price order {id} at 100, filled at 99"]
+    expect quietly_drawn(odd_log).contains(" order &lt;/title&gt;&amp;\u{fffd}é at 100,")
+  })
+}

@@ -6,6 +6,8 @@ import ./framing { View }
 import ./heat
 import ./ladder { Ladder }
 import ./legend
+import ./marks
+import ./odd
 import ./panel { Panel, px }
 import ./session { Period, Session }
 import ./session_time { Time }
@@ -72,16 +74,17 @@ pub fn lay_out(history: Session, view: View) -> Layout {
 
   period = view.period(history.period) else fail OutsideSession { session: history.period }
   prices = view.prices(framing.prices_for(history, period, main_depth))
-  main = Chart(history, Panel { width, height: main_height, period, prices })
+  lines = odd.list(history, period, view.spread)
+  main = Chart(history, Panel { width, height: main_height, period, prices }, lines)
 
   moment = thinnest.find(history, period)
-  zoom = Chart(history, zoom_panel(history, main.panel, moment))
+  zoom = Chart(history, zoom_panel(history, main.panel, moment), lines)
   Layout { main, zoom, moment, ladder: Ladder(history, zoom.panel, moment.time) }
 }
 
 pub fn draw(history: Session, view: View = View {}) -> Text {
   Layout { main, zoom, moment: Thinnest { time: moment, stretch }, ladder } = lay_out(history, view)
-  (period, prices) = (main.panel.period, main.panel.prices)
+  prices = main.panel.prices
 
   // The charts share one scale of shades, so that a thin book looks thin in both.
   brightest = heat.brightest([main.heat, zoom.heat])
@@ -89,16 +92,16 @@ pub fn draw(history: Session, view: View = View {}) -> Text {
   // The margin has room for the longest price.
   left = 40 + 7 * max(max("{prices.low}".size, "{prices.high}".size), 6)
   page_width = left + width + 64
-  headroom = ladder.headroom()
+  headroom = max(ladder.headroom(), marks.headroom)
   svg: Html = """
     <svg xmlns="http://www.w3.org/2000/svg" width="{page_width}" height="{height}" viewBox="0 0 {page_width} {height}">
     <title>Order book depth</title>
     {style}<rect class="page" width="{page_width}" height="{height}"/>
     <g transform="translate({left} 0)">
     <text class="title" y="38">Order book depth</text>
-    <text class="facts" y="60">{captions.overview(history, period)}</text>
+    <text class="facts" y="60">{captions.overview(history, main)}</text>
     <g id="session" transform="translate(0 {main_top})">
-    <text y="-14">{captions.scales(history, main)}</text>
+    <text y="{-14 - marks.headroom}">{captions.scales(history, main)}</text>
     {main.draw(history, brightest)}{zoom_frame(main.panel, zoom.panel)}</g>
     <g id="total" transform="translate(0 {strip_top})">
     {total_strip(history, main.panel, moment)}{main.panel.time_axis(strip_height)}</g>

@@ -81,7 +81,9 @@ test "the extremes of price, quantity and time can be drawn" {
 
 test "the captions give the session's totals and the thinnest book" {
   svg = draw(session_of(dip))
-  expect svg.contains(">09:00:00 to 09:01:20 · 671 traded in 2 trades · 0 gaps · 0 conflicts<")
+  expect svg.contains(
+    ">09:00:00 to 09:01:20 · 671 traded in 2 trades · 0 gaps · 0 conflicts · 0 other odd moments<"
+  )
   expect svg.contains(">09:00:40 · 530 waiting · best buy 10 · best sell 12<")
   expect part(svg, "session").contains(">Prices in ticks · the largest circle is 670<")
 }

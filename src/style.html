@@ -27,6 +27,7 @@ text { fill: #9aa7b8; font: 12px "Helvetica Neue", Arial, "Liberation Sans", san
 .zoom-frame { fill: none; stroke: #7df0c0; stroke-width: 1.5 }
 .moment { stroke: #7df0c0; stroke-dasharray: 4 3 }
 .conflict { fill: #ff5c8a }
+.odd { fill: #c39bff }
 </style>
 <pattern id="hatch" width="8" height="8" patternUnits="userSpaceOnUse" patternTransform="rotate(45)">
 <rect width="8" height="8" fill="#090d13" opacity="0.35"/><rect width="1.5" height="8" fill="#d5dce6" opacity="0.55"/>

@@ -54,7 +54,7 @@ pub fn Scene.beats(self) -> List<Int> {
 fn Scene.last_time(self) -> Int { @scale().time(@lines.sum(line => line.pause)) }
 
 pub fn Scene.view(self) -> View {
-  var view = View {}
+  var view = View { spread: @spread() }
   if @times is some((a, b)) {
     length = @last_time() - @pace.opening
     view.from = @pace.opening + length * min(a, b) / 100

@@ -82,7 +82,7 @@ pub fn conflict_markers(panel: Panel, conflicts: [Conflict]) -> Html {
 const max_listed = 5
 
 // A line for each of the first few items, and a count of the rest.
-fn summary<T>(items: [T], describe: fn(T) -> Text) -> Text {
+pub fn summary<T>(items: [T], describe: fn(T) -> Text) -> Text {
   var lines = items.first_items(max_listed).map(item => describe(item))
   if items.size > max_listed { lines.push("and {items.size - max_listed} more") }
   lines.join("\n")
