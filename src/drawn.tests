@@ -3,11 +3,12 @@
 import math { tau }
 import ./framing { View }
 import ./market { PriceRange, Side }
+import ./odd
 import ./panel { Panel }
 import ./picture
 import ./session { Conflict, Trade }
 import ./session_time
-import ./test_lists { Listed, lines_in }
+import ./test_lists { Listed, is_in_state, lines_in }
 import ./test_logs { session_of }
 import ./test_scenes { Figures, Outage, Pace, Scene, State, eventful, states_in, thinnest_in }
 import ./test_svg { Element, Point, is_near, passes_through }
@@ -16,7 +17,7 @@ test "the picture shows what a plain model of the log does" (scene: Scene) { che
 
 test "an eventful session is drawn truly at every scale, whole or in part" {
   whole = Scene { lines: eventful(), pace: each(Pace.all), figures: each(Figures.all), width: 3 }
-  check(each(whole, Scene { ..whole, times: (10, 60), prices: (0, 2) }))
+  check(each(whole, Scene { ..whole, times: (10, 60), prices: (0, 2) }, Scene { ..whole, at: 83 }))
 }
 
 // One part of the picture, with the states of the book that it has to show.
@@ -79,8 +80,15 @@ fn check(scene: Scene) {
   for plot in [strip, zoom] { check_time_axis(plot) }
   for plot in [main, zoom] { check_price_axis(plot) }
 
-  thinnest = thinnest_in(states, main.start, main.end)
-  for plot in [strip, zoom] { check_moment_line(plot, thinnest.start) }
+  enlarged = if view.chosen is some(time) {
+    states_in(states, time, time + 1)[0]
+  } else {
+    thinnest_in(states, main.start, main.end)
+  }
+
+  expect zoom.group.only("text.heading").text
+    == if scene.at is none { "Thinnest moment" } else { "Chosen moment" }
+  for plot in [strip, zoom] { check_moment_line(plot, enlarged.start) }
   check_frame(main, zoom)
   if scene.prices is none {
     for plot in [main, zoom] { check_framing(plot, main, scene.trades()) }
@@ -97,13 +105,13 @@ fn check(scene: Scene) {
   }
 
   check_shades([main, zoom], svg.group("legend"))
-  check_ladder(svg.group("ladder"), zoom, thinnest)
-  check_beyond(svg.group("ladder"), zoom, thinnest)
+  check_ladder(svg.group("ladder"), zoom, enlarged)
+  check_beyond(svg.group("ladder"), zoom, enlarged)
   check_book_adds_up(svg)
   check_beyond_is_clear(svg)
   check_marks_are_clear(svg)
   check_overview(svg.only("g").only("text.facts").text, main, scene, history.conflicts)
-  check_book_caption(zoom.group.only("text.facts").text, thinnest)
+  check_book_caption(zoom.group.only("text.facts").text, enlarged)
 }
 
 fn check_price_axis(plot: Plot) {
@@ -761,6 +769,22 @@ fn check_book_caption(caption: Str, book: State) {
   expect parts[2] == (book.best(:buy).map(price => "best buy {price}") else "no buy orders")
   expect parts[3] == (book.best(:sell).map(price => "best sell {price}") else "no sell orders")
   expect parts.has("uncertain, since messages were lost") == book.is_doubtful
+}
+
+test "at each listed period's time, the chosen moment's book is in that state" (scene: Scene) {
+  (history, spread) = (session_of(scene.log()), scene.spread())
+  for line in odd.list(history, history.period, spread) {
+    [time, _, kind, ..] = line.text().words().map(word => "{word}") else panic("it has a kind")
+    if kind is not ("crossed" | "wide" | "no-buy" | "no-sell") { continue }
+    svg = test_svg.parse(picture.draw(history, View { chosen: session_time.parse(time) }))
+    [shown_time, _, buy, sell] = svg.group("enlarged")
+        .only("text.facts").text
+        .split_text(" · ")
+        .map(part => "{part}")
+      else panic("the book isn't uncertain")
+    expect shown_time == time
+    expect is_in_state(kind, figures_in(buy).first(), figures_in(sell).first(), spread)
+  }
 }
 
 fn classes_in(element: Element) -> List<Text> {

@@ -11,9 +11,10 @@ pub data View {
   low: Price? = none,
   high: Price? = none,
   spread: Spread? = none,
+  chosen: Time? = none,  // The moment to enlarge in place of the thinnest.
 }
 
-pub spec fn View.includes(self, at: Time) -> Bool { (@from else at) <= at <= (@to else at) }
+pub fn View.includes(self, at: Time) -> Bool { (@from else at) <= at <= (@to else at) }
 
 // The part of the session that's in the view, if any is.
 pub fn View.period(self, whole: Period) -> Period? {

@@ -8,7 +8,7 @@ import ./log_reader { BadLog, LogReader }
 import ./market { Price }
 import ./odd
 import ./periods { Spread }
-import ./picture
+import ./picture { ChosenOutsideSession, OutsideSession }
 import ./sample
 import ./session { Period, Session }
 import ./session_time { Time }
@@ -26,6 +26,7 @@ data Draw {
   low: Price?,      // the lowest price to show, in ticks
   high: Price?,     // the highest price to show
   spread: Spread?,  // also mark the times when the best sell is N or more above the best buy
+  at: Text?,        // enlarge this moment, and not the thinnest
 }
 
 data Odd {
@@ -44,7 +45,11 @@ type MessageCount = Int where it >= 1
 Command is cli.Cli
 
 Draw is cli.Cli {
-  out as "-o --out", from as "--from TIME", to as "--to TIME", spread as "--spread N"
+  out as "-o --out",
+  at as "--at TIME",
+  from as "--from TIME",
+  to as "--to TIME",
+  spread as "--spread N"
 }
 
 Odd is cli.Cli {
@@ -87,7 +92,12 @@ fn Draw.view(self) -> View {
     fail bad_request("--low is above --high")
   }
 
-  View { ..times, low: @low, high: @high, spread: @spread }
+  chosen = parse_time("--at", @at)
+  if chosen is some(time) and not times.includes(time) {
+    fail bad_request("--at is outside --from and --to")
+  }
+
+  View { ..times, low: @low, high: @high, spread: @spread, chosen }
 }
 
 data Replayed { history: Session, cut_line: Int? }
@@ -136,7 +146,13 @@ fn draw(log: cli.FileOrDash, options: Draw) {
   refuse_to_replace_log(log, options.out)
   view = options.view()
   Replayed { history, cut_line } = read_session(log)
-  svg = picture.draw(history, view) catch outside { fail outside_log(outside.session) }
+  svg = picture.draw(history, view) catch e {
+    fail match e {
+      OutsideSession(outside) => outside_log(outside.session)
+      ChosenOutsideSession(outside) =>
+        bad_request("--at is outside the log, which covers {outside.session.text()}")
+    }
+  }
 
   write(options.out, svg)
   for gap in history.gaps { warn(gap.text()) }

@@ -423,3 +423,46 @@ test "an ID is listed as it is, and can't break the picture" with scenarios {
     expect quietly_drawn(odd_log).contains(" order &lt;/title&gt;&amp;\u{fffd}é at 100,")
   })
 }
+
+test "--at enlarges its moment in place of the thinnest" with scenarios {
+  with_tool(() => {
+    expect quietly_drawn(crossing_log + "\n").contains(">Thinnest moment<")
+    expect run_command("draw s.log --at 09:30:03 -o s.svg") == CommandResult {}
+    svg = read_file("s.svg") else panic("the picture was saved")
+    expect svg.contains(" · 4 other odd moments<")
+    expect svg.contains(">Chosen moment<") and not svg.contains("Thinnest")
+    expect svg.contains(">09:30:03 · 500 waiting · best buy 104 · best sell 102<")
+    expect svg.contains(">100 to buy at 104<")
+  })
+}
+
+test "--at may be between messages, in a gap, or at either end of the times shown" with scenarios {
+  with_tool(() => {
+    in_gap = run_command("draw - --at 09:30:10.5", input: log + "6 09:30:11 cancel b1\n").stdout
+    expect in_gap.contains(
+      ">09:30:10.500 · 120 waiting · best buy 100 · best sell 102 · uncertain,"
+    )
+    for time in ["09:30:00", "09:30:10"] {
+      expect run_command("draw log --at {time}").stdout.contains(">{time} · ")
+      expect run_command("draw log --at {time} --from {time} --to {time}").exit_code == 0
+    }
+  })
+}
+
+test "an --at outside the log or the times shown is refused, and saves nothing" with scenarios {
+  with_tool(() => {
+    write_file("s.log", crossing_log + "\n")
+    for bound in ["--from 09:30:04", "--to 09:30:02.999999999", "--from 10:00:00"] {
+      expect run_command("draw s.log --at 09:30:03 {bound}")
+        == failure(2, "--at is outside --from and --to")
+    }
+
+    for rest in ["09:29:59.999999999", "09:30:10.000000001", "10:00:00 --from 10:00:00"] {
+      expect run_command("draw log -o old.svg --at {rest}")
+        == failure(2, "--at is outside the log, which covers 09:30:00 to 09:30:10")
+    }
+
+    expect run_command("draw log --at noon") == failure(2, "--at needs a time such as 09:36:20.5")
+    expect read_file("old.svg") == "old"
+  })
+}

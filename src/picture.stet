@@ -9,10 +9,10 @@ import ./legend
 import ./marks
 import ./odd
 import ./panel { Panel, px }
-import ./session { Period, Session }
+import ./session { Instant, Period, Session }
 import ./session_time { Time }
 import ./step_layer
-import ./thinnest { Thinnest, is_thinnest }
+import ./thinnest { is_thinnest }
 import ./warning_layer
 
 const style: Html = embed "style.html"
@@ -35,19 +35,27 @@ const main_depth = 20
 const zoom_depth = 8
 
 pub data OutsideSession { session: Period }
+pub data ChosenOutsideSession { session: Period }
 
 // What the picture shows.
-pub data Layout { main: Chart, zoom: Chart, moment: Thinnest, ladder: Ladder }
+pub data Layout { main: Chart, zoom: Chart, moment: Instant, ladder: Ladder }
 
 pub fn lay_out(history: Session, view: View) -> Layout {
-  claim fails == not any at: Time { history.period.has(at) and view.includes(at) }
+  require if view.chosen is some(time) { view.includes(time) }
+  claim fails
+    == if view.chosen is some(time) {
+      not history.period.has(time)
+    } else {
+      not any at: Time { history.period.has(at) and view.includes(at) }
+    }
+
   claim if succeeds {
     every at: Time {
       result.main.panel.period.has(at) == (history.period.has(at) and view.includes(at))
     }
   }
 
-  claim if succeeds {
+  claim if succeeds and view.chosen is none {
     is_thinnest(result.moment, history, result.main.panel.period)
   }
 
@@ -72,18 +80,22 @@ pub fn lay_out(history: Session, view: View) -> Layout {
     result.ladder.has_the_rest(history, result.zoom.panel, result.moment.time)
   }
 
+  if view.chosen is some(time) and not history.period.has(time) {
+    fail ChosenOutsideSession { session: history.period }
+  }
+
   period = view.period(history.period) else fail OutsideSession { session: history.period }
   prices = view.prices(framing.prices_for(history, period, main_depth))
   lines = odd.list(history, period, view.spread)
   main = Chart(history, Panel { width, height: main_height, period, prices }, lines)
 
-  moment = thinnest.find(history, period)
+  moment = view.chosen.map(time => history.instant(time)) else thinnest.find(history, period)
   zoom = Chart(history, zoom_panel(history, main.panel, moment), lines)
   Layout { main, zoom, moment, ladder: Ladder(history, zoom.panel, moment.time) }
 }
 
 pub fn draw(history: Session, view: View = View {}) -> Text {
-  Layout { main, zoom, moment: Thinnest { time: moment, stretch }, ladder } = lay_out(history, view)
+  Layout { main, zoom, moment: Instant { time: moment, stretch }, ladder } = lay_out(history, view)
   prices = main.panel.prices
 
   // The charts share one scale of shades, so that a thin book looks thin in both.
@@ -93,6 +105,7 @@ pub fn draw(history: Session, view: View = View {}) -> Text {
   left = 40 + 7 * max(max("{prices.low}".size, "{prices.high}".size), 6)
   page_width = left + width + 64
   headroom = max(ladder.headroom(), marks.headroom)
+  heading = if view.chosen is none { "Thinnest moment" } else { "Chosen moment" }
   svg: Html = """
     <svg xmlns="http://www.w3.org/2000/svg" width="{page_width}" height="{height}" viewBox="0 0 {page_width} {height}">
     <title>Order book depth</title>
@@ -106,7 +119,7 @@ pub fn draw(history: Session, view: View = View {}) -> Text {
     <g id="total" transform="translate(0 {strip_top})">
     {total_strip(history, main.panel, moment)}{main.panel.time_axis(strip_height)}</g>
     <g id="enlarged" transform="translate(0 {zoom_top})">
-    <text class="heading" y="{-56 - headroom}">Thinnest moment</text>
+    <text class="heading" y="{-56 - headroom}">{heading}</text>
     <text class="facts" y="{-36 - headroom}">{captions.book_at(moment, stretch)}</text>
     <text y="{-14 - headroom}">{captions.scales(history, zoom)}</text>
     {zoom.draw(history, brightest)}{moment_line(zoom.panel, moment, zoom_height)}{zoom.panel.time_axis(zoom_height)}</g>
@@ -122,12 +135,12 @@ pub fn draw(history: Session, view: View = View {}) -> Text {
   svg.xml()
 }
 
-fn zoom_panel(history: Session, main: Panel, moment: Thinnest) -> Panel {
+fn zoom_panel(history: Session, main: Panel, moment: Instant) -> Panel {
   proved require main.period.has(moment.time)
 
   period = thinnest.period_around(history, main.period, moment.time)
 
-  // A thin moment is often too brief for its best prices to count among the usual ones.
+  // The moment is often too brief for its best prices to count among the usual ones.
   best = [moment.stretch.best_buy, moment.stretch.best_sell]
   wanted = best.filter_map(price => price).filter(price => main.prices.has(price))
   near = framing.prices_for(history, period, zoom_depth, wanted)

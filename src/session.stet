@@ -42,6 +42,9 @@ pub fn Stretch.best(self, side: Side) -> Price? {
   }
 }
 
+// `stretch` is the book at that time.
+pub data Instant { time: Time, stretch: Stretch }
+
 // The side in `traded` is that of the waiting order.
 pub data Trade { time: Time, traded: Order }
 
@@ -184,6 +187,12 @@ pub fn Session.stretches_in(self, period: Period) -> [Stretch] {
   // Without this step, the proof needs a long search.
   prove every i, stretch in @stretches { stretch.period.overlaps(period) == (first <= i < end) }
   @stretches[first..end]
+}
+
+pub fn Session.instant(self, time: Time) -> Instant {
+  require @period.has(time)
+
+  Instant { time, stretch: @stretches_in(Period { start: time, end: time + 1 })[0] }
 }
 
 pub fn Session.trades_in(self, period: Period) -> [Trade] {

@@ -32,6 +32,7 @@ pub data Scene {
   times: (Percent, Percent)? = none,  // The part of the session to show, in either order.
   prices: (Bound, Bound)? = none,
   width: Width? = none,  // The spread that counts as wide, before it's scaled.
+  at: Percent? = none,   // How far through the times shown the chosen moment is.
 }
 
 pub fn Scene.scale(self) -> Scale {
@@ -59,6 +60,11 @@ pub fn Scene.view(self) -> View {
     length = @last_time() - @pace.opening
     view.from = @pace.opening + length * min(a, b) / 100
     view.to = @pace.opening + length * max(a, b) / 100
+  }
+
+  if @at is some(percent) {
+    (first, last) = (view.from else @pace.opening, view.to else @last_time())
+    view.chosen = first + (last - first) * percent / 100
   }
 
   if @prices is some((a, b)) {

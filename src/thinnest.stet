@@ -1,14 +1,11 @@
 // Finds the moment at which the least was waiting, and the period around it that's enlarged.
 import ./gaps { is_in_any }
-import ./session { Period, Session, Stretch }
+import ./session { Instant, Period, Session, Stretch }
 import ./session_time { Time }
-
-// `stretch` is the book at that time.
-pub data Thinnest { time: Time, stretch: Stretch }
 
 // The rule for the thinnest moment of a period. A moment in a gap loses to any that isn't, and then
 // one in the opening or the close does. Among the rest the least total wins, and then the earliest.
-pub spec fn is_thinnest(found: Thinnest, history: Session, period: Period) -> Bool {
+pub spec fn is_thinnest(found: Instant, history: Session, period: Period) -> Bool {
   best = found.stretch
   history.stretches.has(best)
     and best.period.has(found.time)
@@ -28,7 +25,7 @@ pub spec fn is_thinnest(found: Thinnest, history: Session, period: Period) -> Bo
     }
 }
 
-pub fn find(history: Session, period: Period) -> Thinnest {
+pub fn find(history: Session, period: Period) -> Instant {
   proved require history.period.start <= period.start and period.end <= history.period.end
   claim is_thinnest(result, history, period)
 
@@ -46,7 +43,7 @@ pub fn find(history: Session, period: Period) -> Thinnest {
   }
 
   stretch = choose(history.stretches_in(period))
-  Thinnest { time: max(stretch.period.start, period.start), stretch }
+  Instant { time: max(stretch.period.start, period.start), stretch }
 }
 
 // A gap, the opening or the close is only chosen if there's nothing better. The first of a tie
