@@ -18,7 +18,7 @@ pub fn overview(history: Session, main: Chart) -> Text {
     "{volume.with_commas()} traded in {trades.size.with_noun("trade", "trades")}",
     gap_count.with_noun("gap", "gaps"),
     conflict_count.with_noun("conflict", "conflicts"),
-    main.marks.sum(mark => mark.lines.size).with_noun("other odd moment", "other odd moments"),
+    main.marks.sum(mark => mark.count).with_noun("other odd moment", "other odd moments"),
   ]
   parts.join(separator)
 }

@@ -3,10 +3,11 @@ import markup
 import ./odd { OddMoment }
 import ./panel { Panel, px }
 import ./session_time { Time }
-import ./warning_layer { summary }
+import ./warning_layer { max_listed, summary }
 
 // Its edges are in tenths of a pixel, which is as exactly as coordinates are written.
-pub data Mark { left: Int, right: Int, lines: List<OddMoment> }
+// Of its `count` lines, it keeps just the first few, which it shows.
+pub data Mark { left: Int, right: Int, count: Int, shown: List<OddMoment> }
 
 const min_width = 30
 
@@ -27,9 +28,10 @@ pub fn arrange(lines: [OddMoment], panel: Panel) -> List<Mark> {
     right = max(tenths(panel, line.end() else panel.period.end), left + min_width)
     if edit marks.last() is some(mark) and left < mark.right {
       mark.right = max(mark.right, right)
-      mark.lines.push(line)
+      mark.count += 1
+      if mark.shown.size < max_listed { mark.shown.push(line) }
     } else {
-      marks.push(Mark { left, right, lines: [line] })
+      marks.push(Mark { left, right, count: 1, shown: [line] })
     }
   }
 
@@ -44,7 +46,7 @@ pub fn draw(marks: [Mark]) -> Html {
   var shapes: Html = ""
   for mark in marks {
     (x, width) = (px(F64(mark.left) / 10.0), px(F64(mark.right - mark.left) / 10.0))
-    details = summary(mark.lines, line => line.text())
+    details = summary(mark.shown, mark.count, line => line.text())
     shapes.add("""
       <rect class="odd" x="{x}" y="-17" width="{width}" height="7"><title>{details}</title></rect>
 

@@ -14,7 +14,7 @@ fn crossed(time: Time, until: Time?) -> OddMoment {
 
 // Each mark's edges, and how many lines it has.
 fn marked(lines: [OddMoment]) -> List<(Int, Int, Int)> {
-  arrange(lines, test_panel).map(mark => (mark.left, mark.right, mark.lines.size))
+  arrange(lines, test_panel).map(mark => (mark.left, mark.right, mark.count))
 }
 
 test "the part of each line that's in the panel is marked, at least 3 pixels wide" {

@@ -114,13 +114,18 @@ pub fn list(history: Session, period: Period, spread: Spread?) -> List<OddMoment
   var lines = List<OddMoment>()
   for gap in history.gaps { lines.push(of_gap(gap, history.period)) }
   for conflict in history.conflicts { lines.push(of_conflict(conflict)) }
-  lines.append(history.odd_fills.filter_map(fill => off_price(fill)))
-  lines.append(history.odd_fills.filter_map(fill => out_of_turn(fill)))
+  for fill in history.odd_fills {
+    if off_price(fill) is some(line) { lines.push(line) }
+    if out_of_turn(fill) is some(line) { lines.push(line) }
+  }
+
   lines.append(of_periods(history, :crossed))
   if spread is some(least) { lines.append(of_periods(history, :wide(least))) }
   lines.append(of_periods(history, :missing(:buy)))
   lines.append(of_periods(history, :missing(:sell)))
   lines.retain(line => line.touches(period))
-  lines.sort_by(line => line.place())
+
+  // `sort_by` would save every key, which makes a long list much larger.
+  lines.sort_with((a, b) => a.place() < b.place())
   lines
 }

@@ -36,7 +36,7 @@ pub fn hatching(panel: Panel, all_gaps: [Gap], height: Int) -> Html {
   var shapes: Html = ""
   for band in bands(panel, all_gaps) {
     width = band.right - band.left
-    details = summary(band.gaps, gap => gap.text())
+    details = summary(band.gaps, band.gaps.size, gap => gap.text())
     shapes.add("""
       <rect class="gap" x="{band.left}" width="{width}" height="{height}"><title>{details}</title></rect>
 
@@ -69,7 +69,7 @@ pub fn conflict_markers(panel: Panel, conflicts: [Conflict]) -> Html {
   var markers: Html = ""
   shown = conflicts.filter(conflict => panel.period.has(conflict.time))
   for together in shown.chunks_by(conflict => panel.column(conflict.time) / marker_pixels) {
-    details = summary(together, conflict => conflict.text())
+    details = summary(together, together.size, conflict => conflict.text())
     markers.add("""
       <path class="conflict" d="M{panel.column(together[0].time)} 0l-5 -9h10z"><title>{details}</title></path>
 
@@ -79,11 +79,11 @@ pub fn conflict_markers(panel: Panel, conflicts: [Conflict]) -> Html {
   markers
 }
 
-const max_listed = 5
+pub const max_listed = 5
 
-// A line for each of the first few items, and a count of the rest.
-pub fn summary<T>(items: [T], describe: fn(T) -> Text) -> Text {
+// A line for each of the first few items, and how many more there are out of `count`.
+pub fn summary<T>(items: [T], count: Int, describe: fn(T) -> Text) -> Text {
   var lines = items.first_items(max_listed).map(item => describe(item))
-  if items.size > max_listed { lines.push("and {items.size - max_listed} more") }
+  if count > max_listed { lines.push("and {count - max_listed} more") }
   lines.join("\n")
 }
