@@ -3,6 +3,7 @@ import markup
 import ./captions
 import ./chart { Chart }
 import ./framing { View }
+import ./gaps { is_in_any }
 import ./heat
 import ./ladder { Ladder }
 import ./legend
@@ -57,6 +58,13 @@ pub fn lay_out(history: Session, view: View) -> Layout {
 
   claim if succeeds and view.chosen is none {
     is_thinnest(result.moment, history, result.main.panel.period)
+  }
+
+  claim if succeeds and view.chosen is some(time) {
+    result.moment.time == time
+      and history.stretches.has(result.moment.stretch)
+      and result.moment.stretch.period.has(time)
+      and result.moment.stretch.is_in_gap == is_in_any(history.gaps, time)
   }
 
   claim if succeeds { result.zoom.panel.period.has(result.moment.time) }

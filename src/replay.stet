@@ -68,7 +68,11 @@ pub fn Replay.new(first: Message) -> Replay {
     }
   }
 
-  claim if succeeds { result.trades == trades_of(first) }
+  claim if succeeds {
+    result.trades == trades_of(first) and result.odd_fills.is_empty()
+  }
+
+  claim if succeeds and first.sequence > 1 { result.conflicts.is_empty() }
 
   is_snapshot = first.event is :snapshot(_)
   tracker = Tracker(first.sequence, first.time, is_snapshot)
@@ -123,9 +127,28 @@ pub fn Replay.apply(edit self, message: Message) {
     @stretches.last() is some(last)
       and @stretches == old @stretches + [last]
       and describes(last, old @book.orders)
+      and last.sequence == old @tracker.sequence
   }
 
   claim if succeeds { @trades == old @trades + trades_of(message) }
+
+  // Nothing that a loss could have caused is held against a message.
+  spec is_trusted =
+    message.sequence == old @tracker.sequence + 1 and not (old @tracker).doubts(old @tracker.time)
+  claim if not is_trusted {
+    @conflicts == old @conflicts and @odd_fills == old @odd_fills
+  }
+
+  claim if succeeds and is_trusted {
+    if is_odd_fill(old @book.orders, message.event) {
+      @odd_fills.last() is some(last)
+        and @odd_fills == old @odd_fills + [last]
+        and reports(last, old @book.orders, message)
+        and @conflicts == old @conflicts
+    } else {
+      @odd_fills == old @odd_fills
+    }
+  }
 
   proof total_is_recorded(@levels, @book, @tracker.time)
   (previous, previous_sequence) = (@tracker.time, @tracker.sequence)
@@ -142,6 +165,24 @@ pub fn Replay.apply(edit self, message: Message) {
 
 spec fn trades_of(message: Message) -> [Trade] {
   if message.event is :fill(_, traded) { [Trade { time: message.time, traded }] } else { [] }
+}
+
+// A fill that fits a waiting order, but isn't at its price, or whose order isn't at the best.
+spec fn is_odd_fill(orders: Map<Text, Order>, event: Event) -> Bool {
+  event is :fill(id, traded)
+    and orders.get(id) is some(order)
+    and order.side == traded.side
+    and order.quantity >= traded.quantity
+    and (order.price != traded.price or not is_best(orders, order.side, order.price))
+}
+
+spec fn reports(fill: OddFill, orders: Map<Text, Order>, message: Message) -> Bool {
+  message.event is :fill(id, traded)
+    and orders.get(id) is some(order)
+    and (fill.sequence, fill.time) == (message.sequence, message.time)
+    and fill.id == id
+    and (fill.price, fill.filled_at) == (order.price, traded.price)
+    and is_best(orders, order.side, fill.best)
 }
 
 fn Replay.take_event(edit self, event: Event) {
@@ -185,6 +226,8 @@ pub fn Replay.finish(take self) -> Session {
   }
 
   claim describes(result.stretches[@stretches.size], @book.orders)
+  claim result.stretches[@stretches.size].sequence == @tracker.sequence
+  claim result.conflicts == @conflicts and result.odd_fills == @odd_fills
 
   Replay {
     book,

@@ -191,6 +191,7 @@ pub fn Session.stretches_in(self, period: Period) -> [Stretch] {
 
 pub fn Session.instant(self, time: Time) -> Instant {
   require @period.has(time)
+  claim result.time == time and @stretches.has(result.stretch) and result.stretch.period.has(time)
 
   Instant { time, stretch: @stretches_in(Period { start: time, end: time + 1 })[0] }
 }
