@@ -27,6 +27,7 @@ pub spec fn Chart.has_trades_of(self, history: Session) -> Bool {
 
 pub fn Chart.new(history: Session, panel: Panel, lines: [OddMoment]) -> Chart {
   claim result.panel == panel and result.has_trades_of(history)
+  claim marks.account_for(result.marks, lines, panel)
 
   trades = history.trades_in(panel.period).filter(trade => panel.prices.has(trade.traded.price))
   prove trades == history.trades.filter(trade => {

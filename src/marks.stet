@@ -7,7 +7,13 @@ import ./warning_layer { max_listed, summary }
 
 // Its edges are in tenths of a pixel, which is as exactly as coordinates are written.
 // Of its `count` lines, it keeps just the first few, which it shows.
-pub data Mark { left: Int, right: Int, count: Int, shown: List<OddMoment> }
+pub data Mark {
+  left: Int,
+  right: Int,
+  count: Int,
+  shown: List<OddMoment>,
+  lines: ProofOnly<List<OddMoment>>,
+}
 
 const min_width = 30
 
@@ -19,19 +25,47 @@ fn tenths(panel: Panel, time: Time) -> Int {
   (10.0 * panel.x(time)).round().to_int_clamped(0, 10 * panel.width)
 }
 
+spec fn own_lines(lines: [OddMoment], panel: Panel) -> [OddMoment] {
+  lines.filter(line => {
+    line.touches(panel.period)
+      and line.oddity is not :gap(_, _)
+      and line.oddity is not :conflict(_, _)
+  })
+}
+
+// From left to right, the marks stand for each of the panel's lines once, and show the first five.
+pub spec fn account_for(marks: [Mark], lines: [OddMoment], panel: Panel) -> Bool {
+  marks.flat_map(mark => mark.lines) == own_lines(lines, panel)
+    and every mark in marks { mark.is_true() }
+}
+
+spec fn Mark.is_true(self) -> Bool {
+  @count == @lines.size and @count >= 1 and @shown == @lines[..min(@count, 5)]
+}
+
 // The lines have to be in order of time. Those whose marks would overlap share one.
 pub fn arrange(lines: [OddMoment], panel: Panel) -> List<Mark> {
+  claim account_for(result, lines, panel)
+  claim every mark in result {
+    0 <= mark.left and mark.left + 30 <= mark.right <= 10 * panel.width
+  }
+
+  claim every i in 1..result.size { result[i - 1].right <= result[i].left }
+
   var marks = List<Mark>()
-  for line in lines {
+  for done, line in lines {
+    invariant account_for(marks, lines[..done], panel)
+
     if not needs_mark(line) or not line.touches(panel.period) { continue }
     left = min(tenths(panel, line.time), 10 * panel.width - min_width)
     right = max(tenths(panel, line.end() else panel.period.end), left + min_width)
     if edit marks.last() is some(mark) and left < mark.right {
       mark.right = max(mark.right, right)
       mark.count += 1
+      mark.lines = proof_only(mark.lines + [line])
       if mark.shown.size < max_listed { mark.shown.push(line) }
     } else {
-      marks.push(Mark { left, right, count: 1, shown: [line] })
+      marks.push(Mark { left, right, count: 1, shown: [line], lines: proof_only([line]) })
     }
   }
 

@@ -1,7 +1,7 @@
 // Lists a session's odd moments. README.md describes each kind.
 import ./gaps { Gap }
 import ./market { Price, Side }
-import ./periods { Spread, State, greatest_difference }
+import ./periods { Spread, State, greatest_difference, is_in_state }
 import ./session { Conflict, ConflictKind, OddFill, Period, Session, Stretch }
 import ./session_time { Time }
 
@@ -27,7 +27,23 @@ pub fn OddMoment.end(self) -> Int? {
   }
 }
 
+// A line touches its own time, and all up to but not including its `until`.
+pub spec fn OddMoment.has(self, at: Time) -> Bool {
+  at == @time or match @oddity {
+    :gap(until, _) | :crossed(until, _) | :wide(until, _) | :missing(until, _) =>
+      @time <= at and (until is none or (until is some(end) and at < end))
+    else => false
+  }
+}
+
 pub fn OddMoment.touches(self, period: Period) -> Bool {
+  claim result == any at: Time { period.has(at) and @has(at) }
+
+  spec first = max(@time, period.start)
+  prove if @time < period.end and (@end() else period.end) > period.start {
+    period.has(first) and @has(first)
+  }
+
   @time < period.end and (@end() else period.end) > period.start
 }
 
@@ -94,6 +110,11 @@ fn out_of_turn(fill: OddFill) -> OddMoment? {
 }
 
 fn of_run(run: [Stretch], state: State, whole: Period) -> OddMoment {
+  claim result.time == run[0].period.start and result.sequence == run[0].sequence
+  claim every at: Time {
+    if run[0].period.start <= at < run[run.size - 1].period.end { result.has(at) }
+  }
+
   end = until(run[run.size - 1].period.end, whole)
   oddity: Oddity = match state {
     :crossed => :crossed(end, greatest_difference(run))
@@ -105,12 +126,52 @@ fn of_run(run: [Stretch], state: State, whole: Period) -> OddMoment {
 }
 
 fn of_periods(history: Session, state: State) -> List<OddMoment> {
+  // At every time of a line, its own included, the book is in that state and outside the gaps.
+  claim every line in result {
+    history.period.has(line.time) and every stretch in history.stretches {
+      every at: Time {
+        if line.has(at) and stretch.period.has(at) { is_in_state(stretch, state) }
+      }
+    }
+  }
+
+  // No time in that state is missed, except in the opening or the close, or listed twice.
+  claim every stretch in history.stretches {
+    if is_in_state(stretch, state) and (state == :crossed or not stretch.is_opening_or_close) {
+      every at: Time {
+        if stretch.period.has(at) {
+          any line in result { line.has(at) }
+        }
+      }
+    }
+  }
+
+  claim every i in 0..result.size {
+    every j in 0..i { result[j].end() is some(end) and end < result[i].time }
+  }
+
   runs = periods.find(history.stretches, state)
   runs.map(run => of_run(history.stretches[run.first..run.end], state, history.period))
 }
 
 // The lines that touch the period, in order. Without a `spread`, the book is never too wide.
 pub fn list(history: Session, period: Period, spread: Spread?) -> List<OddMoment> {
+  claim is_permutation(result, all_lines(history, spread).filter(line => line.touches(period)))
+  claim every i in 0..result.size {
+    every j in 0..i {
+      (result[j].time, result[j].sequence) <= (result[i].time, result[i].sequence)
+    }
+  }
+
+  var lines = all_lines(history, spread)
+  lines.retain(line => line.touches(period))
+
+  // `sort_by` would save every key, which makes a long list much larger.
+  lines.sort_with((a, b) => a.place() < b.place())
+  lines
+}
+
+fn all_lines(history: Session, spread: Spread?) -> List<OddMoment> {
   var lines = List<OddMoment>()
   for gap in history.gaps { lines.push(of_gap(gap, history.period)) }
   for conflict in history.conflicts { lines.push(of_conflict(conflict)) }
@@ -123,9 +184,5 @@ pub fn list(history: Session, period: Period, spread: Spread?) -> List<OddMoment
   if spread is some(least) { lines.append(of_periods(history, :wide(least))) }
   lines.append(of_periods(history, :missing(:buy)))
   lines.append(of_periods(history, :missing(:sell)))
-  lines.retain(line => line.touches(period))
-
-  // `sort_by` would save every key, which makes a long list much larger.
-  lines.sort_with((a, b) => a.place() < b.place())
   lines
 }

@@ -57,6 +57,11 @@ spec fn are_apart(runs: [Run]) -> Bool {
 fn longest_runs(stretches: [Stretch], state: State) -> List<Run> {
   claim every run: Run { result.has(run) == is_longest(run, stretches, state) }
   claim are_apart(result)
+  claim every i, stretch in stretches {
+    if is_in_state(stretch, state) {
+      any run in result { run.first <= i < run.end }
+    }
+  }
 
   var runs = List<Run>(), first = 0
   for index, stretch in stretches {
@@ -67,6 +72,12 @@ fn longest_runs(stretches: [Stretch], state: State) -> List<Run> {
     }
 
     invariant are_apart(runs)
+    invariant every i in 0..index {
+      if is_in_state(stretches[i], state) {
+        (any run in runs { run.first <= i < run.end })
+          or (i >= first and index < stretches.size and is_in_state(stretches[index], state))
+      }
+    }
 
     if not state.is_seen_in(stretch) {
       first = index + 1
@@ -87,6 +98,11 @@ fn is_expected(run: [Stretch], state: State) -> Bool {
 pub fn find(stretches: [Stretch], state: State) -> List<Run> {
   claim every run: Run { result.has(run) == is_odd(run, stretches, state) }
   claim are_apart(result)
+  claim every i, stretch in stretches {
+    if is_in_state(stretch, state) and (state == :crossed or not stretch.is_opening_or_close) {
+      any run in result { run.first <= i < run.end }
+    }
+  }
 
   longest_runs(stretches, state)
     .filter(run => not is_expected(stretches[run.first..run.end], state))

@@ -82,6 +82,16 @@ pub fn lay_out(history: Session, view: View) -> Layout {
     result.main.has_trades_of(history) and result.zoom.has_trades_of(history)
   }
 
+  claim if succeeds {
+    every drawn in [result.main, result.zoom] {
+      marks.account_for(
+        drawn.marks,
+        odd.list(history, result.main.panel.period, view.spread),
+        drawn.panel,
+      )
+    }
+  }
+
   // The bars at the dashed line and the two "more" lines add up to the caption's total.
   claim if succeeds { result.ladder.total() == result.moment.stretch.waiting }
   claim if succeeds {
