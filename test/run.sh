@@ -31,6 +31,7 @@ expect_exit() {
 ln -s loop loop
 for bad in missing/file log/file . loop loop/file "$(printf '%0300d' 0)"; do
   expect_exit 2 draw "$bad"
+  expect_exit 2 odd "$bad"
   expect_exit 2 draw "$bad" -o saved.svg
   expect_exit 3 draw log -o "$bad"
   expect_exit 3 draw - -o "$bad"
