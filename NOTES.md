@@ -64,7 +64,7 @@ None.
 - A merged circle sits at the time and price of one of its trades, and is divided by the side filled.
 - `-o` is refused if it's the log's own file, under any name, even one redirected to standard input.
   A log that comes through a pipe can't be recognized, so `cat log | depth draw - -o log` replaces it.
-- Warnings cover the whole log, whatever part is drawn, and don't change the exit code.
+- `draw`'s warnings cover the whole log, whatever part is drawn, and don't change the exit code.
 - A log that ends in a message or an order with no line feed after it is still drawn. After the other
   warnings comes `line 2 has no line break, so the log may have been cut off`, with that line's
   number. A final comment or blank line gets no warning, and a refused log prints only its error.

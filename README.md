@@ -4,18 +4,22 @@
 waited at each price and for how long, the best prices as steps, and the trades as circles. Gaps in
 the sequence numbers are hatched until the next snapshot. Below is an enlarged view of the thinnest
 moment, with the book at that instant and how much more waits above and below the prices shown. In a
-browser, point at a circle, a bar, a gap or a conflict's marker for its exact figures.
+browser, point at a circle, a bar, a gap or a mark along a chart's top for its exact figures. It also
+lists the session's odd moments, and can enlarge any of them.
 
     stet build -o tmp/depth
     tmp/depth draw examples/small.log -o tmp/small.svg
     tmp/depth sample > tmp/session.log
     tmp/depth draw tmp/session.log -o tmp/session.svg
     tmp/depth draw - --from 09:36:00 --to 09:37:00 --low 9970 --high 10010 < tmp/session.log > tmp/part.svg
+    tmp/depth odd tmp/session.log --spread 5
+    tmp/depth draw tmp/session.log --spread 5 --at 09:38:30 -o tmp/conflict.svg
 
 `sample` makes up a ten-minute session. `draw` prints the picture unless it's given `-o`. On standard
 error it warns of gaps, conflicts, and a last message that has no line break and so may be cut off.
 It exits with 1 for a bad log, 2 for a bad option or a file that it can't read, 3 if it can't write,
-and 141 if its reader closes the pipe. Ten million messages take 5 to 8 seconds and 800 MB.
+and 141 if its reader closes the pipe. Ten million messages take 5 to 8 seconds and 870 MB, and each
+odd moment takes about 100 bytes more.
 
 The thinnest moment skips the opening of a book that starts empty, and the close of one that ends
 empty, as NOTES.md describes. So a collapse in a book that stays under half its usual size from the
@@ -38,9 +42,31 @@ ID is any word, and SIDE is `buy` or `sell`. PRICE is a whole number of ticks, o
 and may be negative. QUANTITY is a whole number from 1 up. The total that waits, and the total that
 trades, each have to be below 2^63.
 
+## Odd moments
+`odd` reads a log as `draw` does, with the same exit codes, and prints `TIME SEQ KIND DETAILS` lines.
+They're sorted by time, then SEQ, then this table's order. `--from` and `--to` keep those that touch
+their times. NOTES.md has the finer rules.
+
+| KIND DETAILS | When |
+|-|-|
+| `gap until 09:30:09, 3 lost` | A gap. SEQ is its first lost number. |
+| `conflict order a, fills more than is waiting` | A conflict. A snapshot's names no order. |
+| `off-price order a at 100, filled at 101` | A fill's price isn't its order's. |
+| `out-of-turn order a at 99, best was 100` | A filled order wasn't at its side's best price. |
+| `crossed until 09:30:09, by up to 2` | The best buy is at or above the best sell. |
+| `wide until 09:30:09, by up to 40` | Only with `--spread N`: the best sell is N or more above the best buy. |
+| `no-buy until 09:30:09` | No buy order waits. |
+| `no-sell until 09:30:09` | No sell order waits. |
+
+The last four kinds are periods, and "by up to" is the greatest difference between the best prices. A
+period or a gap that the log never ends says `until the end`.
+
+`draw` takes `--spread` too. It marks the last six kinds in purple along the top of each chart, and
+counts them in its first caption. `draw --at TIME` enlarges that moment in place of the thinnest.
+
 ## What's proved
 The proofs start from the messages, once they've been read from the log's lines, and stop at the
-figures that are handed to the drawing code.
+figures that are handed to the code that draws or prints them.
 - **The book.** Each message changes the orders as the table above and NOTES.md say, and no others.
   The quantity at each price is the sum of its orders, and is never negative. The best prices are
   the highest at which a buy order waits, and the lowest at which a sell order does.
@@ -57,8 +83,23 @@ figures that are handed to the drawing code.
   wins. A collapse that falls from at least half the usual total, and later rises to at least half,
   is never the opening or the close. The moment is in a gap only if the whole view is. The enlarged
   period includes it, and the enlarged prices include each of its best prices that the main chart's do.
+- **The chosen moment.** With `--at`, the total and the best prices are those of just that time, and
+  it's marked as in a gap just when it is. The enlarged period and prices take it in, as they would
+  the thinnest. A time outside the log is refused.
+- **Odd fills.** Outside gaps, a fill that fits its order is recorded just when it's off-price or out
+  of turn, once, with the prices from just before it, and not as a conflict. No fill or conflict is
+  recorded between a loss and the next snapshot.
+- **Odd periods.** Those found are just the longest runs outside gaps, each once, apart from the ones
+  that the opening and the close excuse. At every time of a period's line, its listed time included,
+  the book is in the state that was looked for.
+- **The list.** Of the lines that were made, it keeps just those that touch `--from` to `--to`, in
+  order of time and SEQ. Making the lines from the gaps, conflicts and recorded fills, looking for each
+  of the four states, a period's "by up to", the order of ties and the words are only tested.
+- **Marks.** Each chart's marks stand for just the list's lines that touch its times, other than gaps
+  and conflicts, each once. A mark has the count of its lines and the first five, is at least 3 pixels
+  wide, and overlaps no other. That it's at its lines' times is only tested.
 - **The book at the dashed line.** The quantities for its bars and its two "more" lines add up to
-  exactly the thinnest moment's total. The lines' quantities are just what waits above and below the
+  exactly the enlarged moment's total. The lines' quantities are just what waits above and below the
   enlarged prices, on both sides. Which bar has which order, and writing them out, are only tested.
 - **Circles.** Merging two adds their volumes exactly. In each chart they add up to exactly the
   volume, on each side, and the number of the trades in view. For any log that's accepted, merging
@@ -76,10 +117,13 @@ replace the log, finding conflicts, counting lost messages, keeping a gap that t
 which other prices are in view and how long the enlarged period is, the top of the shades, placing
 circles and keeping them apart, and all the drawing.
 - src/drawn.tests reads the SVG back, and measures it against a plain model of the log: the axes,
-  cells, legend, best prices, total, hatching, circles, dashed line, frame, bars, "more" lines and
-  captions. It uses generated logs of up to 25 messages, at several scales of time, price and
+  cells, legend, best prices, total, hatching, circles, marks, dashed line, frame, bars, "more" lines
+  and captions. It uses generated logs of up to 25 messages, at several scales of time, price and
   quantity. It takes each chart's range and the list of conflicts from the program. It doesn't render
   the picture, so it estimates the width of text.
+- src/odd.tests compares the list with a plain model's, and with what was sent before any loss.
+- test/odd_moments.py checks the list and the main chart's marks against a second replay of random
+  logs, of up to half a million messages.
 - test/large.py checks the SVG's volumes, hatching and thinnest moment against a second replay of a
   million messages.
 - test/cut_logs.py cuts a log at every byte, and checks the warning, from a file and from a pipe.
