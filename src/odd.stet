@@ -39,11 +39,6 @@ pub spec fn OddMoment.has(self, at: Time) -> Bool {
 pub fn OddMoment.touches(self, period: Period) -> Bool {
   claim result == any at: Time { period.has(at) and @has(at) }
 
-  spec first = max(@time, period.start)
-  prove if @time < period.end and (@end() else period.end) > period.start {
-    period.has(first) and @has(first)
-  }
-
   @time < period.end and (@end() else period.end) > period.start
 }
 

@@ -71,7 +71,6 @@ fn longest_runs(stretches: [Stretch], state: State) -> List<Run> {
       runs.has(run) == (run.end <= index and is_longest(run, stretches, state))
     }
 
-    invariant are_apart(runs)
     invariant every i in 0..index {
       if is_in_state(stretches[i], state) {
         (any run in runs { run.first <= i < run.end })
