@@ -87,8 +87,8 @@ figures that are handed to the code that draws or prints them.
   it's marked as in a gap just when it is. The enlarged period and prices take it in, as they would
   the thinnest. A time outside the log is refused.
 - **Odd fills.** Outside gaps, a fill that fits its order is recorded just when it's off-price or out
-  of turn, once, with the prices from just before it, and not as a conflict. No fill or conflict is
-  recorded between a loss and the next snapshot.
+  of turn, once, with the prices from just before it, and not as a conflict. No odd fill or conflict
+  is recorded between a loss and the next snapshot.
 - **Odd periods.** Those found are just the longest runs outside gaps, each once, apart from the ones
   that the opening and the close excuse. At every time of a period's line, its listed time included,
   the book is in the state that was looked for.

@@ -5,8 +5,8 @@ import ./panel { Panel, px }
 import ./session_time { Time }
 import ./warning_layer { max_listed, summary }
 
-// Its edges are in tenths of a pixel, which is as exactly as coordinates are written.
-// Of its `count` lines, it keeps just the first few, which it shows.
+// Its edges are in tenths of a pixel, as coordinates are written. It may stand for millions of
+// lines, so it keeps just their count and the few that it shows.
 pub data Mark {
   left: Int,
   right: Int,
@@ -36,10 +36,10 @@ spec fn own_lines(lines: [OddMoment], panel: Panel) -> [OddMoment] {
 // From left to right, the marks stand for each of the panel's lines once, and show the first five.
 pub spec fn account_for(marks: [Mark], lines: [OddMoment], panel: Panel) -> Bool {
   marks.flat_map(mark => mark.lines) == own_lines(lines, panel)
-    and every mark in marks { mark.is_true() }
+    and every mark in marks { mark.matches_its_lines() }
 }
 
-spec fn Mark.is_true(self) -> Bool {
+spec fn Mark.matches_its_lines(self) -> Bool {
   @count == @lines.size and @count >= 1 and @shown == @lines[..min(@count, 5)]
 }
 
