@@ -1,7 +1,10 @@
 # Notes
 
 ## Open questions
-None.
+- Should a message with an old number be skipped even if it can't be a copy? Today only its number
+  counts. So a lost message that comes late is skipped and stays lost, even if it's a fill. And if a
+  feed starts its numbers again, all is skipped until they pass the old highest. The warning counts
+  both as resent.
 
 ## Rules that must always hold
 1. The quantity shown at a price is what the orders there add up to, and is never negative.
@@ -21,11 +24,19 @@ None.
     listed, except the gap.
 11. Each chart's marks account for exactly its lines of that list, other than gaps and conflicts.
 12. At a period's listed time, `--at` shows a book in that state.
+13. Copies of a log's earlier messages, put in between its messages or at its end, change neither its
+    picture nor its list.
+14. The warning of resent messages counts exactly the messages that were skipped.
 
 ## Other rules
 - The log is the plain text format that README.md describes.
-- A log is refused if a sequence number repeats, or a number or a time goes back. Skipping the line
-  could hide a trade, and applying it could count one twice.
+- A message whose number isn't above the highest so far was resent. It's skipped, whatever its time
+  and contents, and gets no line in the list and no mark. So a resent snapshot ends no gap.
+- A log is refused if a new message's time is before that of the last one that was kept, or if a line
+  or a snapshot is badly formed, whatever its number.
+- Both commands give one warning for the whole log, `skipped 1,200 resent messages, starting at line 7`,
+  after any of gaps and conflicts and before the cut log's. Each copy counts. A snapshot and its orders
+  count as one message, on the line that says `snapshot`.
 - Hatching starts at the last message before the loss, and is at least 3 pixels wide.
 - A log whose first number is above 1 starts in a gap, unless it begins with a snapshot.
 - A snapshot with fewer orders than it announces is an error, and so is a log with no messages.
@@ -76,7 +87,8 @@ None.
   it's listed whole.
 - `odd` keeps, unchanged, each line that touches the times from `--from` to `--to`. A line touches its
   own time, and all up to but not including its `until`. As in `draw`, times that miss the log
-  altogether are refused. Its only warning is the cut log's, and it prints an ID just as the log has it.
+  altogether are refused. It only warns of resent messages and a cut log, and it prints an ID just as
+  the log has it.
 - Each chart marks the lines that touch its times, other than gaps and conflicts, in a lane above the
   conflicts' markers. A mark covers its lines' times, is at least 3 pixels wide and hides no text.
   Marks that would overlap become one, which shows the first five lines and how many more.
