@@ -42,6 +42,8 @@ pub type Parser { snapshot: OpenSnapshot? }
 
 pub fn Parser.new() -> Parser { Parser { snapshot: none } }
 
+pub fn Parser.is_between_messages(self) -> Bool { @snapshot is none }
+
 // Whether the line is blank or a comment.
 pub fn is_skipped(line: [u8]) -> Bool {
   first_word = line.words().first() else return true

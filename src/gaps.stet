@@ -48,11 +48,12 @@ pub spec fn Tracker.doubts(self, at: Time) -> Bool {
   (@open is some(open) and open.start <= at) or any gap in @closed { gap.start <= at < gap.end }
 }
 
-pub type OutOfOrder = sequence | time
+pub type TimeWentBack {}
 
-// Takes the next message, and returns whether the book was complete when that arrived.
+// Takes the next new message, and returns whether the book was complete when that arrived.
 pub fn Tracker.advance(edit self, sequence: Int, time: Time, is_snapshot: Bool) -> Bool {
-  claim fails == (sequence <= old @sequence or time < old @time)
+  proved require sequence > @sequence
+  claim fails == (time < old @time)
   claim if fails { self == old self }
   claim if succeeds { @sequence == sequence and @time == time }
   claim if succeeds {
@@ -72,8 +73,7 @@ pub fn Tracker.advance(edit self, sequence: Int, time: Time, is_snapshot: Bool) 
     }
   }
 
-  if sequence <= @sequence { fail OutOfOrder.sequence }
-  if time < @time { fail OutOfOrder.time }
+  if time < @time { fail TimeWentBack {} }
 
   lost_count = sequence - @sequence - 1
   if edit @open is some(open) {

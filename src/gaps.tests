@@ -36,7 +36,6 @@ test "a log that joins late starts in a gap, unless it begins with a snapshot" {
   expect gaps_in([(each(0, 1), 10, false)]).is_empty()
 }
 
-test "messages that are out of order are refused" {
-  expect gaps_in([(2, 10, true), (each(1, 2), 10, false)]) fails :sequence
-  expect gaps_in([(1, 10, false), (2, 9, false)]) fails :time
+test "a message whose time goes back is refused" {
+  expect gaps_in([(1, 10, false), (2, 9, false)]) fails TimeWentBack {}
 }

@@ -1,7 +1,7 @@
 // Turns the lines of a log into a session, or says what's wrong and on which line.
 import ./book { TooMuchWaiting }
-import ./event_log { Parser, Problem, is_skipped }
-import ./gaps { OutOfOrder }
+import ./event_log { Message, Parser, Problem, is_skipped }
+import ./gaps { TimeWentBack }
 import ./replay { Replay, TooMuchTraded }
 import ./session { Session }
 
@@ -11,10 +11,20 @@ pub fn BadLog.text(self) -> Text {
   if @line_number is some(number) { "line {number}: {@message}" } else { "{@message}" }
 }
 
+// The messages that were skipped because the feed had sent them again.
+pub data Resent { count: Int, first_line: Int }
+
+pub fn Resent.text(self) -> Text {
+  skipped = @count.with_noun("resent message", "resent messages")
+  "skipped {skipped}, starting at line {@first_line}"
+}
+
 pub type LogReader {
   parser: Parser,
   replay: Replay? = none,
   line_number: Int = 0,
+  message_line: Int = 0,  // Where the message that's being read began.
+  pub readonly resent: Resent? = none,
   // The number of a message's or an order's line that had no line feed, and so may be cut short.
   pub readonly cut_line: Int? = none,
 }
@@ -31,8 +41,7 @@ pub fn LogReader.read_line(edit self, raw: [u8]) {
   @replay_line(line) catch e {
     message: LogLine = match e {
       Problem(problem) => problem.message
-      OutOfOrder(:sequence) => "the sequence number isn't above the last one"
-      OutOfOrder(:time) => "the time is before the last message's"
+      TimeWentBack(_) => "the time is before the last message's"
       TooMuchWaiting(_) => "the total quantity waiting is above 2^63 - 1"
       TooMuchTraded(_) => "the total quantity traded is above 2^63 - 1"
     }
@@ -42,8 +51,24 @@ pub fn LogReader.read_line(edit self, raw: [u8]) {
 }
 
 fn LogReader.replay_line(edit self, line: [u8]) {
+  if @parser.is_between_messages() { @message_line = @line_number }
   message = @parser.read_line(line) else return
-  if edit @replay is some(begun) { begun.apply(message) } else { @replay = Replay(message) }
+  @take_message(message)
+}
+
+fn LogReader.take_message(edit self, message: Message) {
+  edit begun = @replay else {
+    @replay = Replay(message)
+    return
+  }
+
+  if message.sequence > begun.highest_sequence() {
+    begun.apply(message)
+  } else if edit @resent is some(resent) {
+    resent.count += 1
+  } else {
+    @resent = Resent { count: 1, first_line: @message_line }
+  }
 }
 
 pub fn LogReader.finish(take self) -> Session {

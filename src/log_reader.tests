@@ -58,12 +58,7 @@ test "a message that agrees with the book, or that a gap explains, is no conflic
 
 test "a bad log is refused with its line's number" {
   most = Int.max_value()
-  second_line = each(
-    "1 09:00:01 cancel a",
-    "2 08:59:59 cancel a",
-    "2 09:00:01 fill a buy 1 1",
-    "2 09:00:01 snapshot 1",
-  )
+  second_line = each("2 08:59:59 cancel a", "2 09:00:01 fill a buy 1 1", "2 09:00:01 snapshot 1")
   expect session_of("1 09:00:00 fill a buy 1 {most}\n{second_line}") fails BadLog {
     line_number: some(2),
     ..,

@@ -4,7 +4,7 @@ import io
 import streams { LineReader, LineTooLong }
 import system
 import ./framing { View }
-import ./log_reader { BadLog, LogReader }
+import ./log_reader { BadLog, LogReader, Resent }
 import ./market { Price }
 import ./odd
 import ./periods { Spread }
@@ -100,14 +100,14 @@ fn Draw.view(self) -> View {
   View { ..times, low: @low, high: @high, spread: @spread, chosen }
 }
 
-data Replayed { history: Session, cut_line: Int? }
+data Replayed { history: Session, resent: Resent?, cut_line: Int? }
 
 fn read_session(log: cli.FileOrDash) -> Replayed {
   var reader = LogReader(), lines = LineReader(system.no_limit)
   {
     var input = io.reader_or_stdin(log.path())
     while lines.next(() => input.next()) { reader.read_line(lines.line_with_ending()) }
-    Replayed { cut_line: reader.cut_line, history: reader.finish() }
+    Replayed { resent: reader.resent, cut_line: reader.cut_line, history: reader.finish() }
   } catch e {
     fail match e {
       BadLog(bad) => Failure { fault: :bad_log, message: bad.text() }
@@ -136,7 +136,8 @@ fn refuse_to_replace_log(log: cli.FileOrDash, out: cli.File?) {
 
 fn warn(message: Str) { io.print_error("depth: warning: {message}") }
 
-fn warn_if_cut(cut_line: Int?) {
+fn warn_if_resent_or_cut(resent: Resent?, cut_line: Int?) {
+  if resent is some(skipped) { warn(skipped.text()) }
   if cut_line is some(number) {
     warn("line {number} has no line break, so the log may have been cut off")
   }
@@ -145,7 +146,7 @@ fn warn_if_cut(cut_line: Int?) {
 fn draw(log: cli.FileOrDash, options: Draw) {
   refuse_to_replace_log(log, options.out)
   view = options.view()
-  Replayed { history, cut_line } = read_session(log)
+  Replayed { history, resent, cut_line } = read_session(log)
   svg = picture.draw(history, view) catch e {
     fail match e {
       OutsideSession(outside) => outside_log(outside.session)
@@ -157,19 +158,19 @@ fn draw(log: cli.FileOrDash, options: Draw) {
   write(options.out, svg)
   for gap in history.gaps { warn(gap.text()) }
   for conflict in history.conflicts { warn(conflict.text()) }
-  warn_if_cut(cut_line)
+  warn_if_resent_or_cut(resent, cut_line)
 }
 
 fn list_odd_moments(log: cli.FileOrDash, options: Odd) {
   view = parse_times(options.from, options.to)
-  Replayed { history, cut_line } = read_session(log)
+  Replayed { history, resent, cut_line } = read_session(log)
   period = view.period(history.period) else fail outside_log(history.period)
   lines = odd.list(history, period, options.spread)
   io.with_stdout(add => for line in lines { add("{line.text()}\n") }) catch e {
     fail output_lost("{e}")
   }
 
-  warn_if_cut(cut_line)
+  warn_if_resent_or_cut(resent, cut_line)
 }
 
 fn print_sample(options: Sample) {

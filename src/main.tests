@@ -466,3 +466,135 @@ test "an --at outside the log or the times shown is refused, and saves nothing" 
     expect read_file("old.svg") == "old"
   })
 }
+
+const first_snapshot = "1 09:30:00 snapshot 2\norder a buy 100 200\norder b sell 102 200\n"
+
+// Lists a log whose fourth line is the first of `rest`.
+fn odd_after_snapshot(rest: Str, options: Str = "") -> CommandResult {
+  write_file("s.log", "{first_snapshot}{rest}\n")
+  run_command("odd s.log {options}".trim())
+}
+
+fn warning(message: Str) -> Text { "depth: warning: {message}\n" }
+
+test "a message that's resent at once is skipped, with a warning" with scenarios {
+  with_tool(() => {
+    expect odd_after_snapshot("""
+      2 09:30:01 fill a buy 101 150
+      2 09:30:01 fill a buy 101 150
+      3 09:30:02 fill a buy 100 10
+      """)
+      == CommandResult {
+        stdout: "09:30:01 2 off-price order a at 100, filled at 101\n",
+        stderr: warning("skipped 1 resent message, starting at line 5"),
+      }
+  })
+}
+
+test "a resent run is skipped, though its times go back" with scenarios {
+  with_tool(() => {
+    run = "2 09:30:01 add c buy 103 50\n3 09:30:02 cancel c\n4 09:30:03 add d sell 104 50\n"
+    expect odd_after_snapshot("{run}# reconnected\n{run}5 09:30:04 fill d sell 104 10")
+      == CommandResult {
+        stdout: "09:30:01 2 crossed until 09:30:02, by up to 1\n"
+          + "09:30:04 5 out-of-turn order d at 104, best was 102\n",
+        stderr: warning("skipped 3 resent messages, starting at line 8"),
+      }
+  })
+}
+
+test "a resent snapshot is one message, on its first line" with scenarios {
+  with_tool(() => {
+    for again in ["{first_snapshot}", first_snapshot.replace("\n", "\n\n# a comment\n")] {
+      expect odd_after_snapshot("2 09:30:01 cancel b\n{again}3 09:30:05 add c sell 103 200")
+        == CommandResult {
+          stdout: "09:30:01 2 no-sell until 09:30:05\n",
+          stderr: warning("skipped 1 resent message, starting at line 5"),
+        }
+    }
+  })
+}
+
+test "a fill that's resent twice is drawn once, and both copies are counted" with scenarios {
+  with_tool(() => {
+    fill = "2 09:30:01 fill a buy 100 25\n"
+    input = "{first_snapshot}{fill}{fill}3 09:30:02 fill b sell 102 5\n{fill}"
+    expect run_command("draw - -o s.svg", input: input)
+      == CommandResult { stderr: warning("skipped 2 resent messages, starting at line 5") }
+    svg = read_file("s.svg") else panic("the picture was saved")
+    expect svg.contains(" · 30 traded in 2 trades · ")
+  })
+}
+
+test "the warning of resent messages covers the whole log" with scenarios {
+  with_tool(() => {
+    rest = """
+      2 09:30:01 fill a buy 101 150
+      2 09:30:01 fill a buy 101 150
+      3 09:30:04 add c sell 99 10
+      4 09:30:05 add d buy 98 10
+      3 09:30:04 add c sell 99 10
+      """
+    expect odd_after_snapshot(rest, "--from 09:30:03") == CommandResult {
+      stdout: "09:30:04 3 crossed until the end, by up to 1\n",
+      stderr: warning("skipped 2 resent messages, starting at line 5"),
+    }
+  })
+}
+
+test "a new message's time is compared with that of the last one kept" with scenarios {
+  with_tool(() => {
+    expect odd_after_snapshot("""
+      2 09:30:01 fill a buy 100 25
+      3 09:30:05 add c buy 99 10
+      2 09:30:01 fill a buy 100 25
+      4 09:30:03 cancel c
+      """)
+      == failure(1, "line 7: the time is before the last message's")
+    for number in [0, 1] {
+      expect odd_after_snapshot("{number} 10:00:00 cancel a\n2 09:30:01 fill a buy 100 25")
+        == CommandResult { stderr: warning("skipped 1 resent message, starting at line 4") }
+    }
+  })
+}
+
+test "a badly formed line or snapshot is refused, whatever its number" with scenarios {
+  with_tool(() => {
+    fill = "2 09:30:01 fill a buy 100 25\n"
+    expect odd_after_snapshot("{fill}{fill}2 09:30:01 fill a buy 100")
+      == failure(1, "line 6: expected ID SIDE PRICE QUANTITY")
+
+    half = "1 09:30:00 snapshot 2\norder a buy 100 200"
+    expect odd_after_snapshot(half)
+      == failure(1, "line 5: the snapshot has fewer orders than it announced")
+    expect odd_after_snapshot("{half}\norder a buy 100 200")
+      == failure(1, "line 6: the snapshot lists this order twice")
+    expect odd_after_snapshot("{first_snapshot}order c buy 99 1")
+      == failure(1, "line 7: this order isn't one that a snapshot announced")
+  })
+}
+
+test "neither a resent snapshot nor a lost message that comes late ends a gap" with scenarios {
+  with_tool(() => {
+    expect odd_after_snapshot("3 09:30:02 cancel b\n{first_snapshot}2 09:30:01 fill a buy 101 5")
+      == CommandResult {
+        stdout: "09:30:00 2 gap until the end, 1 lost\n",
+        stderr: warning("skipped 2 resent messages, starting at line 5"),
+      }
+  })
+}
+
+test "resending is warned of after gaps and conflicts, and before a cut log" with scenarios {
+  with_tool(() => {
+    conflict = "\n5 09:30:11 cancel x"
+    input = "{log.trim()}{conflict}\n7 09:30:20 snapshot 0{conflict.repeat(1200)}"
+    last_two = warning("skipped 1,200 resent messages, starting at line 7") + cut_warning(1206)
+    expect run_command("odd -", input: input).stderr == last_two
+    expect run_command("draw -", input: input).stderr
+      == warning(
+        "1 message lost, starting at number 6: the book is uncertain from 09:30:11 to 09:30:20"
+      )
+        + warning("message 5 at 09:30:11 names an order that isn't waiting")
+        + last_two
+  })
+}

@@ -90,10 +90,12 @@ pub fn Replay.new(first: Message) -> Replay {
   replay
 }
 
+pub fn Replay.highest_sequence(self) -> Int { @tracker.sequence }
+
 pub fn Replay.apply(edit self, message: Message) {
+  proved require message.sequence > @highest_sequence()
   claim fails
-    == (message.sequence <= old @tracker.sequence
-      or message.time < old @tracker.time
+    == (message.time < old @tracker.time
       or is_too_much(old @book, message.event)
       or old @volume + volume_of(trades_of(message)) > Int.max_value())
   claim @start == old @start and @starts_empty == old @starts_empty
