@@ -1,7 +1,10 @@
 import ./book { Level }
 import ./market { Side }
+import ./odd
+import ./picture
 import ./session { ConflictKind, Period, waiting_at }
 import ./test_logs { Line, is_doubtful_at, log_of, orders_at, session_of }
+import ./test_scenes { Scene }
 
 test "the session agrees with a plain model at every nanosecond" (lines: List<Line>) {
   replayed = session_of(log_of(lines))
@@ -79,4 +82,48 @@ test "a snapshot whose total can't be counted is refused" {
     line_number: some(4),
     ..,
   }
+}
+
+test "a resent message adds to no total, however large it is" {
+  most = Int.max_value()
+  fill = "1 09:00:00 fill a buy 1 {most}\n"
+  again = each(fill, "1 09:00:00 snapshot 2\norder a buy 1 {most}\norder b sell 2 1")
+  expect session_of(fill + again).trades.size == 1
+}
+
+// Each message's lines, with their line feeds.
+fn messages_of(log: Str) -> List<Text> {
+  var messages = List<Text>()
+  for line in log.lines() {
+    if not line.starts_with("order") { messages.push("") }
+    messages[messages.size - 1].add("{line}\n")
+  }
+
+  messages
+}
+
+test "copies of earlier messages are counted, and change neither the picture nor the list" (
+  scene: Scene,
+  copies: List<(u8, u8)>,
+) {
+  messages = messages_of(scene.log())
+  var log = "", copy_lines = List<Int>()
+  for index, message in messages {
+    log.add(message)
+    for (place, original) in copies {
+      if Int(place) % messages.size != index { continue }
+      copy_lines.push(log.count("\n") + 1)
+      log.add(messages[Int(original) % (index + 1)])
+    }
+  }
+
+  var reader = LogReader()
+  for line in log.lines() { reader.read_line(line) }
+  expect reader.resent
+    == copy_lines.first().map(first_line => Resent { count: copies.size, first_line })
+
+  (history, clean, view) = (reader.finish(), session_of(scene.log()), scene.view())
+  expect picture.draw(history, view) == picture.draw(clean, view)
+  expect odd.list(history, history.period, view.spread)
+    == odd.list(clean, clean.period, view.spread)
 }

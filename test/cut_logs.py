@@ -15,6 +15,7 @@ order a buy 100 500
 4 09:30:03 cancel xyz
 6 09:30:04 fill a buy 100 250
 7 09:30:05 snapshot 0
+6 09:30:04 fill a buy 100 250
 """
 
 

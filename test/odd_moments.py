@@ -1,8 +1,10 @@
 #!/usr/bin/env python3
-"""Checks the list and the marks of random logs, one of them long, against a second replay."""
+"""Checks the list and the marks of random logs, one of them long, against a second replay.
+Then checks that resending some of their messages only adds a warning."""
 import itertools
 import os
 import random
+import re
 import subprocess
 import xml.etree.ElementTree as ElementTree
 
@@ -102,14 +104,14 @@ def periods(states, kind):
 
 def run(command, log):
     arguments = [os.environ["PROGRAM"], command, "-", "--spread", str(SPREAD)]
-    return subprocess.run(arguments, input=log, capture_output=True, text=True, check=True).stdout
+    return subprocess.run(arguments, input=log, capture_output=True, text=True, check=True)
 
 
 def check(log, lines):
-    assert run("odd", log).splitlines() == lines, log[:2000]
+    assert run("odd", log).stdout.splitlines() == lines, log[:2000]
 
     marked = [line for line in lines if line.split()[2] not in KINDS[:2]]
-    root, done = ElementTree.fromstring(run("draw", log)), 0
+    root, done = ElementTree.fromstring(run("draw", log).stdout), 0
     assert f" · {len(marked):,} other odd moment" in root.find(".//*[@class='facts']").text
     for title in root.findall(f".//*[@id='session']/*[@class='odd']/{SVG}title"):
         shown = title.text.splitlines()
@@ -119,8 +121,29 @@ def check(log, lines):
     assert done == len(marked)
 
 
+def check_resent(log):
+    rng, messages = random.Random(log), re.findall(r".*\n(?:order .*\n)*", log)
+    received, places = [], []
+    for sent, message in enumerate(messages, 1):
+        received.append(message)
+        while rng.random() < 0.1 or sent == len(messages) and not places:
+            start = rng.choice([rng.randrange(sent), max(sent - 3, 0)])
+            for copy in messages[start:min(start + 3, sent)]:
+                places.append(len(received))
+                received.append(copy)
+
+    first_line = "".join(received[:places[0]]).count("\n") + 1
+    noun = "message" if len(places) == 1 else "messages"
+    warning = f"skipped {len(places):,} resent {noun}, starting at line {first_line}"
+    for command in ("odd", "draw"):
+        clean, resent = run(command, log), run(command, "".join(received))
+        assert resent.stdout == clean.stdout, received[:100]
+        assert resent.stderr == f"{clean.stderr}depth: warning: {warning}\n", received[:100]
+
+
 rng = random.Random(1)
 for count in [rng.randrange(2, 80) for _ in range(300)] + [500_000]:
     log, lines = make_log(rng, count)
     check(log, lines)
+    check_resent(log)
 assert {line.split()[2] for line in lines} == set(KINDS), "the long log has every kind"
