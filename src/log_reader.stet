@@ -56,7 +56,34 @@ fn LogReader.replay_line(edit self, line: [u8]) {
   @take_message(message)
 }
 
+// Whether this number isn't above the highest so far.
+spec fn LogReader.has_reached(self, sequence: Int) -> Bool {
+  @replay is some(begun) and sequence <= begun.highest_sequence()
+}
+
 fn LogReader.take_message(edit self, message: Message) {
+  spec is_resent = (old self).has_reached(message.sequence)
+  claim if is_resent { succeeds and identical(@replay, old @replay) }
+  claim if old @replay is none {
+    succeeds == (Replay.new(message) returned _)
+  } else if not is_resent {
+    succeeds == (Replay.apply(_, message) returned _)
+  }
+
+  // Once a message is taken, any copy of it is resent, however much later that comes.
+  claim if succeeds {
+    every sequence: Int {
+      @has_reached(sequence) == ((old self).has_reached(sequence) or sequence <= message.sequence)
+    }
+  }
+
+  claim if not is_resent { @resent == old @resent }
+  claim if is_resent {
+    @resent is some(now)
+      and now.count == ((old @resent)?.count else 0) + 1
+      and now.first_line == ((old @resent)?.first_line else old @message_line)
+  }
+
   edit begun = @replay else {
     @replay = Replay(message)
     return
