@@ -16,10 +16,10 @@ lists the session's odd moments, and can enlarge any of them.
     tmp/depth draw tmp/session.log --spread 5 --at 09:38:30 -o tmp/conflict.svg
 
 `sample` makes up a ten-minute session. `draw` prints the picture unless it's given `-o`. On standard
-error it warns of gaps, conflicts, and a last message that has no line break and so may be cut off.
-It exits with 1 for a bad log, 2 for a bad option or a file that it can't read, 3 if it can't write,
-and 141 if its reader closes the pipe. Ten million messages take 5 to 8 seconds and 870 MB, and each
-odd moment takes about 100 bytes more.
+error it warns of gaps, conflicts, resent messages, and a last message that has no line break and so
+may be cut off. It exits with 1 for a bad log, 2 for a bad option or a file that it can't read, 3 if it
+can't write, and 141 if its reader closes the pipe. Ten million messages take 5 to 8 seconds and
+870 MB, and each odd moment takes about 100 bytes more.
 
 The thinnest moment skips the opening of a book that starts empty, and the close of one that ends
 empty, as NOTES.md describes. So a collapse in a book that stays under half its usual size from the
@@ -41,6 +41,9 @@ SEQ counts up by one. TIME is `HH:MM:SS` with up to nine decimal places, and its
 ID is any word, and SIDE is `buy` or `sell`. PRICE is a whole number of ticks, of up to 18 digits,
 and may be negative. QUANTITY is a whole number from 1 up. The total that waits, and the total that
 trades, each have to be below 2^63.
+
+A message whose SEQ isn't above the highest so far counts as resent. `draw` and `odd` skip it, with a
+snapshot's orders, and warn once: `skipped 3 resent messages, starting at line 7`.
 
 ## Odd moments
 `odd` reads a log as `draw` does, with the same exit codes, and prints `TIME SEQ KIND DETAILS` lines.
@@ -67,14 +70,19 @@ counts them in its first caption. `draw --at TIME` enlarges that moment in place
 ## What's proved
 The proofs start from the messages, once they've been read from the log's lines, and stop at the
 figures that are handed to the code that draws or prints them.
+- **Resent messages.** A message is skipped just when its number isn't above the highest so far, as
+  is so for any copy of an earlier one. It's never refused, and changes nothing in the replay from
+  which the picture and the list are made. Each adds one to the count, and the first sets the line.
+  Finding the line on which a message began, and the warning's words and place, are only tested. Every
+  other message is passed to the replay, and the rest of this list is about those.
 - **The book.** Each message changes the orders as the table above and NOTES.md say, and no others.
   The quantity at each price is the sum of its orders, and is never negative. The best prices are
   the highest at which a buy order waits, and the lowest at which a sell order does.
 - **The history.** From each message's time until the next, the recorded quantity at each price, the
   total and the best prices are the book's. A later message changes nothing that's earlier. The
   recorded trades are just the fills.
-- **Refusals.** The replay refuses a message just when its number doesn't rise, its time goes back,
-  or the total that waits or trades would pass 2^63 - 1.
+- **Refusals.** The replay refuses a message just when its time goes back, or the total that waits or
+  trades would pass 2^63 - 1.
 - **Gaps.** The times that count as a gap are just those from the last message before a loss to the
   next snapshot, or to the end if there's none. A log that joins late without a snapshot starts in
   one. A moment is marked as in a gap just when it is.
@@ -112,7 +120,7 @@ Prices are whole numbers by their type. Apart from the merging, the proofs are a
 return: other arithmetic and indexes are checked at run time, and a failure there stops the program.
 
 ## What's only tested
-Reading the lines and options, warning of a cut log, passing each message to the replay, refusing to
+Reading the lines and options, warning of a cut log, passing on each message that's read, refusing to
 replace the log, finding conflicts, counting lost messages, keeping a gap that took no time, choosing
 which other prices are in view and how long the enlarged period is, the top of the shades, placing
 circles and keeping them apart, and all the drawing.
@@ -122,8 +130,9 @@ circles and keeping them apart, and all the drawing.
   quantity. It takes each chart's range and the list of conflicts from the program. It doesn't render
   the picture, so it estimates the width of text.
 - src/odd.tests compares the list with a plain model's, and with what was sent before any loss.
+- src/log_reader.tests puts copies into generated logs, and compares the picture, list and count.
 - test/odd_moments.py checks the list and the main chart's marks against a second replay of random
-  logs, of up to half a million messages.
+  logs, of up to half a million messages, and that resending some of them only adds the warning.
 - test/large.py checks the SVG's volumes, hatching and thinnest moment against a second replay of a
   million messages.
 - test/cut_logs.py cuts a log at every byte, and checks the warning, from a file and from a pipe.
