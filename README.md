@@ -70,11 +70,11 @@ counts them in its first caption. `draw --at TIME` enlarges that moment in place
 ## What's proved
 The proofs start from the messages, once they've been read from the log's lines, and stop at the
 figures that are handed to the code that draws or prints them.
-- **Resent messages.** A message is skipped just when its number isn't above the highest so far, as
-  is so for any copy of an earlier one. It's never refused, and changes nothing in the replay from
-  which the picture and the list are made. Each adds one to the count, and the first sets the line.
-  Finding the line on which a message began, and the warning's words and place, are only tested. Every
-  other message is passed to the replay, and the rest of this list is about those.
+- **Resent messages.** A message is skipped just when its number isn't above the highest so far. So
+  every copy of an earlier message is skipped, but a skipped message needn't be a copy. Skipping never
+  refuses the log, changes nothing in the replay, and adds one to the warning's count. The warning's
+  line number, words and place are only tested. The rest of this list is about the other messages,
+  which all go to the replay.
 - **The book.** Each message changes the orders as the table above and NOTES.md say, and no others.
   The quantity at each price is the sum of its orders, and is never negative. The best prices are
   the highest at which a buy order waits, and the lowest at which a sell order does.
@@ -85,24 +85,28 @@ figures that are handed to the code that draws or prints them.
   trades would pass 2^63 - 1.
 - **Gaps.** The times that count as a gap are just those from the last message before a loss to the
   next snapshot, or to the end if there's none. A log that joins late without a snapshot starts in
-  one. A moment is marked as in a gap just when it is.
+  one. The rules below go by these same times. A gap that took no time is still listed and hatched,
+  but that's only tested.
 - **The thinnest moment.** It's the one that NOTES.md describes, between `--from` and `--to`,
   including the usual total, which moments are the opening and the close, and that the first of a tie
-  wins. A collapse that falls from at least half the usual total, and later rises to at least half,
-  is never the opening or the close. The moment is in a gap only if the whole view is. The enlarged
-  period includes it, and the enlarged prices include each of its best prices that the main chart's do.
+  wins. The one difference is that a gap that took no time doesn't stop the opening or the close
+  (see REVIEWS.md). A collapse that falls from at least half the usual total, and later rises to at
+  least half, is never the opening or the close. The moment is in a gap only if every time shown is.
 - **The chosen moment.** With `--at`, the total and the best prices are those of just that time, and
-  it's marked as in a gap just when it is. The enlarged period and prices take it in, as they would
-  the thinnest. A time outside the log is refused.
-- **Odd fills.** Outside gaps, a fill that fits its order is recorded just when it's off-price or out
-  of turn, once, with the prices from just before it, and not as a conflict. No odd fill or conflict
-  is recorded between a loss and the next snapshot.
-- **Odd periods.** Those found are just the longest runs outside gaps, each once, apart from the ones
-  that the opening and the close excuse. At every time of a period's line, its listed time included,
-  the book is in the state that was looked for.
-- **The list.** Of the lines that were made, it keeps just those that touch `--from` to `--to`, in
-  order of time and SEQ. Making the lines from the gaps, conflicts and recorded fills, looking for each
-  of the four states, a period's "by up to", the order of ties and the words are only tested.
+  it counts as uncertain just when it's in a gap. A time outside the log is refused.
+- **The enlarged view.** It includes the thinnest or chosen moment. It also includes each of that
+  moment's best prices, if the main chart does.
+- **Odd fills.** Outside gaps, a fill is recorded as odd just when its order is waiting on that side,
+  has enough left, and is filled off-price or out of turn. It's recorded once, with the prices from
+  just before it, and isn't also a conflict. No odd fill or conflict is recorded between a loss and the
+  next snapshot. Which other messages are conflicts is only tested.
+- **Odd periods.** The search for a crossed, wide, no-buy or no-sell book finds each unbroken period
+  in that state outside gaps, whole and once, and finds nothing else. It leaves out just those that
+  NOTES.md excuses as the opening or the close. The book is in that state from a period's listed time
+  to its end.
+- **The list.** It keeps just the lines that touch `--from` to `--to`, in order of time and SEQ. That
+  every gap, conflict, odd fill and period gets a line of the right kind is only tested. So are a
+  line's words, its "by up to", and the order of ties.
 - **Marks.** Each chart's marks stand for just the list's lines that touch its times, other than gaps
   and conflicts, each once. A mark has the count of its lines and the first five, is at least 3 pixels
   wide, and overlaps no other. That it's at its lines' times is only tested.
@@ -114,16 +118,17 @@ figures that are handed to the code that draws or prints them.
   finishes and no sum in it overflows.
 - **Shades, in part.** A quantity that waited for a period adds to each time slice just that quantity
   multiplied by its time in the slice. A cell whose average is above zero is never given the empty
-  shade. Passing the history to that step, and averaging the cells, are only tested.
+  shade. That every quantity is added in its own row, the averaging, and how bright a cell is, are only
+  tested.
 
 Prices are whole numbers by their type. Apart from the merging, the proofs are about calls that
 return: other arithmetic and indexes are checked at run time, and a failure there stops the program.
 
 ## What's only tested
 Reading the lines and options, warning of a cut log, passing on each message that's read, refusing to
-replace the log, finding conflicts, counting lost messages, keeping a gap that took no time, choosing
-which other prices are in view and how long the enlarged period is, the top of the shades, placing
-circles and keeping them apart, and all the drawing.
+replace the log, finding conflicts, counting lost messages, choosing which other prices are in view and
+how long the enlarged period is, the top of the shades, placing circles and keeping them apart, and all
+the drawing, including the hatching and the captions' figures.
 - src/drawn.tests reads the SVG back, and measures it against a plain model of the log: the axes,
   cells, legend, best prices, total, hatching, circles, marks, dashed line, frame, bars, "more" lines
   and captions. It uses generated logs of up to 25 messages, at several scales of time, price and
