@@ -73,3 +73,70 @@ Each of these follows the written rules, and could still hurt a user.
    `09:30:01 · 10 waiting` is enlarged, and not the real fall from 510 to 110 at 09:32:00.
 5. **Should `--at` show the order that made the moment odd?** A buy at 9000 crosses a book near 100 for
    0.1 s. At that time the caption has its price, but the book shows it only as `10 more above`.
+
+## 2027-01-07, second review, at e577c3d
+One cosmetic bug, and five more questions for the owner. This review looked mostly at the drawing.
+The code hasn't changed since the review above, so its bugs and questions still stand.
+
+### What was tried
+- 300 random logs of up to 4,000 messages, against a separate model of the main chart, with given
+  times and prices. Every cell's side and shade, both best prices in every column of pixels, the
+  hatching and the circles' places agreed. The model took the top of the shades from the legend.
+- Fourteen pictures, measured in a browser for text that overlaps or leaves the page, and for circles,
+  bars, gaps and marks that can't be pointed at. Seven were also looked at.
+- Negative and extreme options, 15 kinds of odd space and control character, a snapshot in another
+  order, and `sample` at 132 sizes.
+- A log replaced while it's read, closed standard streams, and `-o` as a pipe, a folder or a private
+  file. A write that fails partway keeps the old picture.
+- Seven more shapes of log with one or two million lines, such as scattered trades and large or resent
+  snapshots, and a 100 MB line. Each took 2.2 s or less, and nothing panicked.
+
+### Bugs
+**1. A gap's label can be covered by the next gap's, or by a circle.**
+
+    1 09:30:00 snapshot 0
+    3 09:30:30 snapshot 0
+    5 09:31:00 snapshot 0
+    6 09:40:00 snapshot 0
+
+- Right: each label that `draw` shows can be read, or is left out, as a narrow gap's is.
+- Seen: in Chromium, the main chart's two labels overlap by 18 pixels, and read
+  `1 message 1 message lost`. It also came up in a random session with a snapshot every half minute.
+
+With this log, the trade's circle covers most of the number in `1,200 messages lost`:
+
+    1 09:30:00 snapshot 2
+    order a buy 100 500
+    order b sell 130 500
+    2 09:32:00 change a buy 100 400
+    1203 09:32:11 fill b sell 130 100
+    1204 09:33:00 snapshot 2
+    order a buy 100 400
+    order b sell 130 400
+    1205 09:40:00 change a buy 100 500
+
+### For the owner to decide
+None of these breaks a written rule, and each could still hurt a user.
+
+1. **Should one large order that waits all session wipe out the shading?** With the log below, the top
+   of the shades goes from 1,340 to 100,050. The picture has 3 colors in place of 48, so a cell of 10
+   looks like one of 1,300. The 99th percentile doesn't help, since one full row is over 1% of the cells.
+
+       depth sample | awk '$3=="snapshot" {$4++; print; print "order w buy 9975 100000"; next} 1'
+
+2. **Should an empty book before trading starts count toward the usual total?** If it's half the log's
+   time, the usual total is 0, and any cancel ends the opening. The first case in examples.jsonl enlarges
+   its collapse, `09:35:00 · 280 waiting`. With `0 09:19:00 snapshot 0` put before it, `draw` enlarges
+   `09:30:02 · 80 waiting`, and `odd` lists a no-buy period there. With 09:21:00, neither happens.
+3. **Should one fill at a wild price flatten both charts?** After
+   `depth sample | sed 's/fill 56 buy 10000/fill 56 buy 1000/'`, the main chart has 91 ticks to a row,
+   and the session is a line along its top. The enlarged view, six minutes later, loses nearly all its
+   shading too, since its rows of one tick share a scale with those sums of 91.
+4. **Should a log that ends inside a snapshot be refused whole?** `depth sample | head -4000` exits
+   with 1, and gives none of its three good minutes. A copy of a log that's still being written can end
+   so. It's the same if that snapshot was resent and would be skipped, as in
+   `(depth sample; depth sample | head -100)`.
+5. **Should a fill on the wrong side take from the order?** If `a` is a buy of 500 at 100, then
+   `fill a sell 102 500` is listed as a conflict, but also removes `a`. With no other buy, that starts a
+   no-buy period, while the circle says `500 filled sell orders`. NOTES.md doesn't say what such a fill
+   does to the book.
