@@ -598,3 +598,15 @@ test "resending is warned of after gaps and conflicts, and before a cut log" wit
         + last_two
   })
 }
+
+test "a snapshot whose time goes back is reported on the line that says snapshot" with scenarios {
+  with_tool(() => {
+    expect odd_after_snapshot("""
+      2 09:30:05 fill a buy 100 25
+      3 09:30:04 snapshot 2
+      order a buy 100 175
+      order b sell 102 200
+      """)
+      == failure(1, "line 5: the time is before the last message's")
+  })
+}
