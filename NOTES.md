@@ -34,6 +34,8 @@
   and contents, and gets no line in the list and no mark. So a resent snapshot ends no gap.
 - A log is refused if a new message's time is before that of the last one that was kept, or if a line
   or a snapshot is badly formed, whatever its number.
+- A snapshot that's refused for its time or total is reported on the line that says `snapshot`. A badly
+  formed line or snapshot is reported on the line where that shows.
 - Both commands give one warning for the whole log, `skipped 1,200 resent messages, starting at line 7`,
   after any of gaps and conflicts and before the cut log's. Each copy counts. A snapshot and its orders
   count as one message, on the line that says `snapshot`.

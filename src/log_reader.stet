@@ -40,13 +40,14 @@ pub fn LogReader.read_line(edit self, raw: [u8]) {
   if not line.ends_with("\n") and not is_skipped(line) { @cut_line = @line_number }
   @replay_line(line) catch e {
     message: LogLine = match e {
-      Problem(problem) => problem.message
+      Problem(problem) => fail BadLog { line_number: @line_number, message: problem.message }
       TimeWentBack(_) => "the time is before the last message's"
       TooMuchWaiting(_) => "the total quantity waiting is above 2^63 - 1"
       TooMuchTraded(_) => "the total quantity traded is above 2^63 - 1"
     }
 
-    fail BadLog { line_number: @line_number, message }
+    // The lines are well formed, and it's their message that's refused.
+    fail BadLog { line_number: @message_line, message }
   }
 }
 

@@ -77,10 +77,49 @@ test "a bad log is refused with its line's number" {
 
 test "a snapshot whose total can't be counted is refused" {
   snapshot = "snapshot 2\norder a buy 1 {Int.max_value()}\norder b sell 2 1"
-  expect session_of("1 09:00:00 {snapshot}") fails BadLog { line_number: some(3), .. }
+  expect session_of("1 09:00:00 {snapshot}") fails BadLog { line_number: some(1), .. }
   expect session_of("1 09:00:00 snapshot 0\n2 09:00:00 {snapshot}") fails BadLog {
-    line_number: some(4),
+    line_number: some(2),
     ..,
+  }
+}
+
+// The lines of a well-formed message that's refused after a log in which all that can be counted
+// has traded and waits. That log's numbers are below 1000, and it ends at 09:00:00.
+fn refused_messages() -> List<List<Text>> {
+  orders: List<Text> = ["order x buy 1 {Int.max_value()}", "order y sell 2 1", "order z sell 3 1"]
+  [
+    ["1000 08:00:00 cancel a"],
+    ["1000 08:00:00 snapshot 0"],
+    ["1000 08:00:00 snapshot 2", orders[1], orders[2]],
+    ["1000 09:00:00 add b buy 1 1"],
+    ["1000 09:00:00 change b buy 1 1"],
+    ["1000 09:00:00 fill a buy 1 1"],
+    ["1000 09:00:00 snapshot 3", orders[0], orders[1], orders[2]],
+  ]
+}
+
+test "any refused message is reported where it begins, whatever lines are around or in it" (
+  padding: List<(u8, Bool)>,
+) {
+  most = Int.max_value()
+  before: List<Text> = [
+    "1 09:00:00 fill a buy 1 {most}",
+    "3 09:00:00 snapshot 1",
+    "order a buy 1 {most}",
+  ]
+  for refused in refused_messages() {
+    var lines = before + refused + ["1001 09:00:01 cancel a"]
+    for (place, is_blank) in padding {
+      lines.insert(Int(place) % lines.size, if is_blank { "" } else { "# a comment" })
+    }
+
+    _ = session_of(lines.join("\n")) catch bad {
+      expect bad.line_number == lines.find(refused[0]).map(index => index + 1)
+      continue
+    }
+
+    panic("`{refused[0]}` was accepted")
   }
 }
 
