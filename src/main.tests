@@ -610,3 +610,37 @@ test "a snapshot whose time goes back is reported on the line that says snapshot
       == failure(1, "line 5: the time is before the last message's")
   })
 }
+
+fn not_a_copy(line_number: Int) -> CommandResult {
+  failure(1, "line {line_number}: the sequence number is old, but the message isn't a copy")
+}
+
+test "another trade with an old number refuses the log, in both commands" with scenarios {
+  with_tool(() => {
+    expect odd_after_snapshot("2 09:30:01 fill a buy 100 25\n2 09:30:02 fill b sell 102 70")
+      == not_a_copy(5)
+    expect run_command("draw s.log -o s.svg") == not_a_copy(5)
+    expect read_file("s.svg") is none
+  })
+}
+
+test "a lost message that comes late refuses the log" with scenarios {
+  with_tool(() => {
+    expect odd_after_snapshot("""
+      3 09:30:02 fill b sell 102 5
+      3 09:30:02 fill b sell 102 5
+      2 09:30:01 fill a buy 100 25
+      4 09:30:03 cancel a
+      """)
+      == not_a_copy(6)
+  })
+}
+
+test "so does a new snapshot with an old number, or a copy that's cut short" with scenarios {
+  with_tool(() => {
+    fill = "2 09:30:01 fill a buy 100 25\n"
+    expect odd_after_snapshot(fill + first_snapshot.replace("100 200", "100 175")) == not_a_copy(5)
+    expect run_command("odd -", input: "{first_snapshot}{fill}{fill.trim_suffix("5\n")}")
+      == not_a_copy(5)
+  })
+}
