@@ -1,10 +1,7 @@
 # Notes
 
 ## Open questions
-- Should a message with an old number be skipped even if it can't be a copy? Today only its number
-  counts. So a lost message that comes late is skipped and stays lost, even if it's a fill. And if a
-  feed starts its numbers again, all is skipped until they pass the old highest. The warning counts
-  both as resent.
+None.
 
 ## Rules that must always hold
 1. The quantity shown at a price is what the orders there add up to, and is never negative.
@@ -25,17 +22,19 @@
 11. Each chart's marks account for exactly its lines of that list, other than gaps and conflicts.
 12. At a period's listed time, `--at` shows a book in that state.
 13. Copies of a log's earlier messages, put in between its messages or at its end, change neither its
-    picture nor its list.
+    picture nor its list, and never get it refused.
 14. The warning of resent messages counts exactly the messages that were skipped.
+15. In a log that's accepted, every fill counts exactly once in the volume, and every skipped message
+    is a copy of one that was kept.
 
 ## Other rules
 - The log is the plain text format that README.md describes.
-- A message whose number isn't above the highest so far was resent. It's skipped, whatever its time
-  and contents, and gets no line in the list and no mark. So a resent snapshot ends no gap.
+- A resent message gets no line in the list and no mark, and a resent snapshot ends no gap. In a copy,
+  numbers and times may be spelled another way, but IDs may not: `007` isn't order `7`.
 - A log is refused if a new message's time is before that of the last one that was kept, or if a line
   or a snapshot is badly formed, whatever its number.
-- A snapshot that's refused for its time or total is reported on the line that says `snapshot`. A badly
-  formed line or snapshot is reported on the line where that shows.
+- A snapshot that's refused for its time, number or total is reported on the line that says
+  `snapshot`. A badly formed line or snapshot is reported on the line where that shows.
 - Both commands give one warning for the whole log, `skipped 1,200 resent messages, starting at line 7`,
   after any of gaps and conflicts and before the cut log's. Each copy counts. A snapshot and its orders
   count as one message, on the line that says `snapshot`.

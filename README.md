@@ -18,8 +18,8 @@ lists the session's odd moments, and can enlarge any of them.
 `sample` makes up a ten-minute session. `draw` prints the picture unless it's given `-o`. On standard
 error it warns of gaps, conflicts, resent messages, and a last message that has no line break and so
 may be cut off. It exits with 1 for a bad log, 2 for a bad option or a file that it can't read, 3 if it
-can't write, and 141 if its reader closes the pipe. Ten million messages take 5 to 8 seconds and
-870 MB, and each odd moment takes about 100 bytes more.
+can't write, and 141 if its reader closes the pipe. Ten million messages take 4 to 10 seconds and
+1.2 to 1.4 GB, and each odd moment takes about 100 bytes more.
 
 The thinnest moment skips the opening of a book that starts empty, and the close of one that ends
 empty, as NOTES.md describes. So a collapse in a book that stays under half its usual size from the
@@ -42,8 +42,15 @@ ID is any word, and SIDE is `buy` or `sell`. PRICE is a whole number of ticks, o
 and may be negative. QUANTITY is a whole number from 1 up. The total that waits, and the total that
 trades, each have to be below 2^63.
 
-A message whose SEQ isn't above the highest so far counts as resent. `draw` and `odd` skip it, with a
-snapshot's orders, and warn once: `skipped 3 resent messages, starting at line 7`.
+A message counts as resent if it's a copy of an earlier one in the log: it has the same number, time,
+kind and values, and a snapshot's orders in the same order. Spacing and spelling, such as
+`09:30:01.000` for `09:30:01`, don't matter. `draw` and `odd` skip it, with a snapshot's orders, and
+warn once: `skipped 3 resent messages, starting at line 7`.
+
+Any other message whose SEQ isn't above the highest so far refuses the log:
+`line 5: the sequence number is old, but the message isn't a copy`. So a log can't be read if its
+numbers start again, a lost message comes late, a message is numbered below the log's first, or a
+copy's value is cut short.
 
 ## Odd moments
 `odd` reads a log as `draw` does, with the same exit codes, and prints `TIME SEQ KIND DETAILS` lines.

@@ -1,4 +1,5 @@
 // Reads the event log, a line at a time. README.md describes the format.
+import json { Json }
 import ./market { Order, Price, Quantity, Side }
 import ./session_time { Time }
 
@@ -18,6 +19,9 @@ pub fn Event.id(self) -> Str? {
 }
 
 pub data Message { sequence: Int, time: Time, event: Event }
+
+// This is only for its fingerprint, and is never saved.
+pub Message is Json
 
 pub table Problem | message: LogLine {
   not_utf8        | "the line isn't UTF-8"

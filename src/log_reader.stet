@@ -2,6 +2,7 @@
 import ./book { TooMuchWaiting }
 import ./event_log { Message, Parser, Problem, is_skipped }
 import ./gaps { TimeWentBack }
+import ./originals { Originals }
 import ./replay { Replay, TooMuchTraded }
 import ./session { Session }
 
@@ -19,8 +20,12 @@ pub fn Resent.text(self) -> Text {
   "skipped {skipped}, starting at line {@first_line}"
 }
 
+// A message's number isn't above the highest so far, and it's no copy of one that was kept.
+type NotACopy {}
+
 pub type LogReader {
   parser: Parser,
+  originals: Originals,
   replay: Replay? = none,
   line_number: Int = 0,
   message_line: Int = 0,  // Where the message that's being read began.
@@ -29,7 +34,7 @@ pub type LogReader {
   pub readonly cut_line: Int? = none,
 }
 
-pub fn LogReader.new() -> LogReader { LogReader { parser: Parser() } }
+pub fn LogReader.new() -> LogReader { LogReader { parser: Parser(), originals: Originals() } }
 
 const byte_order_mark = "\u{feff}"
 
@@ -41,6 +46,7 @@ pub fn LogReader.read_line(edit self, raw: [u8]) {
   @replay_line(line) catch e {
     message: LogLine = match e {
       Problem(problem) => fail BadLog { line_number: @line_number, message: problem.message }
+      NotACopy(_) => "the sequence number is old, but the message isn't a copy"
       TimeWentBack(_) => "the time is before the last message's"
       TooMuchWaiting(_) => "the total quantity waiting is above 2^63 - 1"
       TooMuchTraded(_) => "the total quantity traded is above 2^63 - 1"
@@ -63,15 +69,16 @@ spec fn LogReader.has_reached(self, sequence: Int) -> Bool {
 }
 
 fn LogReader.take_message(edit self, message: Message) {
-  spec is_resent = (old self).has_reached(message.sequence)
-  claim if is_resent { succeeds and identical(@replay, old @replay) }
+  spec is_old = (old self).has_reached(message.sequence)
+  spec is_resent = is_old and (old @originals).has(message)
+  claim if is_old { succeeds == is_resent and identical(@replay, old @replay) }
   claim if old @replay is none {
     succeeds == (Replay.new(message) returned _)
-  } else if not is_resent {
+  } else if not is_old {
     succeeds == (Replay.apply(_, message) returned _)
   }
 
-  // Once a message is taken, any copy of it is resent, however much later that comes.
+  // Once a message is taken, its number stays old.
   claim if succeeds {
     every sequence: Int {
       @has_reached(sequence) == ((old self).has_reached(sequence) or sequence <= message.sequence)
@@ -85,14 +92,19 @@ fn LogReader.take_message(edit self, message: Message) {
       and now.first_line == ((old @resent)?.first_line else old @message_line)
   }
 
-  edit begun = @replay else {
+  if edit @replay is some(begun) {
+    if message.sequence <= begun.highest_sequence() { return @skip_copy(message) }
+    begun.apply(message)
+  } else {
     @replay = Replay(message)
-    return
   }
 
-  if message.sequence > begun.highest_sequence() {
-    begun.apply(message)
-  } else if edit @resent is some(resent) {
+  @originals.add(message)
+}
+
+fn LogReader.skip_copy(edit self, message: Message) {
+  if not @originals.has(message) { fail NotACopy {} }
+  if edit @resent is some(resent) {
     resent.count += 1
   } else {
     @resent = Resent { count: 1, first_line: @message_line }

@@ -85,10 +85,12 @@ test "a snapshot whose total can't be counted is refused" {
 }
 
 // The lines of a well-formed message that's refused after a log in which all that can be counted
-// has traded and waits. That log's numbers are below 1000, and it ends at 09:00:00.
+// has traded and waits. That log's numbers are 1 and 3, and it ends at 09:00:00.
 fn refused_messages() -> List<List<Text>> {
   orders: List<Text> = ["order x buy 1 {Int.max_value()}", "order y sell 2 1", "order z sell 3 1"]
   [
+    ["2 09:00:00 cancel a"],
+    ["3 09:00:00 snapshot 2", orders[1], orders[2]],
     ["1000 08:00:00 cancel a"],
     ["1000 08:00:00 snapshot 0"],
     ["1000 08:00:00 snapshot 2", orders[1], orders[2]],
@@ -126,8 +128,11 @@ test "any refused message is reported where it begins, whatever lines are around
 test "a resent message adds to no total, however large it is" {
   most = Int.max_value()
   fill = "1 09:00:00 fill a buy 1 {most}\n"
-  again = each(fill, "1 09:00:00 snapshot 2\norder a buy 1 {most}\norder b sell 2 1")
-  expect session_of(fill + again).trades.size == 1
+  snapshot = "2 09:00:00 snapshot 1\norder a buy 1 {most}\n"
+  expect session_of(fill + snapshot + each(fill, snapshot)).trades.size == 1
+
+  too_much = "1 09:00:00 snapshot 2\norder a buy 1 {most}\norder b sell 2 1"
+  expect not is_skipped_after(fill, too_much)
 }
 
 // Each message's lines, with their line feeds.

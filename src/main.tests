@@ -551,10 +551,6 @@ test "a new message's time is compared with that of the last one kept" with scen
       4 09:30:03 cancel c
       """)
       == failure(1, "line 7: the time is before the last message's")
-    for number in [0, 1] {
-      expect odd_after_snapshot("{number} 10:00:00 cancel a\n2 09:30:01 fill a buy 100 25")
-        == CommandResult { stderr: warning("skipped 1 resent message, starting at line 4") }
-    }
   })
 }
 
@@ -574,9 +570,13 @@ test "a badly formed line or snapshot is refused, whatever its number" with scen
   })
 }
 
-test "neither a resent snapshot nor a lost message that comes late ends a gap" with scenarios {
+test "a resent snapshot ends no gap, and a copy may be spelled another way" with scenarios {
   with_tool(() => {
-    expect odd_after_snapshot("3 09:30:02 cancel b\n{first_snapshot}2 09:30:01 fill a buy 101 5")
+    expect odd_after_snapshot("""
+      3 09:30:01 fill a buy 100 25
+      {first_snapshot}3  09:30:01.000  fill a buy 100 25
+      4 09:30:02 fill b sell 102 5
+      """)
       == CommandResult {
         stdout: "09:30:00 2 gap until the end, 1 lost\n",
         stderr: warning("skipped 2 resent messages, starting at line 5"),
@@ -621,6 +621,14 @@ test "another trade with an old number refuses the log, in both commands" with s
       == not_a_copy(5)
     expect run_command("draw s.log -o s.svg") == not_a_copy(5)
     expect read_file("s.svg") is none
+  })
+}
+
+test "an old number is what's reported, whatever the time, even below the first" with scenarios {
+  with_tool(() => {
+    for start in ["0 09:00:00", "0 10:00:00", "1 09:00:00", "1 10:00:00"] {
+      expect odd_after_snapshot("{start} cancel a\n2 09:30:01 fill a buy 100 25") == not_a_copy(4)
+    }
   })
 }
 
