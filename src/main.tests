@@ -652,3 +652,22 @@ test "so does a new snapshot with an old number, or a copy that's cut short" wit
       == not_a_copy(5)
   })
 }
+
+test "one large order that waits all session doesn't set the top of the shades" with scenarios {
+  with_tool(() => {
+    svg = quietly_drawn("""
+      1 09:30:00 snapshot 8
+      order a buy 100 10
+      order b buy 99 200
+      order c buy 98 400
+      order w buy 97 100000
+      order d sell 102 10
+      order e sell 103 200
+      order f sell 104 400
+      order g sell 105 400
+      2 09:40:00 change a buy 100 20
+
+      """)
+    expect svg.contains(">1,600 or more<")
+  })
+}
