@@ -551,6 +551,32 @@ fn check_shades(plots: [Plot], legend: Element) {
   }
 }
 
+type Ordinary = Int where 10 <= it <= 400
+type Ordinaries = List<Ordinary> where it.size <= 30
+type Large = Int where 400 < it <= 1_000_000_000_000_000
+
+test "large orders in under a quarter of the cells leave a thin cell unlike a full one" (
+  others: Ordinaries,
+  first: Large,
+  more: List<Large>,
+) {
+  ordinary = [10, 400, 200, 200] + others.map(quantity => Int(quantity))
+  large = ([first] + more).map(quantity => Int(quantity))
+  quantities = ordinary + large.first_items((ordinary.size - 1) / 3)
+  var log = "1 09:00:00 snapshot {quantities.size}\n"
+  for id, quantity in quantities { log.add("order {id} buy {50 - id} {quantity}\n") }
+  history = session_of(log + "2 09:10:00 change 0 buy 50 10")
+
+  view = View { low: 0, high: 50 }
+  svg = test_svg.parse(picture.draw(history, view))
+  layout = picture.lay_out(history, view)
+  for (id, panel) in [("session", layout.main.panel), ("enlarged", layout.zoom.panel)] {
+    painted = Plot(svg.group(id), panel, []).painted()
+    (thin_row, full_row) = (50 - panel.prices.low, 49 - panel.prices.low)
+    expect painted.get((0, thin_row)) != painted.get((0, full_row))
+  }
+}
+
 // The ladder has a bar for each side of each row, level with that row in the enlarged view.
 fn check_ladder(ladder: Element, zoom: Plot, book: State) {
   expect ladder.origin().y == zoom.group.origin().y
