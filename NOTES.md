@@ -72,7 +72,8 @@ None.
 - If there are too many ticks for rows of 4 pixels, a row adds up several, and the caption says so.
   The top row has what's left over, and stands out above the chart if it would be under 4 pixels.
 - Both charts share one scale of shades, whose top is the 99th percentile of the cells that aren't
-  empty. Each chart sizes its circles by its own largest, and none is under 3 pixels in radius.
+  empty, or four times their 75th if that's less. Each chart sizes its circles by its own largest, and
+  none is under 3 pixels in radius.
 - A merged circle sits at the time and price of one of its trades, and is divided by the side filled.
 - `-o` is refused if it's the log's own file, under any name, even one redirected to standard input.
   A log that comes through a pipe can't be recognized, so `cat log | depth draw - -o log` replaces it.

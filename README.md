@@ -25,6 +25,9 @@ The thinnest moment skips the opening of a book that starts empty, and the close
 empty, as NOTES.md describes. So a collapse in a book that stays under half its usual size from the
 start, or to the end, counts as opening or close.
 
+A few large orders don't set the top of the shades, but large orders in a quarter of the shaded cells
+still dim the rest.
+
 ## The log
 It's text for one instrument, with a message on each line. Blank lines, and lines that begin with
 `#`, are skipped. [examples/small.log](examples/small.log) has every kind of message.

@@ -530,11 +530,18 @@ fn ramp_of(legend: Element, side: Side) -> List<Text> {
     .map(swatch => swatch.get("fill"))
 }
 
+fn percentile(sorted: [F64], percent: Int) -> F64 { sorted[sorted.size * percent / 100] }
+
 // Each cell has the color that the legend gives for its average.
 fn check_shades(plots: [Plot], legend: Element) {
   cells = plots.map(plot => plot.cells())
   averages = cells.flat_map(found => found.map((_, cell) => cell.average)).sorted_by(one => one)
-  top = averages.get(averages.size * 99 / 100) else 1.0
+  top = if averages.is_empty() {
+    1.0
+  } else {
+    min(percentile(averages, 99), 4.0 * percentile(averages, 75))
+  }
+
   stated = legend.only("text.price").text.trim_suffix(" or more").replace(",", "").to_float()
   rounding = if top < 10.0 { min(0.00501, 0.0501 * top) } else { 0.5 }
   expect stated is some(figure) and (figure - top).abs() <= rounding

@@ -80,7 +80,8 @@ pub const shade_count = 24
 pub type Shade = Int where 0 <= it <= shade_count
 
 // The average that gets the brightest shade. One cell in a hundred may be above it, so that a
-// single huge order doesn't leave the rest of the map dark.
+// brief, huge order doesn't leave the rest of the map dark. One that waits all session fills more
+// cells than that, so it's also at most four times the 75th percentile.
 pub fn brightest(heats: [Heat]) -> F64 {
   var averages = List<F64>()
   for heat in heats {
@@ -93,7 +94,7 @@ pub fn brightest(heats: [Heat]) -> F64 {
 
   if averages.is_empty() { return 1.0 }
   averages.sort_by(average => average)
-  averages[averages.size * 99 / 100]
+  min(averages[averages.size * 99 / 100], 4.0 * averages[averages.size * 75 / 100])
 }
 
 pub fn shade(average: F64, brightest_average: F64) -> Shade {
