@@ -671,3 +671,26 @@ test "one large order that waits all session doesn't set the top of the shades" 
     expect svg.contains(">1,600 or more<")
   })
 }
+
+test "a gap that took no time stops the opening and the close" with scenarios {
+  with_tool(() => {
+    expect listed("""
+      1 09:30:00 add a buy 100 500
+      3 09:30:00 snapshot 1
+      order a buy 100 500
+      4 09:31:00 add b sell 102 500
+      5 09:36:00 fill b sell 102 500
+      6 09:38:00 change a buy 99 500
+      8 09:38:00 snapshot 1
+      order a buy 99 500
+      9 09:40:00 cancel a
+      """)
+      == [
+        "09:30:00 2 gap until 09:30:00, 1 lost",
+        "09:30:00 3 no-sell until 09:31:00",
+        "09:36:00 5 no-sell until the end",
+        "09:38:00 7 gap until 09:38:00, 1 lost",
+      ]
+    expect run_command("draw s.log").stdout.contains(">09:30:00 · 500 waiting ·")
+  })
+}
