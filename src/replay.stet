@@ -211,6 +211,14 @@ pub fn Replay.finish(take self) -> Session {
     }
   }
 
+  // Neither the opening nor the close reaches across any gap, however short.
+  claim every stretch in result.stretches {
+    if stretch.is_opening_or_close {
+      (@starts_empty and every gap in result.gaps { stretch.period.end <= gap.start })
+        or (@book.total == 0 and every gap in result.gaps { gap.end <= stretch.period.start })
+    }
+  }
+
   // A collapse from at least half the usual total, which later recovers to that, is never skipped.
   claim every usual: Int {
     if is_usual_total(usual, result.stretches) {

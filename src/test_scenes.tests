@@ -78,7 +78,13 @@ pub fn Scene.view(self) -> View {
 pub fn Scene.spread(self) -> Int? { (try @width) * @figures.spacing }
 
 // The book from `start`, up to but not including `end`.
-pub data State { start: Int, end: Int, orders: List<Order>, is_doubtful: Bool }
+pub data State {
+  start: Int,
+  end: Int,
+  orders: List<Order>,
+  is_doubtful: Bool,
+  follows_gap: Bool,  // A gap ended as it began, even one that took no time.
+}
 
 pub fn State.total(self) -> Int { @orders.sum(order => order.quantity) }
 
@@ -90,12 +96,13 @@ pub fn State.best(self, side: Side) -> Int? {
 pub fn Scene.states(self) -> List<State> {
   var beats = @beats()
   beats.dedup()
-  scale = @scale()
+  (scale, outages) = (@scale(), @outages())
   List.filled_by(beats.size, index => State {
     start: scale.time(beats[index]),
     end: if beats.get(index + 1) is some(next) { scale.time(next) } else { @last_time() + 1 },
     orders: orders_at(@lines, beats[index]).map(held => scale.order(held)),
     is_doubtful: is_doubtful_at(@lines, beats[index]),
+    follows_gap: outages.any(outage => outage.end == scale.time(beats[index])),
   })
 }
 
@@ -133,11 +140,13 @@ pub fn between_opening_and_close(states: [State]) -> List<State> {
   var between = List<State>()
   if usual_total_in(states) is some(usual) {
     for index, state in states {
-      is_opening =
-        never_falls_once_full(totals[..index + 1], usual) and are_trusted(states[..index + 1])
+      is_opening = never_falls_once_full(totals[..index + 1], usual)
+        and are_trusted(states[..index + 1])
+        and not states[..index + 1].any(earlier => earlier.follows_gap)
       is_close = totals.last() == 0
         and never_falls_once_full(totals[index..].reversed(), usual)
         and are_trusted(states[index..])
+        and not states[index + 1..].any(later => later.follows_gap)
       if not is_opening and not is_close { between.push(state) }
     }
   }

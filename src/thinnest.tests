@@ -124,22 +124,24 @@ test "however a book wavers as it fills and empties, the collapse in between is 
   expect find(history, history.period).stretch == history.stretches[before.size]
 }
 
-// A snapshot each nanosecond. A message is lost after the one at `gap_at`, unless that's the last.
-fn check_against_model(totals: [Int], gap_at: Int) {
+// A snapshot each nanosecond. Messages are lost after the one at `gap_at`, unless that's the last.
+// If the gap is instant, that snapshot is given again at once, so even the last can have one.
+fn check_against_model(totals: [Int], gap_at: Int, is_instant: Bool) {
   var log = "", states = List<State>()
   for time, total in totals {
-    sequence = if time > gap_at { time + 2 } else { time + 1 }
-    log.add(
-      "{sequence} {session_time.format(time)} {Report { total, delivery: :as_snapshot }.event()}\n"
-    )
+    sequence = if time <= gap_at { time + 1 } else { time + 3 }
+    snapshot = "{session_time.format(time)} {Report { total, delivery: :as_snapshot }.event()}\n"
+    log.add("{sequence} {snapshot}")
+    if is_instant and time == gap_at { log.add("{sequence + 2} {snapshot}") }
     orders: List<Order> = if total == 0 {
       []
     } else {
       [Order { side: :buy, price: 1, quantity: total }]
     }
 
-    is_doubtful = time == gap_at and time + 1 < totals.size
-    states.push(State { start: time, end: time + 1, orders, is_doubtful })
+    is_doubtful = not is_instant and time == gap_at and time + 1 < totals.size
+    follows_gap = time == if is_instant { gap_at } else { gap_at + 1 }
+    states.push(State { start: time, end: time + 1, orders, is_doubtful, follows_gap })
   }
 
   history = session_of(log)
@@ -151,9 +153,10 @@ fn check_against_model(totals: [Int], gap_at: Int) {
 
 // A total of 1 is just half of 2, and under half of 3.
 test "every short session has the thinnest moment that a plain model finds, from any time on" {
-  gap_at = each(2, 6)
+  (gap_at, is_instant) = each((2, false), (6, false), (0, true), (3, true), (6, true))
   for digits in 0..4.pow(6) {
-    check_against_model([0] + List.filled_by(6, place => digits / 4.pow(place) % 4), gap_at)
+    totals = [0] + List.filled_by(6, place => digits / 4.pow(place) % 4)
+    check_against_model(totals, gap_at, is_instant)
   }
 }
 
