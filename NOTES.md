@@ -26,6 +26,7 @@ None.
 14. The warning of resent messages counts exactly the messages that were skipped.
 15. In a log that's accepted, every fill counts exactly once in the volume, and every skipped message
     is a copy of one that was kept.
+16. Neither the opening nor the close reaches across any gap, however short.
 
 ## Other rules
 - The log is the plain text format that README.md describes.
@@ -59,9 +60,10 @@ None.
 - Only a book that starts empty has an opening, which ends at the first fall from a total that's at
   least half of the usual total. Only one that ends empty has a close, which starts at the last rise
   to such a total. With no such fall or rise, they take in the whole log.
-- Neither reaches across a gap: the opening ends at the first, and the close starts after the last.
-  So a log that starts or ends in a gap has no opening or no close, and after a loss during the real
-  opening or close, the thin book next to that gap can be the thinnest moment.
+- The opening has only times before the first gap, and the close only times from the last gap's end
+  on, even if that gap took no time. So a log that starts or ends in a gap has no opening or no close,
+  and after a loss during the real opening or close, the thin book next to that gap can be the
+  thinnest moment.
 - The prices shown take in every trade, the usual best prices and the orders near them. A caption
   says when orders or trades are out of view. The enlarged view stays within the main chart's prices,
   and of those it also takes in the enlarged moment's best prices and the orders near them.

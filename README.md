@@ -99,9 +99,9 @@ figures that are handed to the code that draws or prints them.
   but that's only tested.
 - **The thinnest moment.** It's the one that NOTES.md describes, between `--from` and `--to`,
   including the usual total, which moments are the opening and the close, and that the first of a tie
-  wins. The one difference is that a gap that took no time doesn't stop the opening or the close
-  (see REVIEWS.md). A collapse that falls from at least half the usual total, and later rises to at
-  least half, is never the opening or the close. The moment is in a gap only if every time shown is.
+  wins. Neither the opening nor the close reaches across a gap, even one that took no time. A collapse
+  that falls from at least half the usual total, and later rises to at least half, is never the
+  opening or the close. The moment is in a gap only if every time shown is.
 - **The chosen moment.** With `--at`, the total and the best prices are those of just that time, and
   it counts as uncertain just when it's in a gap. A time outside the log is refused.
 - **The enlarged view.** It includes the thinnest or chosen moment. It also includes each of that

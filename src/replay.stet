@@ -1,7 +1,7 @@
 // Applies a log's messages to a book, and records the session's history.
 import ./book { Book, is_best }
 import ./event_log { Event, Message }
-import ./gaps { Tracker, is_in_any }
+import ./gaps { Gap, Tracker, is_in_any }
 import ./market { Order }
 import ./recording {
   Levels, agree_before, apply_event, is_too_much, is_up_to_date, order_after, total_is_recorded,
@@ -206,8 +206,8 @@ pub fn Replay.finish(take self) -> Session {
   claim any usual: Int {
     is_usual_total(usual, result.stretches) and every i, stretch in result.stretches {
       stretch.is_opening_or_close
-        == ((@starts_empty and is_opening(result.stretches, i, usual))
-          or (@book.total == 0 and is_close(result.stretches, i, usual)))
+        == ((@starts_empty and is_opening(result.stretches, result.gaps, i, usual))
+          or (@book.total == 0 and is_close(result.stretches, result.gaps, i, usual)))
     }
   }
 
@@ -257,12 +257,12 @@ pub fn Replay.finish(take self) -> Session {
   var stretches = ended
   last = Period { start: tracker.time, end }
   stretches.push(stretch_of(book, last, tracker.sequence, tracker.is_in_gap()))
-  usual = usual_total(stretches)
+  (all_gaps, usual) = (tracker.gaps(end), usual_total(stretches))
   spec unmarked = stretches
-  if starts_empty { mark_opening(edit stretches, usual) }
-  if book.total == 0 { mark_close(edit stretches, usual) }
+  if starts_empty { mark_opening(edit stretches, all_gaps, usual) }
+  if book.total == 0 { mark_close(edit stretches, all_gaps, usual) }
   proof marks_are_ignored(unmarked, stretches, usual)
-  Session(Period { start, end }, levels, stretches, trades, tracker.gaps(end), conflicts, odd_fills)
+  Session(Period { start, end }, levels, stretches, trades, all_gaps, conflicts, odd_fills)
 }
 
 spec fn describes(stretch: Stretch, orders: Map<Text, Order>) -> Bool {
@@ -283,9 +283,11 @@ fn stretch_of(book: Book, period: Period, sequence: Int, is_in_gap: Bool) -> Str
 }
 
 // Whether the total waiting is known never to fall from half the usual total or more, between the
-// first stretch and the one at `last`. In a gap it may have done anything.
-spec fn is_opening(stretches: [Stretch], last: Int, usual: Int) -> Bool {
-  (every i, stretch in stretches { i > last or not stretch.is_in_gap })
+// first stretch and the one at `last`. In a gap, however short, it may have done anything.
+spec fn is_opening(stretches: [Stretch], all_gaps: [Gap], last: Int, usual: Int) -> Bool {
+  (every i, stretch in stretches {
+    i > last or every gap in all_gaps { stretch.period.end <= gap.start }
+  })
     and every i in 1..stretches.size {
       if i <= last and stretches[i - 1].waiting > stretches[i].waiting {
         2 * stretches[i - 1].waiting < usual
@@ -294,8 +296,10 @@ spec fn is_opening(stretches: [Stretch], last: Int, usual: Int) -> Bool {
 }
 
 // Whether it's known never to rise to that much, from the stretch at `first` on.
-spec fn is_close(stretches: [Stretch], first: Int, usual: Int) -> Bool {
-  (every i, stretch in stretches { i < first or not stretch.is_in_gap })
+spec fn is_close(stretches: [Stretch], all_gaps: [Gap], first: Int, usual: Int) -> Bool {
+  (every i, stretch in stretches {
+    i < first or every gap in all_gaps { gap.end <= stretch.period.start }
+  })
     and every i in 1..stretches.size {
       if i > first and stretches[i - 1].waiting < stretches[i].waiting {
         2 * stretches[i].waiting < usual
@@ -319,32 +323,34 @@ fn falls_from_full(from: Stretch, to: Stretch, usual: Int) -> Bool {
   from.waiting > to.waiting and from.waiting >= usual.ceil_div(2)
 }
 
-fn mark_opening(edit stretches: [Stretch], usual: Int) {
+fn mark_opening(edit stretches: [Stretch], all_gaps: [Gap], usual: Int) {
   claim every i, was in old stretches {
     stretches[i] == Stretch {
       ..was,
-      is_opening_or_close: was.is_opening_or_close or is_opening(old stretches, i, usual),
+      is_opening_or_close: was.is_opening_or_close or is_opening(old stretches, all_gaps, i, usual),
     }
   }
 
+  first_gap_start = all_gaps.map(gap => gap.start).min()
   for index in 0..stretches.size {
-    if stretches[index].is_in_gap { return }
+    if first_gap_start is some(time) and stretches[index].period.end > time { return }
     if index > 0 and falls_from_full(stretches[index - 1], stretches[index], usual) { return }
     stretches[index].is_opening_or_close = true
   }
 }
 
 // The close is the opening, with time running backward.
-fn mark_close(edit stretches: [Stretch], usual: Int) {
+fn mark_close(edit stretches: [Stretch], all_gaps: [Gap], usual: Int) {
   claim every i, was in old stretches {
     stretches[i] == Stretch {
       ..was,
-      is_opening_or_close: was.is_opening_or_close or is_close(old stretches, i, usual),
+      is_opening_or_close: was.is_opening_or_close or is_close(old stretches, all_gaps, i, usual),
     }
   }
 
+  last_gap_end = all_gaps.map(gap => gap.end).max()
   for index in reverse 0..stretches.size {
-    if stretches[index].is_in_gap { return }
+    if last_gap_end is some(time) and stretches[index].period.start < time { return }
     if index + 1 < stretches.size
         and falls_from_full(stretches[index + 1], stretches[index], usual) {
       return
