@@ -730,6 +730,58 @@ test "the longest lines about what's out of view are clear of full bars and long
   check_beyond_is_clear(svg)
 }
 
+// The letters of a gap's label, by Arial's widths in thousandths of its size of 12 pixels.
+fn letters_of(label: Str, middle: F64, baseline: F64) -> Area {
+  width = 0.012 * F64(label.bytes.sum(letter => match letter {
+    'l' => 222
+    ' ' | ',' | 't' => 278
+    's' => 500
+    'm' => 833
+    else => 556
+  }))
+
+  (left, right) = (middle - width / 2.0, middle + width / 2.0)
+  Area { left, top: baseline - 9.0, right, bottom: baseline + 3.0 }
+}
+
+// Whether an area of the chart meets a circle, or any text but a gap's label.
+fn is_covered(area: Area, chart: Element) -> Bool {
+  unmoved = Element { tag: "g", attributes: Map.of_pairs([("transform", "translate(0 0)")]) }
+  texts = chart.children.filter(child => child.tag == "text" and child.get("class") != "gap-label")
+  texts.any(text => area_of(text, unmoved).meets(area)) or chart.all("g.trade").any(group => {
+    Bubble { center, radius, .. } = read_bubble(group)
+    dx = center.x - center.x.clamp(area.left, area.right)
+    dy = center.y - center.y.clamp(area.top, area.bottom)
+    (dx * dx + dy * dy).sqrt() < radius
+  })
+}
+
+fn check_gap_labels_are_clear(chart: Element) {
+  labels = chart.all("text.gap-label")
+  areas = labels.map(label => letters_of(label.text, label.number("x"), label.number("y")))
+  for index, area in areas {
+    expect 0.0 <= area.top and area.bottom <= chart.only("rect.plot").number("height")
+    expect not areas[..index].any(other => other.meets(area))
+    expect not is_covered(area, chart)
+  }
+}
+
+test "a gap's label moves out of the way of its neighbor's, and of a circle" {
+  book = "snapshot 2\norder a buy 100 500\norder b sell 130 500"
+  svg = test_svg.parse(picture.draw(session_of("""
+    1 09:30:00 {book}
+    3 09:30:30 {book}
+    5 09:31:00 {book}
+    6 09:32:00 change a buy 100 400
+    1207 09:32:11 fill b sell 130 100
+    1208 09:33:00 {book.replace("500", "400")}
+    1209 09:40:00 change a buy 100 500
+    """)))
+  check_gap_labels_are_clear(svg.group("session"))
+  expect svg.group("session").all("text.gap-label").map(label => label.text)
+    == ["1 message lost", "1 message lost", "1,200 messages lost"]
+}
+
 test "what waits in a top row of just one tick can be seen" {
   history = session_of("""
     1 09:00:00 add a sell 9900 5
