@@ -7,10 +7,12 @@ import ./odd
 import ./panel { Panel }
 import ./picture
 import ./session { Conflict, Trade }
-import ./session_time
+import ./session_time { second }
 import ./test_lists { Listed, is_in_state, lines_in }
-import ./test_logs { session_of }
-import ./test_scenes { Figures, Outage, Pace, Scene, State, eventful, states_in, thinnest_in }
+import ./test_logs { Lots, session_of }
+import ./test_scenes {
+  Figures, Outage, Pace, Percent, Scene, State, eventful, states_in, thinnest_in,
+}
 import ./test_svg { Element, Point, is_near, passes_through }
 
 test "the picture shows what a plain model of the log does" (scene: Scene) { check(scene) }
@@ -101,6 +103,7 @@ fn check(scene: Scene) {
     check_conflicts(plot, history.conflicts)
     check_marks(plot, plot.marked_lines(scene))
     check_circles(plot, scene.trades())
+    check_gap_labels_are_clear(plot.group)
     check_scales(plot, scene.trades())
   }
 
@@ -780,6 +783,69 @@ test "a gap's label moves out of the way of its neighbor's, and of a circle" {
   check_gap_labels_are_clear(svg.group("session"))
   expect svg.group("session").all("text.gap-label").map(label => label.text)
     == ["1 message lost", "1 message lost", "1,200 messages lost"]
+}
+
+fn Area.grown(self, by: F64) -> Area {
+  Area { left: @left - by, top: @top - by, right: @right + by, bottom: @bottom + by }
+}
+
+// A band that's wide enough has its label at the top, unless something would come within 3 pixels
+// of it there. Each band has to be a single gap.
+fn check_clear_gap_labels_stay(chart: Element) {
+  wanted = chart.all("rect.gap").filter_map(band => {
+    label = "{band.only("title").text.cut_text(", starting").0}"
+    if label.size * 6 > band.whole("width") + 24 { return none }
+    middle = band.whole("x") + band.whole("width") / 2
+    some((middle, letters_of(label, F64(middle), 16.0).grown(3.0)))
+  })
+
+  at_top = chart.all("text.gap-label").filter(label => label.whole("y") == 16)
+  for (middle, area) in wanted {
+    if wanted.count(((_, other)) => other.meets(area)) == 1 and not is_covered(area, chart) {
+      expect at_top.any(label => label.whole("x") == middle)
+    }
+  }
+}
+
+type Spare = Int where -2 <= it <= 40
+type Magnitude = Int where 0 <= it <= 6
+type Depth = Int where 0 <= it < 100
+
+// A gap that's about as wide as its label, with trades some way across it and down the chart.
+data Crowded { spare_pixels: Spare, magnitude: Magnitude, trades: List<(Percent, Depth, Lots)> }
+
+// The first `width` seconds of the log have these gaps, one after another, as far as they fit.
+fn crowded_log(all_gaps: [Crowded], width: Int, seconds: Int) -> Text {
+  var log = "1 00:00:00 snapshot 0\n", sequence = 1, start = 0
+  for gap in all_gaps {
+    lost = 10.pow(gap.magnitude)
+    length = 6 * "{lost.with_noun("message", "messages")} lost".size - 24 + gap.spare_pixels
+    if start + length >= width { break }
+
+    sequence += lost + 1
+    for (across, depth, lots) in gap.trades.sorted() {
+      time = session_time.format(start * second + length * second * across / 100)
+      log.add("{sequence} {time} fill a buy {100 - depth} {lots}\n")
+      sequence += 1
+    }
+
+    start += length
+    log.add("{sequence} {session_time.format(start * second)} snapshot 0\n")
+  }
+
+  log + "{sequence + 1} {session_time.format(seconds * second - 1)} snapshot 0"
+}
+
+test "among any gaps and trades, each label is clear, and only moves if it has to" (
+  all_gaps: List<Crowded>,
+) {
+  // In each of these charts, a second is a pixel.
+  for (id, width, seconds) in [("session", 1260, 1260), ("enlarged", 790, 8 * 790)] {
+    history = session_of(crowded_log(all_gaps, width, seconds))
+    chart = test_svg.parse(picture.draw(history, View { chosen: 0 })).group(id)
+    check_gap_labels_are_clear(chart)
+    check_clear_gap_labels_stay(chart)
+  }
 }
 
 test "what waits in a top row of just one tick can be seen" {
