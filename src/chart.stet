@@ -49,7 +49,7 @@ pub fn Chart.draw(self, history: Session, brightest: F64) -> Html {
     heat_layer.draw(@panel, @heat, brightest),
     step_layer.best_prices(@panel, history.stretches_in(@panel.period)),
     warning_layer.hatching(@panel, history.gaps, @panel.height),
-    warning_layer.gap_labels(@panel, history.gaps),
+    warning_layer.gap_labels(@panel, history.gaps, @circles),
     trade_layer.draw(@panel, @circles),
     warning_layer.conflict_markers(@panel, history.conflicts),
     marks.draw(@marks),

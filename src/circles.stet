@@ -1,6 +1,6 @@
 // Turns trades into circles that don't overlap, by merging those that would.
 import ./market { Price, Side }
-import ./panel { Panel }
+import ./panel { Area, Panel }
 import ./session { Trade, volume_of }
 import ./session_time { Time }
 
@@ -28,7 +28,7 @@ const max_radius = 13.0
 const min_radius = 3.0
 
 // A circle's area is in proportion to its volume, down to the smallest that's easy to see.
-pub fn radius(volume: Int, largest_volume: Int) -> F64 {
+fn radius(volume: Int, largest_volume: Int) -> F64 {
   max(max_radius * (F64(volume) / F64(largest_volume)).sqrt(), min_radius)
 }
 
@@ -132,7 +132,17 @@ fn merge_by_square(trades: [Trade], panel: Panel) -> List<Circle> {
   squares.values()
 }
 
-data Disc { x: F64, y: F64, radius: F64 }
+// Where a circle is drawn.
+pub data Disc { x: F64, y: F64, radius: F64 }
+
+pub fn Circle.disc(self, panel: Panel, largest: Int) -> Disc {
+  Disc { x: panel.x(@time), y: panel.y(@price), radius: radius(@volume(), largest) }
+}
+
+pub fn Disc.meets(self, area: Area) -> Bool {
+  (dx, dy) = (@x - @x.clamp(area.left, area.right), @y - @y.clamp(area.top, area.bottom))
+  dx * dx + dy * dy < @radius * @radius
+}
 
 fn Disc.overlaps(self, other: Disc) -> Bool {
   (dx, dy, reach) = (@x - other.x, @y - other.y, @radius + other.radius)
@@ -156,8 +166,7 @@ fn merge_overlapping(circles: [Circle], panel: Panel) -> List<Circle> {
     invariant kept.sum(one => one.trade_count) == by_size[..done].sum(one => one.trade_count)
 
     prove total_of(by_size[..done]) + circle.volume() <= total_of(by_size)
-    size = radius(circle.volume(), by_size[0].volume())
-    disc = Disc { x: panel.x(circle.time), y: panel.y(circle.price), radius: size }
+    disc = circle.disc(panel, by_size[0].volume())
     if discs.find_where(other => other.overlaps(disc)) is some(index) {
       prove kept[index].volume() <= total_of(kept)
       kept[index] = merged(kept[index], circle)

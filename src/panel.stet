@@ -68,11 +68,28 @@ fn multiples(step: Int, low: Int, high: Int) -> List<Int> {
   List.filled_by(high.floor_div(step) - first + 1, index => (first + index) * step)
 }
 
+pub data Area { left: F64, top: F64, right: F64, bottom: F64 }
+
+pub fn Area.meets(self, other: Area) -> Bool {
+  @left < other.right and other.left < @right and @top < other.bottom and other.top < @bottom
+}
+
+fn Panel.labeled_prices(self) -> List<Int> {
+  multiples(round_step(@prices.ticks().ceil_div(@height / 26)), @prices.low, @prices.high)
+}
+
+// The room that each of `price_axis`'s labels takes.
+pub fn Panel.price_label_areas(self) -> List<Area> {
+  @labeled_prices().map(price => {
+    (width, middle) = (F64(7 * "{price}".size), @y(price))
+    Area { left: -8.0 - width, top: middle - 7.0, right: -8.0, bottom: middle + 7.0 }
+  })
+}
+
 // Whole ticks, to the left of the panel.
 pub fn Panel.price_axis(self) -> Html {
-  step = round_step(@prices.ticks().ceil_div(@height / 26))
   var axis: Html = ""
-  for price in multiples(step, @prices.low, @prices.high) {
+  for price in @labeled_prices() {
     y = px(@y(price))
     axis.add("""
       <path class="rule" d="M-4 {y}H0"/><text class="price" x="-8" y="{y}" dy="4">{price}</text>

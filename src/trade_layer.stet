@@ -1,17 +1,17 @@
 // Draws the trades' circles.
 import markup
 import math { tau }
-import ./circles { Circle, largest_volume, radius }
+import ./circles { Circle, Disc, largest_volume }
 import ./panel { Panel, px }
 import ./session_time
 
 pub fn draw(panel: Panel, arranged: [Circle]) -> Html {
   largest = largest_volume(arranged) else return ""
-  Html.join(arranged.map(circle => draw_circle(panel, circle, radius(circle.volume(), largest))))
+  Html.join(arranged.map(circle => draw_circle(circle, circle.disc(panel, largest))))
 }
 
 // A circle that filled orders on both sides is divided like a pie.
-fn draw_circle(panel: Panel, circle: Circle, size: F64) -> Html {
+fn draw_circle(circle: Circle, disc: Disc) -> Html {
   (larger, smaller) = if circle.from_buyers >= circle.from_sellers {
     ("buy", "sell")
   } else {
@@ -20,14 +20,14 @@ fn draw_circle(panel: Panel, circle: Circle, size: F64) -> Html {
 
   share = F64(min(circle.from_buyers, circle.from_sellers)) / F64(circle.volume())
   slice: Html = if share > 0.0 {
-    "<path class=\"{smaller}\" d=\"{wedge(size, share)}\"/>"
+    "<path class=\"{smaller}\" d=\"{wedge(disc.radius, share)}\"/>"
   } else {
     ""
   }
 
-  place = "translate({px(panel.x(circle.time))} {px(panel.y(circle.price))})"
+  place = "translate({px(disc.x)} {px(disc.y)})"
   """
-    <g class="trade" transform="{place}"><title>{describe(circle)}</title><circle class="{larger}" r="{px(size)}"/>{slice}</g>
+    <g class="trade" transform="{place}"><title>{describe(circle)}</title><circle class="{larger}" r="{px(disc.radius)}"/>{slice}</g>
 
     """
 }

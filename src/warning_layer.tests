@@ -1,5 +1,5 @@
-import ./market { PriceRange }
-import ./session { Period }
+import ./market { Order, PriceRange }
+import ./session { Period, Trade }
 
 const test_panel = Panel {
   width: 100,
@@ -21,6 +21,23 @@ test "the part of each gap that's in the panel is hatched" {
 test "a gap that took no time is still hatched" {
   expect hatched([(1000, 1000), (1500, 1500), (1510, 1510), (1999, 1999)])
     == [(0, 3), (50, 54), (97, 100)]
+}
+
+fn labels(panel: Panel, end: Int, traded_at: [Int]) -> Text {
+  trades =
+    traded_at.map(price => Trade { time: 1500, traded: Order { side: :buy, price, quantity: 1 } })
+  gap = Gap { start: 1000, end, first_lost: 1, lost_count: 1 }
+  gap_labels(panel, [gap], circles.arrange(trades, panel)).into_text()
+}
+
+test "a label moves down past circles and prices, and is left out if there's no room" {
+  panel = Panel { ..test_panel, prices: PriceRange { low: 0, high: 2 } }
+  expect labels(panel, 2000, [0, 1]).contains(`x="50" y="16"`)
+  expect labels(panel, 2000, [2]).contains(`x="50" y="48"`)
+  expect labels(panel, 2000, [0, 1, 2]) == ""
+
+  // This one is wider than its band, and would reach the top price.
+  expect labels(Panel { ..panel, height: 120 }, 1600, []).contains(`x="30" y="48"`)
 }
 
 test "conflicts that are close together share a marker, which counts them all" {
