@@ -80,11 +80,12 @@ counts them in its first caption. `draw --at TIME` enlarges that moment in place
 ## What's proved
 The proofs start from the messages, once they've been read from the log's lines, and stop at the
 figures that are handed to the code that draws or prints them.
-- **Resent messages.** A message is skipped just when its number isn't above the highest so far. So
-  every copy of an earlier message is skipped, but a skipped message needn't be a copy. Skipping never
-  refuses the log, changes nothing in the replay, and adds one to the warning's count. The warning's
-  line number, words and place are only tested. The rest of this list is about the other messages,
-  which all go to the replay.
+- **Resent messages.** A message is skipped just when it has the fingerprint of one that was kept, and
+  any other with an old number is refused. Skipping never refuses the log, changes nothing in the
+  replay, and adds one to the warning's count. A fingerprint is a message's number and a SHA-256 digest
+  of its values. That just copies share one is only tested, and relies on SHA-256 not colliding. The
+  line numbers and words of the warning and the refusal are only tested too, as is the warning's place.
+  The rest of this list is about the messages with new numbers, which all go to the replay.
 - **The book.** Each message changes the orders as the table above and NOTES.md say, and no others.
   The quantity at each price is the sum of its orders, and is never negative. The best prices are
   the highest at which a buy order waits, and the lowest at which a sell order does.

@@ -2,7 +2,7 @@
 import ./book { TooMuchWaiting }
 import ./event_log { Message, Parser, Problem, is_skipped }
 import ./gaps { TimeWentBack }
-import ./originals { Originals }
+import ./originals { Fingerprint, Originals, fingerprint }
 import ./replay { Replay, TooMuchTraded }
 import ./session { Session }
 
@@ -33,6 +33,9 @@ pub type LogReader {
   // The number of a message's or an order's line that had no line feed, and so may be cut short.
   pub readonly cut_line: Int? = none,
 }
+  claim every kept in @originals.fingerprints {
+    @replay is some(begun) and kept.sequence <= begun.highest_sequence()
+  }
 
 pub fn LogReader.new() -> LogReader { LogReader { parser: Parser(), originals: Originals() } }
 
@@ -70,15 +73,22 @@ spec fn LogReader.has_reached(self, sequence: Int) -> Bool {
 
 fn LogReader.take_message(edit self, message: Message) {
   spec is_old = (old self).has_reached(message.sequence)
-  spec is_resent = is_old and (old @originals).has(message)
-  claim if is_old { succeeds == is_resent and identical(@replay, old @replay) }
+  spec is_resent = (old @originals.fingerprints).has(fingerprint(message))
+  claim if is_resent { succeeds and identical(@replay, old @replay) }
+  claim if is_old and not is_resent { fails NotACopy }
   claim if old @replay is none {
     succeeds == (Replay.new(message) returned _)
   } else if not is_old {
     succeeds == (Replay.apply(_, message) returned _)
   }
 
-  // Once a message is taken, its number stays old.
+  // Once a message is taken, any copy of it is resent, however much later that comes.
+  claim if succeeds and not is_resent {
+    @originals.fingerprints == old @originals.fingerprints + [fingerprint(message)]
+  } else {
+    @originals.fingerprints == old @originals.fingerprints
+  }
+
   claim if succeeds {
     every sequence: Int {
       @has_reached(sequence) == ((old self).has_reached(sequence) or sequence <= message.sequence)
@@ -92,18 +102,19 @@ fn LogReader.take_message(edit self, message: Message) {
       and now.first_line == ((old @resent)?.first_line else old @message_line)
   }
 
+  arrived = fingerprint(message)
   if edit @replay is some(begun) {
-    if message.sequence <= begun.highest_sequence() { return @skip_copy(message) }
+    if message.sequence <= begun.highest_sequence() { return @skip_copy(arrived) }
     begun.apply(message)
   } else {
     @replay = Replay(message)
   }
 
-  @originals.add(message)
+  @originals.add(arrived)
 }
 
-fn LogReader.skip_copy(edit self, message: Message) {
-  if not @originals.has(message) { fail NotACopy {} }
+fn LogReader.skip_copy(edit self, arrived: Fingerprint) {
+  if not @originals.has(arrived) { fail NotACopy {} }
   if edit @resent is some(resent) {
     resent.count += 1
   } else {
