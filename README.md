@@ -96,8 +96,8 @@ figures that are handed to the code that draws or prints them.
   trades would pass 2^63 - 1.
 - **Gaps.** The times that count as a gap are just those from the last message before a loss to the
   next snapshot, or to the end if there's none. A log that joins late without a snapshot starts in
-  one. The rules below go by these same times. A gap that took no time is still listed and hatched,
-  but that's only tested.
+  one. The rules below go by these same times. A gap that took no time is still recorded, but
+  that it's listed and hatched is only tested.
 - **The thinnest moment.** It's the one that NOTES.md describes, between `--from` and `--to`,
   including the usual total, which moments are the opening and the close, and that the first of a tie
   wins. Neither the opening nor the close reaches across a gap, even one that took no time. A collapse

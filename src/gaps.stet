@@ -20,6 +20,11 @@ pub spec fn is_in_any(gaps: [Gap], at: Time) -> Bool {
   any gap in gaps { gap.start <= at < gap.end }
 }
 
+// Unlike `is_in_any`, this includes each gap's end, and so sees one that took no time.
+pub spec fn is_spanned_by_any(gaps: [Gap], at: Time) -> Bool {
+  any gap in gaps { gap.start <= at <= gap.end }
+}
+
 // A gap that no snapshot has ended yet.
 data OpenGap { start: Time, first_lost: Int, lost_count: Int }
 
@@ -37,6 +42,7 @@ pub fn Tracker.new(sequence: Int, time: Time, is_snapshot: Bool) -> Tracker {
   claim result.sequence == sequence and result.time == time
   claim every at: Time {
     result.doubts(at) == (sequence > 1 and not is_snapshot and at >= time)
+      and result.may_have_lost(at) == result.doubts(at)
   }
 
   if sequence <= 1 or is_snapshot { return Tracker { closed: [], open: none, sequence, time } }
@@ -46,6 +52,11 @@ pub fn Tracker.new(sequence: Int, time: Time, is_snapshot: Bool) -> Tracker {
 
 pub spec fn Tracker.doubts(self, at: Time) -> Bool {
   (@open is some(open) and open.start <= at) or any gap in @closed { gap.start <= at < gap.end }
+}
+
+// Whether a lost message may have had this time.
+pub spec fn Tracker.may_have_lost(self, at: Time) -> Bool {
+  (@open is some(open) and open.start <= at) or is_spanned_by_any(@closed, at)
 }
 
 pub type TimeWentBack {}
@@ -69,6 +80,17 @@ pub fn Tracker.advance(edit self, sequence: Int, time: Time, is_snapshot: Bool) 
           not result
         } else {
           not result and not is_snapshot
+        }
+    }
+  }
+
+  claim if succeeds {
+    every at: Time {
+      @may_have_lost(at)
+        == if result or at < old @time {
+          (old self).may_have_lost(at)
+        } else {
+          at <= time or not is_snapshot
         }
     }
   }
@@ -105,6 +127,10 @@ pub fn Tracker.is_in_gap(self) -> Bool {
 pub fn Tracker.gaps(self, end: Time) -> List<Gap> {
   claim every at: Time {
     if at < end { @doubts(at) == is_in_any(result, at) }
+  }
+
+  claim every at: Time {
+    if at <= end { @may_have_lost(at) == is_spanned_by_any(result, at) }
   }
 
   if @open is some(open) { @closed + [open.ending(end)] } else { @closed }

@@ -1,7 +1,7 @@
 // Applies a log's messages to a book, and records the session's history.
 import ./book { Book, is_best }
 import ./event_log { Event, Message }
-import ./gaps { Gap, Tracker, is_in_any }
+import ./gaps { Gap, Tracker, is_in_any, is_spanned_by_any }
 import ./market { Order }
 import ./recording {
   Levels, agree_before, apply_event, is_too_much, is_up_to_date, order_after, total_is_recorded,
@@ -53,7 +53,8 @@ pub fn Replay.new(first: Message) -> Replay {
   claim if succeeds {
     every at: Time {
       result.tracker.doubts(at)
-        == (first.sequence > 1 and first.event is not :snapshot(_) and at >= first.time)
+          == (first.sequence > 1 and first.event is not :snapshot(_) and at >= first.time)
+        and result.tracker.may_have_lost(at) == result.tracker.doubts(at)
     }
   }
 
@@ -141,6 +142,18 @@ pub fn Replay.apply(edit self, message: Message) {
     @conflicts == old @conflicts and @odd_fills == old @odd_fills
   }
 
+  // Every loss is recorded, even if a snapshot ends it in no time.
+  claim if succeeds {
+    every at: Time {
+      @tracker.may_have_lost(at)
+        == if is_trusted or at < old @tracker.time {
+          (old @tracker).may_have_lost(at)
+        } else {
+          at <= message.time or message.event is not :snapshot(_)
+        }
+    }
+  }
+
   claim if succeeds and is_trusted {
     if is_odd_fill(old @book.orders, message.event) {
       @odd_fills.last() is some(last)
@@ -201,6 +214,12 @@ pub fn Replay.finish(take self) -> Session {
   claim result.period.start == @start and result.period.end == @tracker.time + 1
   claim every at: Time {
     if result.period.has(at) { is_in_any(result.gaps, at) == @tracker.doubts(at) }
+  }
+
+  claim every at: Time {
+    if result.period.has(at) {
+      is_spanned_by_any(result.gaps, at) == @tracker.may_have_lost(at)
+    }
   }
 
   claim any usual: Int {
