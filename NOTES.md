@@ -49,8 +49,8 @@ None.
   a fill for more than waits, or a snapshot that differs from the book. None is reported in a gap.
   Any other is marked and reported, and the replay goes on.
 - An add or a change always leaves the order as the message gives it. A fill is always drawn with
-  its full volume at its own price, even if its order is unknown or smaller. A snapshot replaces the
-  book.
+  its full volume at its own price, even if its order is unknown or smaller. A fill on the wrong side
+  still takes from its order. A snapshot replaces the book.
 - Orders are never matched, so a crossed book is drawn crossed. A cell that had both sides has the
   color of the larger, and the shade of their sum.
 - Messages with the same time act as one: the states between them aren't drawn or chosen as thinnest.

@@ -26,7 +26,8 @@ empty, as NOTES.md describes. So a collapse in a book that stays under half its 
 start, or to the end, counts as opening or close.
 
 A few large orders don't set the top of the shades, but large orders in a quarter of the shaded cells
-still dim the rest.
+still dim the rest. One fill at a wild price flattens the main chart, which takes in every trade. Use
+`--low` and `--high` to get round that.
 
 ## The log
 It's text for one instrument, with a message on each line. Blank lines, and lines that begin with
@@ -139,14 +140,17 @@ return: other arithmetic and indexes are checked at run time, and a failure ther
 Reading the lines and options, warning of a cut log, passing on each message that's read, refusing to
 replace the log, finding conflicts, counting lost messages, choosing which other prices are in view and
 how long the enlarged period is, the top of the shades, placing circles and keeping them apart, and all
-the drawing, including the hatching and the captions' figures.
+the drawing, including the hatching, placing its labels and the captions' figures.
 - src/drawn.tests reads the SVG back, and measures it against a plain model of the log: the axes,
   cells, legend, best prices, total, hatching, circles, marks, dashed line, frame, bars, "more" lines
   and captions. It uses generated logs of up to 25 messages, at several scales of time, price and
   quantity. It takes each chart's range and the list of conflicts from the program. It doesn't render
-  the picture, so it estimates the width of text.
+  the picture, so it estimates the width of text. It also tries books with large orders, and charts
+  that are crowded with gaps and trades.
 - src/odd.tests compares the list with a plain model's, and with what was sent before any loss.
-- src/log_reader.tests puts copies into generated logs, and compares the picture, list and count.
+- src/log_reader.tests puts copies into generated logs, and compares the picture, list and count. It
+  also tries messages that are nearly copies, and checks the line that each kind of refusal names.
+- test/ten_million.sh sends a session of ten million messages twice. Memory is measured by hand.
 - test/odd_moments.py checks the list and the main chart's marks against a second replay of random
   logs, of up to half a million messages, and that resending some of them only adds the warning.
 - test/large.py checks the SVG's volumes, hatching and thinnest moment against a second replay of a

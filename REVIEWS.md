@@ -1,4 +1,6 @@
 # Reviews
+The three bugs below are fixed, and the owner has settled the questions. Each review's first question
+led to a change, and the others stay as built. README.md and NOTES.md say what holds today.
 
 ## 2027-01-07, at 0aa452f
 Two small bugs, and five questions for the owner. Nothing panicked or was slow.
