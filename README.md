@@ -19,7 +19,7 @@ lists the session's odd moments, and can enlarge any of them.
 error it warns of gaps, conflicts, resent messages, and a last message that has no line break and so
 may be cut off. It exits with 1 for a bad log, 2 for a bad option or a file that it can't read, 3 if it
 can't write, and 141 if its reader closes the pipe. Ten million messages take 4 to 10 seconds and
-1.2 to 1.4 GB, and each odd moment takes about 100 bytes more.
+1.2 to 1.4 GB. Each odd moment, and each order that waits at once, takes about 100 bytes more.
 
 The thinnest moment skips the opening of a book that starts empty, and the close of one that ends
 empty, as NOTES.md describes. So a collapse in a book that stays under half its usual size from the
