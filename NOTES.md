@@ -43,7 +43,7 @@ None.
 - A gap's label is at the top of its hatching, unless it would overlap a circle, a price or the label
   to its left. Then it moves down to the first clear line. It's left out if there's none, or if the
   gap is narrow.
- is above 1 starts in a gap, unless it begins with a snapshot.
+- A log whose first number is above 1 starts in a gap, unless it begins with a snapshot.
 - A snapshot with fewer orders than it announces is an error, and so is a log with no messages.
 - A conflict is an add of an order that's waiting, a message for an unknown order or the wrong side,
   a fill for more than waits, or a snapshot that differs from the book. None is reported in a gap.
