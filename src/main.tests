@@ -39,6 +39,31 @@ test "a failure says why, and leaves the files alone" with scenarios {
   })
 }
 
+test "a log may have a byte order mark and CR LF, and run through midnight" with scenarios {
+  with_tool(() => {
+    lines = """
+      500 23:59:59 snapshot 2
+      order a buy -3 10
+      order b sell -1 10
+      501 24:00:00.000000001 change a buy 1 10
+      502 24:00:01.5 change a buy -2 10
+      """
+    expect listed("\u{feff}{lines.replace("\n", "\r\n")}\r")
+      == ["24:00:00.000000001 501 crossed until 24:00:01.500, by up to 2"]
+  })
+}
+
+test "the picture can't replace its log, and the list can't start after the log" with scenarios {
+  with_tool(() => {
+    short = "1 09:30:00 add a buy 100 50\n2 09:30:01 add b sell 102 40\n"
+    write_file("s.log", short)
+    expect run_command("draw s.log -o s.log") == failure(2, "--out is the log itself")
+    expect read_file("s.log") == short
+    expect run_command("odd s.log --from 09:30:01.000000001")
+      == failure(2, "the log only covers 09:30:00 to 09:30:01")
+  })
+}
+
 test "gaps and conflicts are drawn, and reported as warnings" with scenarios {
   with_tool(() => {
     drawn = run_command("draw -", input: log + "5 09:30:11 cancel x\n8 09:30:20 snapshot 0")
@@ -234,6 +259,42 @@ test "a gap that the last message ends has that message's time" with scenarios {
   })
 }
 
+test "a log that joins late has no conflict until a snapshot has ended its gap" with scenarios {
+  with_tool(() => {
+    expect listed("""
+      4 09:30:00 cancel x
+      5 09:30:01 fill b sell 102 10
+      6 09:30:02 snapshot 2
+      order a buy 100 5
+      order b sell 102 5
+      7 09:30:03 cancel x
+      """)
+      == [
+        "09:30:00 1 gap until 09:30:02, 3 lost",
+        "09:30:03 7 conflict order x, names an order that isn't waiting",
+      ]
+  })
+}
+
+test "a fill on the wrong side and an add of a waiting order still change the book" with scenarios {
+  with_tool(() => {
+    expect listed("""
+      1 09:30:00 snapshot 2
+      order a buy 100 500
+      order b sell 102 500
+      2 09:30:01 fill a sell 102 500
+      3 09:30:04 add c buy 99 10
+      4 09:30:05 add c buy 103 10
+      """)
+      == [
+        "09:30:01 2 conflict order a, names an order that's waiting on the other side",
+        "09:30:01 2 no-buy until 09:30:04",
+        "09:30:05 4 conflict order c, adds an order that's already waiting",
+        "09:30:05 4 crossed until the end, by up to 1",
+      ]
+  })
+}
+
 test "the list is refused just as the picture is, and warns of a cut log" with scenarios {
   with_tool(() => {
     write_file(
@@ -362,6 +423,23 @@ test "a gap that took no time doesn't break a period" with scenarios {
     book = "snapshot 2\norder a buy 101 5\norder b sell 100 5"
     expect listed("1 09:30:00 {book}\n2 09:30:01 {book}\n4 09:30:01 {book}")
       == ["09:30:00 1 crossed until the end, by up to 1", "09:30:01 3 gap until 09:30:01, 1 lost"]
+  })
+}
+
+test "a wide period's greatest spread leaves out a state that lasted no time" with scenarios {
+  with_tool(() => {
+    widening = """
+      1 09:30:00 snapshot 2
+      order a buy 100 5
+      order b sell 110 5
+      2 09:30:02 change b sell 112 5
+      5 09:30:02 snapshot 2
+      order a buy 100 5
+      order b sell 111 5
+      6 09:30:04 change b sell 101 5
+      """
+    expect listed(widening, "--spread 10")
+      == ["09:30:00 1 wide until 09:30:04, by up to 11", "09:30:02 3 gap until 09:30:02, 2 lost"]
   })
 }
 
@@ -611,6 +689,24 @@ test "a snapshot whose time goes back is reported on the line that says snapshot
   })
 }
 
+test "a snapshot that holds too much is reported on the line that says snapshot" with scenarios {
+  with_tool(() => {
+    write_file(
+      "s.log",
+      """
+        1 09:30:00 add a buy 100 50
+        # A full book follows.
+        2 09:30:01 snapshot 2
+        order a buy 100 9223372036854775807
+        order b sell 102 1
+
+        """,
+    )
+    expect run_command("draw s.log")
+      == failure(1, "line 3: the total quantity waiting is above 2^63 - 1")
+  })
+}
+
 fn not_a_copy(line_number: Int) -> CommandResult {
   failure(1, "line {line_number}: the sequence number is old, but the message isn't a copy")
 }
@@ -650,6 +746,21 @@ test "so does a new snapshot with an old number, or a copy that's cut short" wit
     expect odd_after_snapshot(fill + first_snapshot.replace("100 200", "100 175")) == not_a_copy(5)
     expect run_command("odd -", input: "{first_snapshot}{fill}{fill.trim_suffix("5\n")}")
       == not_a_copy(5)
+  })
+}
+
+test "a copy may spell its numbers another way, but not its ID" with scenarios {
+  with_tool(() => {
+    write_file(
+      "s.log",
+      """
+        1 09:30:00 add 7 buy 100 50
+        01 09:30:00.0 add 7 buy 0100 050
+        1 09:30:00 add 007 buy 100 50
+
+        """,
+    )
+    expect run_command("odd s.log") == not_a_copy(3)
   })
 }
 
