@@ -2,7 +2,7 @@ import ./book { Level }
 import ./market { Side }
 import ./odd
 import ./picture
-import ./session { ConflictKind, Period, waiting_at }
+import ./session { Period, waiting_at }
 import ./test_logs { Line, is_doubtful_at, log_of, orders_at, session_of }
 import ./test_scenes { Lines, Scene }
 
@@ -31,32 +31,6 @@ test "the session agrees with a plain model at every nanosecond" (lines: List<Li
       }
     }
   }
-}
-
-fn conflicts_after_an_add(line: Str) -> List<ConflictKind> {
-  session_of("1 09:00:00 add a buy 10 5\n{line}").conflicts.map(conflict => conflict.kind)
-}
-
-test "a message that contradicts the book is a conflict" {
-  expect conflicts_after_an_add("2 09:00:01 add a buy 10 5") == [:id_in_use]
-  expect conflicts_after_an_add(
-    "2 09:00:01 {each("cancel b", "fill b buy 1 1", "change b buy 1 1")}"
-  ) == [:unknown_order]
-  expect conflicts_after_an_add("2 09:00:01 {each("fill", "change")} a sell 10 5") == [:wrong_side]
-  expect conflicts_after_an_add("2 09:00:01 fill a buy 10 6") == [:overfill]
-  expect conflicts_after_an_add("2 09:00:01 snapshot 0") == [:snapshot_differs]
-  expect session_of("1 09:00:00 cancel a").conflicts.size == 1
-}
-
-test "a message that agrees with the book, or that a gap explains, is no conflict" {
-  line = each(
-    "2 09:00:01 fill a buy 9 5",
-    "2 09:00:01 snapshot 1\norder a buy 10 5",
-    "3 09:00:01 cancel b\n4 09:00:02 fill a buy 10 6",
-    "3 09:00:01 snapshot 0",
-  )
-  expect conflicts_after_an_add(line).is_empty()
-  expect session_of("7 09:00:00 cancel a").conflicts.is_empty()
 }
 
 test "a bad log is refused with its line's number" {

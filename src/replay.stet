@@ -2,13 +2,13 @@
 import ./book { Book, is_best }
 import ./event_log { Event, Message }
 import ./gaps { Gap, Tracker, is_in_any, is_spanned_by_any }
+import ./judging { Findings }
 import ./market { Order }
 import ./recording {
   Levels, agree_before, apply_event, is_too_much, is_up_to_date, order_after, total_is_recorded,
 }
 import ./session {
-  Conflict, ConflictKind, OddFill, Period, Session, Stretch, Trade, are_in_time_order,
-  are_totals_of, covers, volume_of,
+  Period, Session, Stretch, Trade, are_in_time_order, are_totals_of, covers, volume_of,
 }
 import ./session_time { Time }
 import ./usual { is_usual_total, marks_are_ignored, usual_total }
@@ -25,8 +25,7 @@ pub type Replay {
   levels: Levels = Map(),
   stretches: List<Stretch> = [],
   trades: List<Trade> = [],
-  conflicts: List<Conflict> = [],
-  odd_fills: List<OddFill> = [],
+  findings: Findings = Findings {},
 }
   claim is_up_to_date(@levels, @book, @tracker.time)
   claim @volume == volume_of(@trades)
@@ -70,10 +69,10 @@ pub fn Replay.new(first: Message) -> Replay {
   }
 
   claim if succeeds {
-    result.trades == trades_of(first) and result.odd_fills.is_empty()
+    result.trades == trades_of(first) and result.findings.odd_fills.is_empty()
   }
 
-  claim if succeeds and first.sequence > 1 { result.conflicts.is_empty() }
+  claim if succeeds and first.sequence > 1 { result.findings.conflicts.is_empty() }
 
   is_snapshot = first.event is :snapshot(_)
   tracker = Tracker(first.sequence, first.time, is_snapshot)
@@ -86,7 +85,10 @@ pub fn Replay.new(first: Message) -> Replay {
   }
 
   var replay = Replay { book: Book(), tracker, start: first.time, starts_empty }
-  if not is_snapshot and not replay.tracker.is_in_gap() { replay.judge(first) }
+  if not is_snapshot and not replay.tracker.is_in_gap() {
+    replay.findings.judge(replay.book, first)
+  }
+
   replay.take_event(first.event)
   replay
 }
@@ -138,9 +140,7 @@ pub fn Replay.apply(edit self, message: Message) {
   // Nothing that a loss could have caused is held against a message.
   spec is_trusted =
     message.sequence == old @tracker.sequence + 1 and not (old @tracker).doubts(old @tracker.time)
-  claim if not is_trusted {
-    @conflicts == old @conflicts and @odd_fills == old @odd_fills
-  }
+  claim if not is_trusted { @findings == old @findings }
 
   // Every loss is recorded, even if a snapshot ends it in no time.
   claim if succeeds {
@@ -155,14 +155,7 @@ pub fn Replay.apply(edit self, message: Message) {
   }
 
   claim if succeeds and is_trusted {
-    if is_odd_fill(old @book.orders, message.event) {
-      @odd_fills.last() is some(last)
-        and @odd_fills == old @odd_fills + [last]
-        and reports(last, old @book.orders, message)
-        and @conflicts == old @conflicts
-    } else {
-      @odd_fills == old @odd_fills
-    }
+    @findings.adds_any_odd_fill(old @findings, old @book.orders, message)
   }
 
   proof total_is_recorded(@levels, @book, @tracker.time)
@@ -173,31 +166,12 @@ pub fn Replay.apply(edit self, message: Message) {
     @stretches.push(stretch_of(@book, period, previous_sequence, is_in_gap: not was_complete))
   }
 
-  // After a loss, messages are bound to name orders that the book has missed.
-  if was_complete { @judge(message) }
+  if was_complete { @findings.judge(@book, message) }
   @take_event(message.event)
 }
 
 spec fn trades_of(message: Message) -> [Trade] {
   if message.event is :fill(_, traded) { [Trade { time: message.time, traded }] } else { [] }
-}
-
-// A fill that fits a waiting order, but isn't at its price, or whose order isn't at the best.
-spec fn is_odd_fill(orders: Map<Text, Order>, event: Event) -> Bool {
-  event is :fill(id, traded)
-    and orders.get(id) is some(order)
-    and order.side == traded.side
-    and order.quantity >= traded.quantity
-    and (order.price != traded.price or not is_best(orders, order.side, order.price))
-}
-
-spec fn reports(fill: OddFill, orders: Map<Text, Order>, message: Message) -> Bool {
-  message.event is :fill(id, traded)
-    and orders.get(id) is some(order)
-    and (fill.sequence, fill.time) == (message.sequence, message.time)
-    and fill.id == id
-    and (fill.price, fill.filled_at) == (order.price, traded.price)
-    and is_best(orders, order.side, fill.best)
 }
 
 fn Replay.take_event(edit self, event: Event) {
@@ -256,7 +230,7 @@ pub fn Replay.finish(take self) -> Session {
 
   claim describes(result.stretches[@stretches.size], @book.orders)
   claim result.stretches[@stretches.size].sequence == @tracker.sequence
-  claim result.conflicts == @conflicts and result.odd_fills == @odd_fills
+  claim result.conflicts == @findings.conflicts and result.odd_fills == @findings.odd_fills
 
   Replay {
     book,
@@ -265,8 +239,7 @@ pub fn Replay.finish(take self) -> Session {
     starts_empty,
     levels,
     trades,
-    conflicts,
-    odd_fills,
+    findings: Findings { conflicts, odd_fills },
     stretches: ended,
     ..,
   } = take self
@@ -376,43 +349,5 @@ fn mark_close(edit stretches: [Stretch], all_gaps: [Gap], usual: Int) {
     }
 
     stretches[index].is_opening_or_close = true
-  }
-}
-
-// Notes what's odd about a message that's about to be applied to a complete book.
-fn Replay.judge(edit self, message: Message) {
-  if conflict_with(@book.orders, message.event) is some(kind) {
-    id = message.event.id()
-    @conflicts.push(Conflict { sequence: message.sequence, time: message.time, id, kind })
-  } else if odd_fill(@book, message) is some(fill) {
-    @odd_fills.push(fill)
-  }
-}
-
-// The message mustn't be a conflict.
-fn odd_fill(book: Book, message: Message) -> OddFill? {
-  :fill(id, traded) = message.event else return none
-  order = book.orders.get(id) else panic("a fill of an unknown order is a conflict")
-  best = book.best(order.side) else panic("the order waits on that side")
-  if traded.price == order.price and order.price == best { return none }
-
-  (sequence, time) = (message.sequence, message.time)
-  OddFill { sequence, time, id, price: order.price, filled_at: traded.price, best }
-}
-
-fn conflict_with(orders: Map<Text, Order>, event: Event) -> ConflictKind? {
-  match event {
-    :add(id, _) => if orders.has(id) { :id_in_use } else { none }
-    :cancel(id) => if orders.has(id) { none } else { :unknown_order }
-    :change(id, changed) => {
-      order = orders.get(id) else return :unknown_order
-      if order.side != changed.side { :wrong_side } else { none }
-    }
-    :fill(id, traded) => {
-      order = orders.get(id) else return :unknown_order
-      if order.side != traded.side { return :wrong_side }
-      if order.quantity < traded.quantity { :overfill } else { none }
-    }
-    :snapshot(listed) => if listed != orders { :snapshot_differs } else { none }
   }
 }
