@@ -1,9 +1,12 @@
 // Applies a log's messages to a book, and records the session's history.
 import ./book { Book, is_best }
 import ./event_log { Event, Message }
-import ./gaps { Gap, Tracker, is_in_any, is_spanned_by_any }
+import ./gaps { Tracker, is_in_any, is_spanned_by_any }
 import ./judging { Findings }
 import ./market { Order }
+import ./opening_and_close {
+  are_flagged, flags_cross_no_gap, flags_hide_no_collapse, is_empty_start,
+}
 import ./recording {
   Levels, agree_before, apply_event, is_too_much, is_up_to_date, order_after, total_is_recorded,
 }
@@ -11,7 +14,6 @@ import ./session {
   Period, Session, Stretch, Trade, are_in_time_order, are_totals_of, covers, volume_of,
 }
 import ./session_time { Time }
-import ./usual { is_usual_total, marks_are_ignored, usual_total }
 
 // More was traded than an Int can count.
 pub type TooMuchTraded {}
@@ -57,10 +59,7 @@ pub fn Replay.new(first: Message) -> Replay {
     }
   }
 
-  claim if succeeds {
-    result.starts_empty
-      == if first.event is :snapshot(orders) { orders.is_empty() } else { first.sequence <= 1 }
-  }
+  claim if succeeds { result.starts_empty == is_empty_start(first) }
 
   claim if succeeds {
     result.stretches.is_empty() and every id: Text {
@@ -76,14 +75,7 @@ pub fn Replay.new(first: Message) -> Replay {
 
   is_snapshot = first.event is :snapshot(_)
   tracker = Tracker(first.sequence, first.time, is_snapshot)
-
-  // A log that joins late has missed the opening, and its book only looks empty.
-  starts_empty = if first.event is :snapshot(orders) {
-    orders.is_empty()
-  } else {
-    not tracker.is_in_gap()
-  }
-
+  starts_empty = opening_and_close.starts_empty(first, tracker.is_in_gap())
   var replay = Replay { book: Book(), tracker, start: first.time, starts_empty }
   if not is_snapshot and not replay.tracker.is_in_gap() {
     replay.findings.judge(replay.book, first)
@@ -196,30 +188,9 @@ pub fn Replay.finish(take self) -> Session {
     }
   }
 
-  claim any usual: Int {
-    is_usual_total(usual, result.stretches) and every i, stretch in result.stretches {
-      stretch.is_opening_or_close
-        == ((@starts_empty and is_opening(result.stretches, result.gaps, i, usual))
-          or (@book.total == 0 and is_close(result.stretches, result.gaps, i, usual)))
-    }
-  }
-
-  // Neither the opening nor the close reaches across any gap, however short.
-  claim every stretch in result.stretches {
-    if stretch.is_opening_or_close {
-      (@starts_empty and every gap in result.gaps { stretch.period.end <= gap.start })
-        or (@book.total == 0 and every gap in result.gaps { gap.end <= stretch.period.start })
-    }
-  }
-
-  // A collapse from at least half the usual total, which later recovers to that, is never skipped.
-  claim every usual: Int {
-    if is_usual_total(usual, result.stretches) {
-      every i, stretch in result.stretches {
-        if is_in_collapse(result.stretches, i, usual) { not stretch.is_opening_or_close }
-      }
-    }
-  }
+  claim are_flagged(result.stretches, result.gaps, @starts_empty)
+  claim flags_cross_no_gap(result.stretches, result.gaps, @starts_empty)
+  claim flags_hide_no_collapse(result.stretches)
 
   claim identical(result.levels, @levels) and result.trades == @trades
   claim result.trades.all(trade => result.period.has(trade.time))
@@ -249,11 +220,8 @@ pub fn Replay.finish(take self) -> Session {
   var stretches = ended
   last = Period { start: tracker.time, end }
   stretches.push(stretch_of(book, last, tracker.sequence, tracker.is_in_gap()))
-  (all_gaps, usual) = (tracker.gaps(end), usual_total(stretches))
-  spec unmarked = stretches
-  if starts_empty { mark_opening(edit stretches, all_gaps, usual) }
-  if book.total == 0 { mark_close(edit stretches, all_gaps, usual) }
-  proof marks_are_ignored(unmarked, stretches, usual)
+  all_gaps = tracker.gaps(end)
+  opening_and_close.flag(edit stretches, all_gaps, starts_empty)
   Session(Period { start, end }, levels, stretches, trades, all_gaps, conflicts, odd_fills)
 }
 
@@ -271,83 +239,5 @@ fn stretch_of(book: Book, period: Period, sequence: Int, is_in_gap: Bool) -> Str
     best_buy: book.best(:buy),
     best_sell: book.best(:sell),
     is_in_gap,
-  }
-}
-
-// Whether the total waiting is known never to fall from half the usual total or more, between the
-// first stretch and the one at `last`. In a gap, however short, it may have done anything.
-spec fn is_opening(stretches: [Stretch], all_gaps: [Gap], last: Int, usual: Int) -> Bool {
-  (every i, stretch in stretches {
-    i > last or every gap in all_gaps { stretch.period.end <= gap.start }
-  })
-    and every i in 1..stretches.size {
-      if i <= last and stretches[i - 1].waiting > stretches[i].waiting {
-        2 * stretches[i - 1].waiting < usual
-      }
-    }
-}
-
-// Whether it's known never to rise to that much, from the stretch at `first` on.
-spec fn is_close(stretches: [Stretch], all_gaps: [Gap], first: Int, usual: Int) -> Bool {
-  (every i, stretch in stretches {
-    i < first or every gap in all_gaps { gap.end <= stretch.period.start }
-  })
-    and every i in 1..stretches.size {
-      if i > first and stretches[i - 1].waiting < stretches[i].waiting {
-        2 * stretches[i].waiting < usual
-      }
-    }
-}
-
-// Whether more waits both at some earlier time and at some later one, each time at least half the
-// usual total.
-spec fn is_in_collapse(stretches: [Stretch], at: Int, usual: Int) -> Bool {
-  any before, full in stretches {
-    any after, recovered in stretches {
-      least = min(full.waiting, recovered.waiting)
-      before < at < after and stretches[at].waiting < least and 2 * least >= usual
-    }
-  }
-}
-
-// Whether the total falls between these two, from at least half the usual total.
-fn falls_from_full(from: Stretch, to: Stretch, usual: Int) -> Bool {
-  from.waiting > to.waiting and from.waiting >= usual.ceil_div(2)
-}
-
-fn mark_opening(edit stretches: [Stretch], all_gaps: [Gap], usual: Int) {
-  claim every i, was in old stretches {
-    stretches[i] == Stretch {
-      ..was,
-      is_opening_or_close: was.is_opening_or_close or is_opening(old stretches, all_gaps, i, usual),
-    }
-  }
-
-  first_gap_start = all_gaps.map(gap => gap.start).min()
-  for index in 0..stretches.size {
-    if first_gap_start is some(time) and stretches[index].period.end > time { return }
-    if index > 0 and falls_from_full(stretches[index - 1], stretches[index], usual) { return }
-    stretches[index].is_opening_or_close = true
-  }
-}
-
-// The close is the opening, with time running backward.
-fn mark_close(edit stretches: [Stretch], all_gaps: [Gap], usual: Int) {
-  claim every i, was in old stretches {
-    stretches[i] == Stretch {
-      ..was,
-      is_opening_or_close: was.is_opening_or_close or is_close(old stretches, all_gaps, i, usual),
-    }
-  }
-
-  last_gap_end = all_gaps.map(gap => gap.end).max()
-  for index in reverse 0..stretches.size {
-    if last_gap_end is some(time) and stretches[index].period.start < time { return }
-    if index + 1 < stretches.size
-        and falls_from_full(stretches[index + 1], stretches[index], usual) {
-      return
-    }
-
-    stretches[index].is_opening_or_close = true
   }
 }

@@ -30,9 +30,7 @@ pub data Stretch {
   best_buy: Price?,
   best_sell: Price?,
   is_in_gap: Bool = false,
-  // The book started empty and hasn't yet fallen from half its usual total or more, or it ends
-  // empty and never again rises to that much. Neither reaches into a gap or across one.
-  is_opening_or_close: Bool = false,
+  is_opening_or_close: Bool = false,  // opening_and_close.stet has the rule.
 }
 
 pub fn Stretch.best(self, side: Side) -> Price? {

@@ -83,11 +83,12 @@ fn times_by_band(stretches: [Stretch], low: Int, width: Int, band_count: Size) -
   times
 }
 
-// The usual total doesn't depend on which stretches are marked as the opening or the close.
-pub proof fn marks_are_ignored(a: [Stretch], b: [Stretch], total: Int) {
+// The usual total depends only on how much waited, and for how long outside gaps.
+pub proof fn same_totals_have_same_usual(a: [Stretch], b: [Stretch], total: Int) {
   require a.size == b.size
   require every i, stretch in a {
-    b[i] == Stretch { ..stretch, is_opening_or_close: b[i].is_opening_or_close }
+    (b[i].period, b[i].waiting, b[i].is_in_gap)
+      == (stretch.period, stretch.waiting, stretch.is_in_gap)
   }
 
   claim is_usual_total(total, a) == is_usual_total(total, b)
