@@ -16,12 +16,18 @@ pub fn Gap.text(self) -> Text {
   "{lost} lost, starting at number {@first_lost}: the book is uncertain from {period}"
 }
 
-pub spec fn is_in_any(gaps: [Gap], at: Time) -> Bool {
+// The claims ask two questions about a time, which differ only in whether a gap's end counts. Each
+// has the same name for a list of gaps as for a Tracker.
+
+// The book is uncertain at these times. The end doesn't count, since the snapshot there is whole.
+// The thinnest moment, the usual total, the odd periods and the judging of messages go by this.
+pub spec fn is_in_a_gap(gaps: [Gap], at: Time) -> Bool {
   any gap in gaps { gap.start <= at < gap.end }
 }
 
-// Unlike `is_in_any`, this includes each gap's end, and so sees one that took no time.
-pub spec fn is_spanned_by_any(gaps: [Gap], at: Time) -> Bool {
+// A lost message may have had any of these times. Only this can see a gap that took no time, so
+// it's used to claim that every loss is recorded, which the opening and the close rely on.
+pub spec fn is_in_a_gap_or_at_its_end(gaps: [Gap], at: Time) -> Bool {
   any gap in gaps { gap.start <= at <= gap.end }
 }
 
@@ -37,26 +43,30 @@ pub type Tracker {
   claim every gap in @closed { gap.end <= @time }
   claim if @open is some(gap) { gap.start <= @time }
 
+pub spec fn Tracker.is_in_a_gap(self, at: Time) -> Bool {
+  @is_in_the_open_gap(at) or is_in_a_gap(@closed, at)
+}
+
+pub spec fn Tracker.is_in_a_gap_or_at_its_end(self, at: Time) -> Bool {
+  @is_in_the_open_gap(at) or is_in_a_gap_or_at_its_end(@closed, at)
+}
+
+spec fn Tracker.is_in_the_open_gap(self, at: Time) -> Bool {
+  @open is some(open) and open.start <= at
+}
+
 pub fn Tracker.new(sequence: Int, time: Time, is_snapshot: Bool) -> Tracker {
-  // A log that joins the session late has lost what came before, unless it begins with a snapshot.
   claim result.sequence == sequence and result.time == time
+
+  // A log that joins the session late has lost what came before, unless it begins with a snapshot.
   claim every at: Time {
-    result.doubts(at) == (sequence > 1 and not is_snapshot and at >= time)
-      and result.may_have_lost(at) == result.doubts(at)
+    result.is_in_a_gap(at) == (sequence > 1 and not is_snapshot and at >= time)
+      and result.is_in_a_gap_or_at_its_end(at) == result.is_in_a_gap(at)
   }
 
   if sequence <= 1 or is_snapshot { return Tracker { closed: [], open: none, sequence, time } }
   open = OpenGap { start: time, first_lost: 1, lost_count: sequence - 1 }
   Tracker { closed: [], open, sequence, time }
-}
-
-pub spec fn Tracker.doubts(self, at: Time) -> Bool {
-  (@open is some(open) and open.start <= at) or any gap in @closed { gap.start <= at < gap.end }
-}
-
-// Whether a lost message may have had this time.
-pub spec fn Tracker.may_have_lost(self, at: Time) -> Bool {
-  (@open is some(open) and open.start <= at) or is_spanned_by_any(@closed, at)
 }
 
 pub type TimeWentBack {}
@@ -68,14 +78,14 @@ pub fn Tracker.advance(edit self, sequence: Int, time: Time, is_snapshot: Bool) 
   claim if fails { self == old self }
   claim if succeeds { @sequence == sequence and @time == time }
   claim if succeeds {
-    result == (sequence == old @sequence + 1 and not (old self).doubts(old @time))
+    result == (sequence == old @sequence + 1 and not (old self).is_in_a_gap(old @time))
   }
 
   claim if succeeds {
     every at: Time {
-      @doubts(at)
+      @is_in_a_gap(at)
         == if at < old @time {
-          (old self).doubts(at)
+          (old self).is_in_a_gap(at)
         } else if at < time {
           not result
         } else {
@@ -86,9 +96,9 @@ pub fn Tracker.advance(edit self, sequence: Int, time: Time, is_snapshot: Bool) 
 
   claim if succeeds {
     every at: Time {
-      @may_have_lost(at)
+      @is_in_a_gap_or_at_its_end(at)
         == if result or at < old @time {
-          (old self).may_have_lost(at)
+          (old self).is_in_a_gap_or_at_its_end(at)
         } else {
           at <= time or not is_snapshot
         }
@@ -115,9 +125,9 @@ fn OpenGap.ending(self, end: Time) -> Gap {
   Gap { start: @start, end, first_lost: @first_lost, lost_count: @lost_count }
 }
 
-pub fn Tracker.is_in_gap(self) -> Bool {
+pub fn Tracker.has_open_gap(self) -> Bool {
   claim every at: Time {
-    if at >= @time { result == @doubts(at) }
+    if at >= @time { result == @is_in_a_gap(at) }
   }
 
   @open is not none
@@ -126,11 +136,13 @@ pub fn Tracker.is_in_gap(self) -> Bool {
 // The gaps in order of time. One that no snapshot ended lasts until `end`.
 pub fn Tracker.gaps(self, end: Time) -> List<Gap> {
   claim every at: Time {
-    if at < end { @doubts(at) == is_in_any(result, at) }
+    if at < end { @is_in_a_gap(at) == is_in_a_gap(result, at) }
   }
 
   claim every at: Time {
-    if at <= end { @may_have_lost(at) == is_spanned_by_any(result, at) }
+    if at <= end {
+      @is_in_a_gap_or_at_its_end(at) == is_in_a_gap_or_at_its_end(result, at)
+    }
   }
 
   if @open is some(open) { @closed + [open.ending(end)] } else { @closed }

@@ -3,7 +3,7 @@ import markup
 import ./captions
 import ./chart { Chart }
 import ./framing { View }
-import ./gaps { is_in_any }
+import ./gaps { is_in_a_gap }
 import ./heat
 import ./ladder { Ladder }
 import ./legend
@@ -64,7 +64,7 @@ pub fn lay_out(history: Session, view: View) -> Layout {
     result.moment.time == time
       and history.stretches.has(result.moment.stretch)
       and result.moment.stretch.period.has(time)
-      and result.moment.stretch.is_in_gap == is_in_any(history.gaps, time)
+      and result.moment.stretch.is_in_gap == is_in_a_gap(history.gaps, time)
   }
 
   claim if succeeds { result.zoom.panel.period.has(result.moment.time) }

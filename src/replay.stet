@@ -1,7 +1,7 @@
 // Applies a log's messages to a book, and records the session's history.
 import ./book { Book, is_best }
 import ./event_log { Event, Message }
-import ./gaps { Tracker, is_in_any, is_spanned_by_any }
+import ./gaps { Tracker, is_in_a_gap, is_in_a_gap_or_at_its_end }
 import ./judging { Findings }
 import ./market { Order }
 import ./opening_and_close {
@@ -37,7 +37,7 @@ pub type Replay {
   claim are_totals_of(@stretches, @levels)
   claim every stretch in @stretches {
     not stretch.is_opening_or_close and every at: Time {
-      if stretch.period.has(at) { stretch.is_in_gap == @tracker.doubts(at) }
+      if stretch.period.has(at) { stretch.is_in_gap == @tracker.is_in_a_gap(at) }
     }
   }
 
@@ -53,9 +53,9 @@ pub fn Replay.new(first: Message) -> Replay {
 
   claim if succeeds {
     every at: Time {
-      result.tracker.doubts(at)
+      result.tracker.is_in_a_gap(at)
           == (first.sequence > 1 and first.event is not :snapshot(_) and at >= first.time)
-        and result.tracker.may_have_lost(at) == result.tracker.doubts(at)
+        and result.tracker.is_in_a_gap_or_at_its_end(at) == result.tracker.is_in_a_gap(at)
     }
   }
 
@@ -75,9 +75,9 @@ pub fn Replay.new(first: Message) -> Replay {
 
   is_snapshot = first.event is :snapshot(_)
   tracker = Tracker(first.sequence, first.time, is_snapshot)
-  starts_empty = opening_and_close.starts_empty(first, tracker.is_in_gap())
+  starts_empty = opening_and_close.starts_empty(first, tracker.has_open_gap())
   var replay = Replay { book: Book(), tracker, start: first.time, starts_empty }
-  if not is_snapshot and not replay.tracker.is_in_gap() {
+  if not is_snapshot and not replay.tracker.has_open_gap() {
     replay.findings.judge(replay.book, first)
   }
 
@@ -101,11 +101,11 @@ pub fn Replay.apply(edit self, message: Message) {
   // A loss casts doubt on every time from the message before it, until a snapshot comes.
   claim if succeeds {
     every at: Time {
-      @tracker.doubts(at)
+      @tracker.is_in_a_gap(at)
         == if at < old @tracker.time {
-          (old @tracker).doubts(at)
+          (old @tracker).is_in_a_gap(at)
         } else {
-          ((old @tracker).doubts(at) or message.sequence > old @tracker.sequence + 1)
+          ((old @tracker).is_in_a_gap(at) or message.sequence > old @tracker.sequence + 1)
             and (at < message.time or message.event is not :snapshot(_))
         }
     }
@@ -130,16 +130,16 @@ pub fn Replay.apply(edit self, message: Message) {
   claim if succeeds { @trades == old @trades + trades_of(message) }
 
   // Nothing that a loss could have caused is held against a message.
-  spec is_trusted =
-    message.sequence == old @tracker.sequence + 1 and not (old @tracker).doubts(old @tracker.time)
+  spec is_trusted = message.sequence == old @tracker.sequence + 1
+    and not (old @tracker).is_in_a_gap(old @tracker.time)
   claim if not is_trusted { @findings == old @findings }
 
   // Every loss is recorded, even if a snapshot ends it in no time.
   claim if succeeds {
     every at: Time {
-      @tracker.may_have_lost(at)
+      @tracker.is_in_a_gap_or_at_its_end(at)
         == if is_trusted or at < old @tracker.time {
-          (old @tracker).may_have_lost(at)
+          (old @tracker).is_in_a_gap_or_at_its_end(at)
         } else {
           at <= message.time or message.event is not :snapshot(_)
         }
@@ -179,12 +179,12 @@ fn Replay.take_event(edit self, event: Event) {
 pub fn Replay.finish(take self) -> Session {
   claim result.period.start == @start and result.period.end == @tracker.time + 1
   claim every at: Time {
-    if result.period.has(at) { is_in_any(result.gaps, at) == @tracker.doubts(at) }
+    if result.period.has(at) { is_in_a_gap(result.gaps, at) == @tracker.is_in_a_gap(at) }
   }
 
   claim every at: Time {
     if result.period.has(at) {
-      is_spanned_by_any(result.gaps, at) == @tracker.may_have_lost(at)
+      is_in_a_gap_or_at_its_end(result.gaps, at) == @tracker.is_in_a_gap_or_at_its_end(at)
     }
   }
 
@@ -219,7 +219,7 @@ pub fn Replay.finish(take self) -> Session {
   end = tracker.time + 1
   var stretches = ended
   last = Period { start: tracker.time, end }
-  stretches.push(stretch_of(book, last, tracker.sequence, tracker.is_in_gap()))
+  stretches.push(stretch_of(book, last, tracker.sequence, tracker.has_open_gap()))
   all_gaps = tracker.gaps(end)
   opening_and_close.flag(edit stretches, all_gaps, starts_empty)
   Session(Period { start, end }, levels, stretches, trades, all_gaps, conflicts, odd_fills)

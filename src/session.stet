@@ -1,6 +1,6 @@
 // The history of a trading session, as a replay rebuilt it. All that's drawn comes from here.
 import ./book { Level }
-import ./gaps { Gap, is_in_any }
+import ./gaps { Gap, is_in_a_gap }
 import ./market { Order, Price, Side }
 import ./session_time { Time }
 
@@ -111,7 +111,7 @@ pub spec fn covers(stretches: [Stretch], start: Int, end: Int) -> Bool {
 pub spec fn are_marked_by(stretches: [Stretch], gaps: [Gap]) -> Bool {
   every stretch in stretches {
     every at: Time {
-      if stretch.period.has(at) { stretch.is_in_gap == is_in_any(gaps, at) }
+      if stretch.period.has(at) { stretch.is_in_gap == is_in_a_gap(gaps, at) }
     }
   }
 }

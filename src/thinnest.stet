@@ -1,5 +1,5 @@
 // Finds the moment at which the least was waiting, and the period around it that's enlarged.
-import ./gaps { is_in_any }
+import ./gaps { is_in_a_gap }
 import ./session { Instant, Period, Session, Stretch }
 import ./session_time { Time }
 
@@ -31,8 +31,8 @@ pub fn find(history: Session, period: Period) -> Instant {
 
   // Lost messages can't pass for a thin book, unless there's no time outside the gaps.
   claim every at: Time {
-    if period.has(at) and not is_in_any(history.gaps, at) {
-      not is_in_any(history.gaps, result.time)
+    if period.has(at) and not is_in_a_gap(history.gaps, at) {
+      not is_in_a_gap(history.gaps, result.time)
     }
   }
 
