@@ -1,4 +1,5 @@
-// Applies a log's messages to a book, and records the session's history.
+// Applies a log's messages to a book, and records the session's history. The claims are grouped by
+// rule, under the names that README.md uses.
 import ./book { Book, is_best }
 import ./event_log { Event, Message }
 import ./gaps { Tracker, is_in_a_gap, is_in_a_gap_or_at_its_end }
@@ -42,15 +43,30 @@ pub type Replay {
   }
 
 pub fn Replay.new(first: Message) -> Replay {
+  // Refusals.
   claim fails
     == (first.event is :snapshot(orders)
       and orders.values().sum(order => order.quantity) > Int.max_value())
+
+  // The book.
+  claim if succeeds {
+    every id: Text {
+      result.book.orders.get(id) == order_after(Map(), first.event, id)
+    }
+  }
+
+  // The history.
+  claim if succeeds {
+    result.stretches.is_empty() and result.trades == trades_of(first)
+  }
+
   claim if succeeds {
     result.start == first.time
       and result.tracker.time == first.time
       and result.tracker.sequence == first.sequence
   }
 
+  // Gaps: a log that joins late starts in one, unless it begins with a snapshot.
   claim if succeeds {
     every at: Time {
       result.tracker.is_in_a_gap(at)
@@ -59,19 +75,12 @@ pub fn Replay.new(first: Message) -> Replay {
     }
   }
 
-  claim if succeeds { result.starts_empty == is_empty_start(first) }
-
-  claim if succeeds {
-    result.stretches.is_empty() and every id: Text {
-      result.book.orders.get(id) == order_after(Map(), first.event, id)
-    }
-  }
-
-  claim if succeeds {
-    result.trades == trades_of(first) and result.findings.odd_fills.is_empty()
-  }
-
+  // Odd fills and conflicts.
+  claim if succeeds { result.findings.odd_fills.is_empty() }
   claim if succeeds and first.sequence > 1 { result.findings.conflicts.is_empty() }
+
+  // The opening and the close.
+  claim if succeeds { result.starts_empty == is_empty_start(first) }
 
   is_snapshot = first.event is :snapshot(_)
   tracker = Tracker(first.sequence, first.time, is_snapshot)
@@ -89,16 +98,43 @@ pub fn Replay.highest_sequence(self) -> Int { @tracker.sequence }
 
 pub fn Replay.apply(edit self, message: Message) {
   proved require message.sequence > @highest_sequence()
+
+  // Whether no message has been lost since the last snapshot.
+  spec is_trusted = message.sequence == old @tracker.sequence + 1
+    and not (old @tracker).is_in_a_gap(old @tracker.time)
+
+  // Refusals: time can't go back, and the totals that wait and trade have to fit in an Int.
   claim fails
     == (message.time < old @tracker.time
       or is_too_much(old @book, message.event)
       or old @volume + volume_of(trades_of(message)) > Int.max_value())
-  claim @start == old @start and @starts_empty == old @starts_empty
+
+  // The book: it changes as the message says.
+  claim if succeeds {
+    every id: Text {
+      @book.orders.get(id) == order_after(old @book.orders, message.event, id)
+    }
+  }
+
+  // The history: it moves on to this message, and what was recorded for earlier times stands.
   claim if succeeds {
     @tracker.time == message.time and @tracker.sequence == message.sequence
   }
 
-  // A loss casts doubt on every time from the message before it, until a snapshot comes.
+  claim @start == old @start
+  claim agree_before(@levels, old @levels, message.time)
+  claim if succeeds { @trades == old @trades + trades_of(message) }
+
+  // The history: the book since the last message becomes a stretch, unless it lasted no time.
+  claim if succeeds and message.time == old @tracker.time { @stretches == old @stretches }
+  claim if succeeds and message.time > old @tracker.time {
+    @stretches.last() is some(last)
+      and @stretches == old @stretches + [last]
+      and describes(last, old @book.orders)
+      and last.sequence == old @tracker.sequence
+  }
+
+  // Gaps: one runs from the message before a loss until a snapshot comes.
   claim if succeeds {
     every at: Time {
       @tracker.is_in_a_gap(at)
@@ -111,30 +147,7 @@ pub fn Replay.apply(edit self, message: Message) {
     }
   }
 
-  // The book changes as the message says, and what was recorded for earlier times stands.
-  claim if succeeds {
-    every id: Text {
-      @book.orders.get(id) == order_after(old @book.orders, message.event, id)
-    }
-  }
-
-  claim agree_before(@levels, old @levels, message.time)
-  claim if succeeds and message.time == old @tracker.time { @stretches == old @stretches }
-  claim if succeeds and message.time > old @tracker.time {
-    @stretches.last() is some(last)
-      and @stretches == old @stretches + [last]
-      and describes(last, old @book.orders)
-      and last.sequence == old @tracker.sequence
-  }
-
-  claim if succeeds { @trades == old @trades + trades_of(message) }
-
-  // Nothing that a loss could have caused is held against a message.
-  spec is_trusted = message.sequence == old @tracker.sequence + 1
-    and not (old @tracker).is_in_a_gap(old @tracker.time)
-  claim if not is_trusted { @findings == old @findings }
-
-  // Every loss is recorded, even if a snapshot ends it in no time.
+  // Gaps: every loss is recorded, even if a snapshot ends it in no time.
   claim if succeeds {
     every at: Time {
       @tracker.is_in_a_gap_or_at_its_end(at)
@@ -146,9 +159,14 @@ pub fn Replay.apply(edit self, message: Message) {
     }
   }
 
+  // Odd fills and conflicts: nothing that a loss could have caused is held against a message.
+  claim if not is_trusted { @findings == old @findings }
   claim if succeeds and is_trusted {
     @findings.adds_any_odd_fill(old @findings, old @book.orders, message)
   }
+
+  // The opening and the close: only the first message says whether there's an opening.
+  claim @starts_empty == old @starts_empty
 
   proof total_is_recorded(@levels, @book, @tracker.time)
   (previous, previous_sequence) = (@tracker.time, @tracker.sequence)
@@ -177,7 +195,20 @@ fn Replay.take_event(edit self, event: Event) {
 
 // The session lasts one nanosecond past its last message, so that it includes that message.
 pub fn Replay.finish(take self) -> Session {
+  // The history: all that was recorded is handed on.
   claim result.period.start == @start and result.period.end == @tracker.time + 1
+  claim identical(result.levels, @levels) and result.trades == @trades
+  claim result.trades.all(trade => result.period.has(trade.time))
+  claim every i, was in @stretches {
+    Stretch { ..result.stretches[i], is_opening_or_close: false } == was
+  }
+
+  // The history: the book after the last message is one more stretch.
+  claim result.stretches.size == @stretches.size + 1
+  claim describes(result.stretches[@stretches.size], @book.orders)
+  claim result.stretches[@stretches.size].sequence == @tracker.sequence
+
+  // Gaps: the session's are the tracker's, even those that took no time.
   claim every at: Time {
     if result.period.has(at) { is_in_a_gap(result.gaps, at) == @tracker.is_in_a_gap(at) }
   }
@@ -188,20 +219,13 @@ pub fn Replay.finish(take self) -> Session {
     }
   }
 
+  // Odd fills and conflicts.
+  claim result.conflicts == @findings.conflicts and result.odd_fills == @findings.odd_fills
+
+  // The opening and the close.
   claim are_flagged(result.stretches, result.gaps, @starts_empty)
   claim flags_cross_no_gap(result.stretches, result.gaps, @starts_empty)
   claim flags_hide_no_collapse(result.stretches)
-
-  claim identical(result.levels, @levels) and result.trades == @trades
-  claim result.trades.all(trade => result.period.has(trade.time))
-  claim result.stretches.size == @stretches.size + 1
-  claim every i, was in @stretches {
-    Stretch { ..result.stretches[i], is_opening_or_close: false } == was
-  }
-
-  claim describes(result.stretches[@stretches.size], @book.orders)
-  claim result.stretches[@stretches.size].sequence == @tracker.sequence
-  claim result.conflicts == @findings.conflicts and result.odd_fills == @findings.odd_fills
 
   Replay {
     book,
