@@ -37,6 +37,27 @@ pub fn View.prices(self, automatic: PriceRange) -> PriceRange {
   PriceRange { low, high: @high else max(automatic.high, low) }
 }
 
+// The enlarged view has room to show about this many changes on each side of the moment.
+const context_stretches = 300
+const min_enlargement = 8
+
+// The part of `whole` to enlarge, for the thinnest moment or a chosen one. It has the moment in its
+// middle, or as near as the ends allow.
+pub fn period_around(history: Session, whole: Period, moment: Time) -> Period {
+  proved require whole.has(moment)
+  claim result.has(moment) and whole.start <= result.start and result.end <= whole.end
+
+  stretches = history.stretches_in(whole)
+  index = stretches.partition_point(stretch => stretch.period.end <= moment)
+  earlier = stretches[max(index - context_stretches, 0)].period.start
+  later = stretches[min(index + context_stretches, stretches.size - 1)].period.end
+  wanted = 2 * max(moment - earlier, later - moment)
+
+  length = max(min(wanted, whole.length() / min_enlargement), 1)
+  start = (moment - length / 2).clamp(whole.start, whole.end - length)
+  Period { start, end: start + length }
+}
+
 type Distance = Int where it >= 1
 
 const wide_jump_ticks = 50

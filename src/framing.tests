@@ -46,3 +46,17 @@ test "the usual best prices are those of the period that's shown" {
   period = Period { start: hour - second, end: history.period.end }
   expect prices_for(history, period, 20) == PriceRange { low: 99, high: 5001 }
 }
+
+test "the enlarged period is centered on the moment, and stays in the session" {
+  history = session_of("1 00:00:00 snapshot 0\n2 00:00:00.000000799 snapshot 0")
+  expect period_around(history, history.period, 400) == Period { start: 350, end: 450 }
+  expect period_around(history, history.period, 0) == Period { start: 0, end: 100 }
+  expect period_around(history, history.period, 799) == Period { start: 700, end: 800 }
+}
+
+test "in a busy session, the enlarged period has about 300 changes on each side" {
+  var log = ""
+  for n in 0..10_000 { log.add("{n + 1} 00:00:00.{n.zero_pad(9)} snapshot 0\n") }
+  history = session_of(log)
+  expect period_around(history, history.period, 5000) == Period { start: 4699, end: 5301 }
+}

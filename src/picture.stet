@@ -156,7 +156,7 @@ pub fn draw(history: Session, view: View = View {}) -> Text {
 fn zoom_panel(history: Session, main: Panel, moment: Instant) -> Panel {
   proved require main.period.has(moment.time)
 
-  period = thinnest.period_around(history, main.period, moment.time)
+  period = framing.period_around(history, main.period, moment.time)
 
   // The moment is often too brief for its best prices to count among the usual ones.
   best = [moment.stretch.best_buy, moment.stretch.best_sell]
@@ -177,7 +177,8 @@ fn moment_line(panel: Panel, moment: Time, length: Int) -> Html {
   "<path class=\"moment\" d=\"M{px(panel.x(moment))} 0v{length}\"/>\n"
 }
 
-// The total quantity waiting, on the main chart's time axis. The thinnest moment is its dip.
+// The total quantity waiting, on the main chart's time axis, with a dashed line at the enlarged
+// moment, whether that's the thinnest or was chosen with `--at`.
 fn total_strip(history: Session, main: Panel, moment: Time) -> Html {
   stretches = history.stretches_in(main.period)
   most = stretches.map(stretch => stretch.waiting).max() else panic("a period has a stretch")

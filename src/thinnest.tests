@@ -74,20 +74,6 @@ test "a state between two messages with the same time is no moment" {
   expect choose(history.stretches).waiting == 50
 }
 
-test "the enlarged period is centered on the moment, and stays in the session" {
-  history = session_of("1 00:00:00 snapshot 0\n2 00:00:00.000000799 snapshot 0")
-  expect period_around(history, history.period, 400) == Period { start: 350, end: 450 }
-  expect period_around(history, history.period, 0) == Period { start: 0, end: 100 }
-  expect period_around(history, history.period, 799) == Period { start: 700, end: 800 }
-}
-
-test "in a busy session, the enlarged period has about 300 changes on each side" {
-  var log = ""
-  for n in 0..10_000 { log.add("{n + 1} 00:00:00.{n.zero_pad(9)} snapshot 0\n") }
-  history = session_of(log)
-  expect period_around(history, history.period, 5000) == Period { start: 4699, end: 5301 }
-}
-
 type Total = Int where 0 <= it <= 3
 type Delivery = as_change | as_snapshot | lost
 
