@@ -1,6 +1,6 @@
 // Finds the moment at which the least was waiting.
 import ./gaps { is_in_a_gap }
-import ./session { Instant, Period, Session, Stretch }
+import ./session { Instant, Period, Session }
 import ./session_time { Time }
 
 // The rule for the thinnest moment of a period. A moment in a gap loses to any that isn't, and then
@@ -42,22 +42,9 @@ pub fn find(history: Session, period: Period) -> Instant {
     }
   }
 
-  stretch = choose(history.stretches_in(period))
+  // `min_by` returns the first of a tie.
+  shown = history.stretches_in(period)
+  stretch = shown.min_by(one => (one.is_in_gap, one.is_opening_or_close, one.waiting))
+    else panic("a period of the session has a stretch")
   Instant { time: max(stretch.period.start, period.start), stretch }
-}
-
-// A gap, the opening or the close is only chosen if there's nothing better. The first of a tie
-// wins.
-fn choose(stretches: [Stretch]) -> Stretch {
-  require not stretches.is_empty()
-  claim stretches.has(result)
-  claim if result.is_in_gap { stretches.all(other => other.is_in_gap) }
-  claim every other in stretches {
-    if not other.is_in_gap and not other.is_opening_or_close {
-      not result.is_opening_or_close and result.waiting <= other.waiting
-    }
-  }
-
-  stretches.min_by(stretch => (stretch.is_in_gap, stretch.is_opening_or_close, stretch.waiting))
-    else panic("there's at least one stretch")
 }

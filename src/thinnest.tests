@@ -13,7 +13,8 @@ fn thinnest_second(events: [Str]) -> Int {
     }
   }
 
-  choose(session_of(log).stretches).period.start / second
+  history = session_of(log)
+  find(history, history.period).time / second
 }
 
 fn resize(quantity: Int) -> Text { "change a buy 1 {quantity}" }
@@ -71,7 +72,7 @@ test "a state between two messages with the same time is no moment" {
     2 00:00:01 cancel a
     3 00:00:01 add b buy 1 60
     """)
-  expect choose(history.stretches).waiting == 50
+  expect find(history, history.period).stretch.waiting == 50
 }
 
 type Total = Int where 0 <= it <= 3
