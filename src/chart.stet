@@ -1,6 +1,9 @@
 // One panel with all of its layers. The whole session is a chart, and so is the enlarged view.
 import markup
 import ./circles { Circle, volume_on }
+import ./conflict_layer
+import ./gap_labels
+import ./gap_layer
 import ./heat { Heat }
 import ./heat_layer
 import ./marks { Mark }
@@ -9,7 +12,6 @@ import ./panel { Panel }
 import ./session { Session }
 import ./step_layer
 import ./trade_layer
-import ./warning_layer
 
 pub data Chart { panel: Panel, heat: Heat, circles: List<Circle>, marks: List<Mark> }
 
@@ -48,10 +50,10 @@ pub fn Chart.draw(self, history: Session, brightest: F64) -> Html {
     "<rect class=\"plot\" width=\"{@panel.width}\" height=\"{@panel.height}\"/>\n",
     heat_layer.draw(@panel, @heat, brightest),
     step_layer.best_prices(@panel, history.stretches_in(@panel.period)),
-    warning_layer.hatching(@panel, history.gaps, @panel.height),
-    warning_layer.gap_labels(@panel, history.gaps, @circles),
+    gap_layer.draw(@panel, history.gaps, @panel.height),
+    gap_labels.draw(@panel, history.gaps, @circles),
     trade_layer.draw(@panel, @circles),
-    warning_layer.conflict_markers(@panel, history.conflicts),
+    conflict_layer.draw(@panel, history.conflicts),
     marks.draw(@marks),
     @panel.price_axis(),
   ])

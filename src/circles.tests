@@ -2,7 +2,7 @@ import ./market { Order, PriceRange }
 import ./session { Period }
 
 // A nanosecond and a tick are each one pixel.
-const test_panel = Panel {
+const unit_panel = Panel {
   width: 100,
   height: 100,
   period: Period { start: 0, end: 100 },
@@ -20,7 +20,7 @@ test "circles don't overlap, and each is where one of its trades was" (
   drawn: List<(Spot, Spot, Side, Volume)>,
 ) {
   trades = drawn.map(((time, price, side, quantity)) => trade(time, price, side, quantity))
-  circles = arrange(trades, test_panel)
+  circles = arrange(trades, unit_panel)
   largest = largest_volume(circles) else return
   for index, circle in circles {
     expect trades.any(one => one.time == circle.time and one.traded.price == circle.price)
@@ -36,7 +36,7 @@ test "circles don't overlap, and each is where one of its trades was" (
 test "only trades that are close are merged, and their volumes add up beyond a float's precision" {
   large = (1 << 60) + 1
   trades = [trade(10, 50, :buy, 2), trade(18, 51, :sell, large), trade(80, 50, :sell, 7)]
-  [both, alone] = arrange(trades, test_panel) else panic("there are two circles")
+  [both, alone] = arrange(trades, unit_panel) else panic("there are two circles")
   expect both.volume() == large + 2 and both.from_buyers == 2 and both.trade_count == 2
   expect (both.time, both.price) == (18, 51)
   expect both.extent == Extent { first: 10, last: 18, low: 50, high: 51 }

@@ -3,7 +3,7 @@ import markup
 import ./odd { OddMoment }
 import ./panel { Panel, px }
 import ./session_time { Time }
-import ./warning_layer { max_listed, summary }
+import ./tooltip
 
 // Its edges are in tenths of a pixel, as coordinates are written. It may stand for millions of
 // lines, so it keeps just their count and the few that it shows.
@@ -63,7 +63,7 @@ pub fn arrange(lines: [OddMoment], panel: Panel) -> List<Mark> {
       mark.right = max(mark.right, right)
       mark.count += 1
       mark.lines = proof_only(mark.lines + [line])
-      if mark.shown.size < max_listed { mark.shown.push(line) }
+      if mark.shown.size < tooltip.max_listed { mark.shown.push(line) }
     } else {
       marks.push(Mark { left, right, count: 1, shown: [line], lines: proof_only([line]) })
     }
@@ -80,7 +80,7 @@ pub fn draw(marks: [Mark]) -> Html {
   var shapes: Html = ""
   for mark in marks {
     (x, width) = (px(F64(mark.left) / 10.0), px(F64(mark.right - mark.left) / 10.0))
-    details = summary(mark.shown, mark.count, line => line.text())
+    details = tooltip.summary(mark.shown, mark.count, line => line.text())
     shapes.add("""
       <rect class="odd" x="{x}" y="-17" width="{width}" height="7"><title>{details}</title></rect>
 

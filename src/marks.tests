@@ -1,12 +1,4 @@
-import ./market { PriceRange }
-import ./session { Period }
-
-const test_panel = Panel {
-  width: 100,
-  height: 100,
-  period: Period { start: 1000, end: 2000 },
-  prices: PriceRange { low: 0, high: 0 },
-}
+import ./test_panels { test_panel }
 
 fn crossed(time: Time, until: Time?) -> OddMoment {
   OddMoment { time, sequence: time, oddity: :crossed(until, 1) }

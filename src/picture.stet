@@ -3,6 +3,7 @@ import markup
 import ./captions
 import ./chart { Chart }
 import ./framing { View }
+import ./gap_layer
 import ./gaps { is_in_a_gap }
 import ./heat
 import ./ladder { Ladder }
@@ -14,7 +15,6 @@ import ./session { Instant, Period, Session }
 import ./session_time { Time }
 import ./step_layer
 import ./thinnest { is_thinnest }
-import ./warning_layer
 
 const style: Html = embed "style.html"
 
@@ -190,7 +190,7 @@ fn total_strip(history: Session, main: Panel, moment: Time) -> Html {
     <rect class="plot" width="{main.width}" height="{strip_height}"/>
     <path class="total-area" d="{path.line}V{strip_height}H0z"/>
     <path class="total spikes" d="{path.spikes}"/><path class="total" d="{path.line}"/>
-    {warning_layer.hatching(main, history.gaps, strip_height)}{moment_line(main, moment, strip_height)}
+    {gap_layer.draw(main, history.gaps, strip_height)}{moment_line(main, moment, strip_height)}
     <text class="small" x="6" y="{strip_height - 6}">Total waiting, from 0 to {most.with_commas()}</text>
 
     """
