@@ -3,7 +3,7 @@ import markup
 import ./circles { Circle, volume_on }
 import ./conflict_layer
 import ./gap_labels
-import ./gap_layer
+import ./gap_layer { Band }
 import ./heat { Heat }
 import ./heat_layer
 import ./marks { Mark }
@@ -13,7 +13,13 @@ import ./session { Session }
 import ./step_layer
 import ./trade_layer
 
-pub data Chart { panel: Panel, heat: Heat, circles: List<Circle>, marks: List<Mark> }
+pub data Chart {
+  panel: Panel,
+  heat: Heat,
+  bands: List<Band>,
+  circles: List<Circle>,
+  marks: List<Mark>,
+}
 
 // The circles add up to just the session's trades that are in the panel.
 pub spec fn Chart.has_trades_of(self, history: Session) -> Bool {
@@ -40,19 +46,21 @@ pub fn Chart.new(history: Session, panel: Panel, lines: [OddMoment]) -> Chart {
   Chart {
     panel,
     heat: heat.measure(history, panel.grid()),
+    bands: gap_layer.bands(panel, history.gaps),
     circles: circles.arrange(trades, panel),
     marks: marks.arrange(lines, panel),
   }
 }
 
 pub fn Chart.draw(self, history: Session, brightest: F64) -> Html {
+  discs = circles.discs_of(@circles, @panel)
   Html.join([
     "<rect class=\"plot\" width=\"{@panel.width}\" height=\"{@panel.height}\"/>\n",
     heat_layer.draw(@panel, @heat, brightest),
     step_layer.best_prices(@panel, history.stretches_in(@panel.period)),
-    gap_layer.draw(@panel, history.gaps, @panel.height),
-    gap_labels.draw(@panel, history.gaps, @circles),
-    trade_layer.draw(@panel, @circles),
+    gap_layer.draw(@bands, @panel.height),
+    gap_labels.draw(@panel, @bands, discs),
+    trade_layer.draw(@circles, discs),
     conflict_layer.draw(@panel, history.conflicts),
     marks.draw(@marks),
     @panel.price_axis(),

@@ -135,8 +135,14 @@ fn merge_by_square(trades: [Trade], panel: Panel) -> List<Circle> {
 // Where a circle is drawn.
 pub data Disc { x: F64, y: F64, radius: F64 }
 
-pub fn Circle.disc(self, panel: Panel, largest: Int) -> Disc {
+fn Circle.disc(self, panel: Panel, largest: Int) -> Disc {
   Disc { x: panel.x(@time), y: panel.y(@price), radius: radius(@volume(), largest) }
+}
+
+// A disc for each of a chart's circles, sized by the largest of them.
+pub fn discs_of(circles: [Circle], panel: Panel) -> List<Disc> {
+  largest = largest_volume(circles) else return []
+  circles.map(circle => circle.disc(panel, largest))
 }
 
 pub fn Disc.meets(self, area: Area) -> Bool {

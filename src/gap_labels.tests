@@ -1,3 +1,4 @@
+import ./gaps { Gap }
 import ./market { Order, PriceRange }
 import ./session { Trade }
 import ./test_panels { test_panel }
@@ -6,7 +7,8 @@ fn labels(panel: Panel, end: Int, traded_at: [Int]) -> Text {
   trades =
     traded_at.map(price => Trade { time: 1500, traded: Order { side: :buy, price, quantity: 1 } })
   gap = Gap { start: 1000, end, first_lost: 1, lost_count: 1 }
-  draw(panel, [gap], circles.arrange(trades, panel)).into_text()
+  discs = circles.discs_of(circles.arrange(trades, panel), panel)
+  draw(panel, gap_layer.bands(panel, [gap]), discs).into_text()
 }
 
 test "a label moves down past circles and prices, and is left out if there's no room" {

@@ -7,6 +7,8 @@ import ./tooltip
 // The columns of pixels that are hatched for some gaps, which touch if there's more than one.
 pub data Band { left: Int, right: Int, gaps: List<Gap> }
 
+pub fn Band.width(self) -> Int { @right - @left }
+
 // Even a gap that took no time is hatched this widely.
 const min_band_pixels = 3
 
@@ -28,13 +30,12 @@ pub fn bands(panel: Panel, all_gaps: [Gap]) -> List<Band> {
 }
 
 // Hatches from the panel's top to `height` pixels down.
-pub fn draw(panel: Panel, all_gaps: [Gap], height: Int) -> Html {
+pub fn draw(hatched: [Band], height: Int) -> Html {
   var shapes: Html = ""
-  for band in bands(panel, all_gaps) {
-    width = band.right - band.left
+  for band in hatched {
     details = tooltip.summary(band.gaps, band.gaps.size, gap => gap.text())
     shapes.add("""
-      <rect class="gap" x="{band.left}" width="{width}" height="{height}"><title>{details}</title></rect>
+      <rect class="gap" x="{band.left}" width="{band.width()}" height="{height}"><title>{details}</title></rect>
 
       """)
   }

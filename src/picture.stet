@@ -135,7 +135,7 @@ pub fn draw(history: Session, view: View = View {}) -> Text {
     <text y="{-14 - marks.headroom}">{captions.scales(history, main)}</text>
     {main.draw(history, brightest)}{zoom_frame(main.panel, zoom.panel)}</g>
     <g id="total" transform="translate(0 {strip_top})">
-    {total_strip(history, main.panel, moment)}{main.panel.time_axis(strip_height)}</g>
+    {total_strip(history, main, moment)}{main.panel.time_axis(strip_height)}</g>
     <g id="enlarged" transform="translate(0 {zoom_top})">
     <text class="heading" y="{-56 - headroom}">{heading}</text>
     <text class="facts" y="{-36 - headroom}">{captions.book_at(moment, stretch)}</text>
@@ -179,18 +179,18 @@ fn moment_line(panel: Panel, moment: Time, length: Int) -> Html {
 
 // The total quantity waiting, on the main chart's time axis, with a dashed line at the enlarged
 // moment, whether that's the thinnest or was chosen with `--at`.
-fn total_strip(history: Session, main: Panel, moment: Time) -> Html {
-  stretches = history.stretches_in(main.period)
+fn total_strip(history: Session, main: Chart, moment: Time) -> Html {
+  stretches = history.stretches_in(main.panel.period)
   most = stretches.map(stretch => stretch.waiting).max() else panic("a period has a stretch")
-  path = step_layer.outline(main, stretches, stretch => {
+  path = step_layer.outline(main.panel, stretches, stretch => {
     F64(strip_height) - F64(strip_height - 4) * F64(stretch.waiting) / F64(max(most, 1))
   })
 
   """
-    <rect class="plot" width="{main.width}" height="{strip_height}"/>
+    <rect class="plot" width="{main.panel.width}" height="{strip_height}"/>
     <path class="total-area" d="{path.line}V{strip_height}H0z"/>
     <path class="total spikes" d="{path.spikes}"/><path class="total" d="{path.line}"/>
-    {gap_layer.draw(main, history.gaps, strip_height)}{moment_line(main, moment, strip_height)}
+    {gap_layer.draw(main.bands, strip_height)}{moment_line(main.panel, moment, strip_height)}
     <text class="small" x="6" y="{strip_height - 6}">Total waiting, from 0 to {most.with_commas()}</text>
 
     """

@@ -1,13 +1,14 @@
 // Draws the trades' circles.
 import markup
 import math { tau }
-import ./circles { Circle, Disc, largest_volume }
-import ./panel { Panel, px }
+import ./circles { Circle, Disc }
+import ./panel { px }
 import ./session_time
 
-pub fn draw(panel: Panel, arranged: [Circle]) -> Html {
-  largest = largest_volume(arranged) else return ""
-  Html.join(arranged.map(circle => draw_circle(circle, circle.disc(panel, largest))))
+pub fn draw(arranged: [Circle], discs: [Disc]) -> Html {
+  require discs.size == arranged.size
+
+  Html.join(List.filled_by(arranged.size, index => draw_circle(arranged[index], discs[index])))
 }
 
 // A circle that filled orders on both sides is divided like a pie.
