@@ -74,25 +74,39 @@ pub fn Area.meets(self, other: Area) -> Bool {
   @left < other.right and other.left < @right and @top < other.bottom and other.top < @bottom
 }
 
-fn Panel.labeled_prices(self) -> List<Int> {
-  multiples(round_step(@prices.ticks().ceil_div(@height / 26)), @prices.low, @prices.high)
+// The room that a price's label is allowed. A minus sign counts as a digit.
+const digit_pixels = 7
+const price_label_height = 14.0
+
+pub fn price_label_width(price: Int) -> Int { digit_pixels * "{price}".size }
+
+// The label ends at `right`, and is centered on the height `middle`.
+data PriceLabel { price: Int, right: Int, middle: F64 }
+
+fn Panel.price_labels(self) -> List<PriceLabel> {
+  step = round_step(@prices.ticks().ceil_div(@height / 26))
+  multiples(step, @prices.low, @prices.high)
+    .map(price => PriceLabel { price, right: -8, middle: @y(price) })
 }
 
-// The room that each of `price_axis`'s labels takes.
-pub fn Panel.price_label_areas(self) -> List<Area> {
-  @labeled_prices().map(price => {
-    (width, middle) = (F64(7 * "{price}".size), @y(price))
-    Area { left: -8.0 - width, top: middle - 7.0, right: -8.0, bottom: middle + 7.0 }
-  })
+fn PriceLabel.area(self) -> Area {
+  Area {
+    left: F64(@right - price_label_width(@price)),
+    top: @middle - price_label_height / 2.0,
+    right: F64(@right),
+    bottom: @middle + price_label_height / 2.0,
+  }
 }
+
+pub fn Panel.price_label_areas(self) -> List<Area> { @price_labels().map(label => label.area()) }
 
 // Whole ticks, to the left of the panel.
 pub fn Panel.price_axis(self) -> Html {
   var axis: Html = ""
-  for price in @labeled_prices() {
-    y = px(@y(price))
+  for label in @price_labels() {
+    y = px(label.middle)
     axis.add("""
-      <path class="rule" d="M-4 {y}H0"/><text class="price" x="-8" y="{y}" dy="4">{price}</text>
+      <path class="rule" d="M-4 {y}H0"/><text class="price" x="{label.right}" y="{y}" dy="4">{label.price}</text>
 
       """)
   }

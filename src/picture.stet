@@ -8,9 +8,10 @@ import ./gaps { is_in_a_gap }
 import ./heat
 import ./ladder { Ladder }
 import ./legend
+import ./market { PriceRange }
 import ./marks
 import ./odd
-import ./panel { Panel, px }
+import ./panel { Panel, price_label_width, px }
 import ./session { Instant, Period, Session }
 import ./session_time { Time }
 import ./step_layer
@@ -114,13 +115,11 @@ pub fn lay_out(history: Session, view: View) -> Layout {
 
 pub fn draw(history: Session, view: View = View {}) -> Text {
   Layout { main, zoom, moment: Instant { time: moment, stretch }, ladder } = lay_out(history, view)
-  prices = main.panel.prices
 
   // The charts share one scale of shades, so that a thin book looks thin in both.
   brightest = heat.brightest([main.heat, zoom.heat])
 
-  // The margin has room for the longest price.
-  left = 40 + 7 * max(max("{prices.low}".size, "{prices.high}".size), 6)
+  left = left_margin(main.panel.prices)
   page_width = left + width + 64
   headroom = max(ladder.headroom(), marks.headroom)
   heading = if view.chosen is none { "Thinnest moment" } else { "Chosen moment" }
@@ -151,6 +150,12 @@ pub fn draw(history: Session, view: View = View {}) -> Text {
 
     """
   svg.xml()
+}
+
+// It has room for the longest price, and always for one of six digits.
+fn left_margin(prices: PriceRange) -> Int {
+  longest = max(price_label_width(prices.low), price_label_width(prices.high))
+  40 + max(longest, price_label_width(999_999))
 }
 
 fn zoom_panel(history: Session, main: Panel, moment: Instant) -> Panel {
