@@ -1,5 +1,5 @@
-// Measures what's in the SVG, and compares it with a plain model of the log. All that's taken from
-// the program is which times and prices each chart covers.
+// Measures what's in the SVG, and compares it with a plain model of the log. Two things are taken
+// from the program: which times and prices each chart covers, and the list of conflicts.
 import math { tau }
 import ./framing { View }
 import ./market { PriceRange, Side }
@@ -119,25 +119,26 @@ fn check(scene: Scene) {
 
 fn check_price_axis(plot: Plot) {
   labels = plot.group.all("text.price")
-  marks = plot.group.all("path.rule").map(rule => rule.strokes()[0]).filter(mark => mark[0].x < 0.0)
-  expect labels.size >= min(plot.prices.ticks(), 2) and marks.size == labels.size
+  notches =
+    plot.group.all("path.rule").map(rule => rule.strokes()[0]).filter(notch => notch[0].x < 0.0)
+  expect labels.size >= min(plot.prices.ticks(), 2) and notches.size == labels.size
   for index, label in labels {
     price = label.text.to_int() else panic("a price is a whole number of ticks")
     expect plot.prices.has(price) and is_near(label.number("y"), plot.y(price))
-    expect passes_through(marks[index], [(-4.0, plot.y(price)), (0.0, plot.y(price))])
+    expect passes_through(notches[index], [(-4.0, plot.y(price)), (0.0, plot.y(price))])
   }
 }
 
 fn check_time_axis(plot: Plot) {
   labels = plot.group.all("text.time")
-  marks =
-    plot.group.all("path.rule").map(rule => rule.strokes()[0]).filter(mark => mark[0].x >= 0.0)
-  expect labels.size >= min(plot.end - plot.start, 2) and marks.size == labels.size
+  notches =
+    plot.group.all("path.rule").map(rule => rule.strokes()[0]).filter(notch => notch[0].x >= 0.0)
+  expect labels.size >= min(plot.end - plot.start, 2) and notches.size == labels.size
   for index, label in labels {
     time = session_time.parse(label.text) else panic("a label is a time")
     (x, bottom) = (plot.x(time), F64(plot.height))
     expect plot.start <= time < plot.end and is_near(label.number("x"), x)
-    expect passes_through(marks[index], [(x, bottom), (x, bottom + 4.0)])
+    expect passes_through(notches[index], [(x, bottom), (x, bottom + 4.0)])
   }
 }
 
@@ -657,19 +658,19 @@ fn Area.meets(self, other: Area) -> Bool {
 }
 
 // The room that a rectangle or a text takes in the picture, allowing for a wide font.
-fn area_of(mark: Element, group: Element) -> Area {
-  x = group.origin().x + (mark.get("x").to_float() else 0.0)
-  y = group.origin().y + ["y", "dy"].filter_map(name => mark.get(name).to_float()).sum()
-  if mark.tag == "rect" {
+fn area_of(shape: Element, group: Element) -> Area {
+  x = group.origin().x + (shape.get("x").to_float() else 0.0)
+  y = group.origin().y + ["y", "dy"].filter_map(name => shape.get(name).to_float()).sum()
+  if shape.tag == "rect" {
     return Area {
       left: x,
       top: y,
-      right: x + mark.number("width"),
-      bottom: y + mark.number("height"),
+      right: x + shape.number("width"),
+      bottom: y + shape.number("height"),
     }
   }
 
-  class = mark.get("class")
+  class = shape.get("class")
   size = match class[..] {
     "heading" => 17.0
     "facts" => 14.0
@@ -677,7 +678,7 @@ fn area_of(mark: Element, group: Element) -> Area {
     else => 12.0
   }
 
-  width = 0.6 * size * F64(mark.text.char_count())
+  width = 0.6 * size * F64(shape.text.char_count())
   left = match class[..] {
     "price" => x - width
     "time" => x - width / 2.0
@@ -691,9 +692,9 @@ fn area_of(mark: Element, group: Element) -> Area {
 fn check_beyond_is_clear(svg: Element) {
   var lines = List<Area>(), others = List<Area>()
   for group in ["total", "enlarged", "ladder", "legend"].map(id => svg.group(id)) {
-    for mark in group.children.filter(child => child.tag == "rect" or child.tag == "text") {
-      edit areas = if mark.get("class") == "beyond" { lines } else { others }
-      areas.push(area_of(mark, group))
+    for shape in group.children.filter(child => child.tag == "rect" or child.tag == "text") {
+      edit areas = if shape.get("class") == "beyond" { lines } else { others }
+      areas.push(area_of(shape, group))
     }
   }
 
@@ -948,7 +949,7 @@ fn eventful_picture() -> Element {
   test_svg.parse(picture.draw(session_of(scene.log())))
 }
 
-test "every mark has a style, and a gap's is the hatch pattern" {
+test "every shape has a style, and a gap's is the hatch pattern" {
   svg = eventful_picture()
   style = svg.only("style").text
   for class in classes_in(svg) {

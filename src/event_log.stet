@@ -48,15 +48,14 @@ pub fn Parser.new() -> Parser { Parser { snapshot: none } }
 
 pub fn Parser.is_between_messages(self) -> Bool { @snapshot is none }
 
-// Whether the line is blank or a comment.
-pub fn is_skipped(line: [u8]) -> Bool {
+pub fn is_blank_or_comment(line: [u8]) -> Bool {
   first_word = line.words().first() else return true
   first_word.starts_with("#")
 }
 
 // Returns the message that this line completes, if it completes one.
 pub fn Parser.read_line(edit self, line: [u8]) -> Message? {
-  if is_skipped(line) { return none }
+  if is_blank_or_comment(line) { return none }
 
   text = line.utf8() else fail Problem.not_utf8
   words = text.words().list()

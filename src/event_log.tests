@@ -63,7 +63,7 @@ test "a snapshot has to be full" {
   expect read_all(start + "order b buy 2 1\norder c buy 3 1") fails :stray_order
 }
 
-test "a comment that isn't UTF-8 is skipped, though such a message is refused" {
+test "a comment that isn't UTF-8 is ignored, though such a message is refused" {
   var parser = Parser.new()
   latin_1_e_acute: [u8] = [0xe9]
   expect parser.read_line(concat(["# Soci", latin_1_e_acute])) is none

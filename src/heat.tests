@@ -7,10 +7,10 @@ test "each cell holds what waited in it, counted a nanosecond at a time" (
   lines: List<Line>,
   max_slices: Few,
   max_rows: Few,
-  skipped: Offset,
+  offset: Offset,
 ) {
   history = session_of(log_of(lines))
-  period = Period { start: min(skipped, history.period.end - 1), end: history.period.end }
+  period = Period { start: min(offset, history.period.end - 1), end: history.period.end }
   heat =
     measure(history, Grid { period, prices: PriceRange { low: -1, high: 3 }, max_slices, max_rows })
 

@@ -1,4 +1,4 @@
-// The key to the picture's colors and marks.
+// The key to the picture's colors and shapes.
 import markup
 import ./heat { shade_count }
 import ./heat_layer

@@ -1,6 +1,6 @@
 // Turns the lines of a log into a session, or says what's wrong and on which line.
 import ./book { TooMuchWaiting }
-import ./event_log { Message, Parser, Problem, is_skipped }
+import ./event_log { Message, Parser, Problem, is_blank_or_comment }
 import ./gaps { TimeWentBack }
 import ./originals { Fingerprint, Originals, fingerprint }
 import ./replay { Replay, TooMuchTraded }
@@ -45,7 +45,7 @@ const byte_order_mark = "\u{feff}"
 pub fn LogReader.read_line(edit self, raw: [u8]) {
   @line_number += 1
   line = if @line_number == 1 { raw.strip_prefix(byte_order_mark) else raw } else { raw }
-  if not line.ends_with("\n") and not is_skipped(line) { @cut_line = @line_number }
+  if not line.ends_with("\n") and not is_blank_or_comment(line) { @cut_line = @line_number }
   @replay_line(line) catch e {
     message: LogLine = match e {
       Problem(problem) => fail BadLog { line_number: @line_number, message: problem.message }

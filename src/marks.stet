@@ -17,7 +17,7 @@ pub data Mark {
 
 const min_width = 30
 
-// Gaps and conflicts have marks of their own.
+// Gaps are hatched and conflicts have markers, so neither needs a mark.
 fn needs_mark(line: OddMoment) -> Bool { line.oddity is not (:gap(_, _) | :conflict(_, _)) }
 
 // A time outside the panel's period is at its edge.

@@ -91,7 +91,7 @@ pub type Session {
   pub readonly odd_fills: List<OddFill>,
 }
   claim covers(@stretches, @period.start, @period.end)
-  claim are_marked_by(@stretches, @gaps)
+  claim agree_with_gaps(@stretches, @gaps)
   claim every _, steps in @levels { are_in_order(steps) }
   claim are_totals_of(@stretches, @levels)
   claim are_in_time_order(@trades) and volume_of(@trades) <= Int.max_value()
@@ -107,8 +107,8 @@ pub spec fn covers(stretches: [Stretch], start: Int, end: Int) -> Bool {
     }
 }
 
-// A stretch that's marked as in a gap is wholly in one, and any other is wholly outside them all.
-pub spec fn are_marked_by(stretches: [Stretch], gaps: [Gap]) -> Bool {
+// A stretch that's flagged as in a gap is wholly in one, and any other is wholly outside them all.
+pub spec fn agree_with_gaps(stretches: [Stretch], gaps: [Gap]) -> Bool {
   every stretch in stretches {
     every at: Time {
       if stretch.period.has(at) { stretch.is_in_gap == is_in_a_gap(gaps, at) }
@@ -126,7 +126,7 @@ pub fn Session.new(
   take odd_fills: List<OddFill>,
 ) -> Session {
   proved require covers(stretches, period.start, period.end)
-  proved require are_marked_by(stretches, gaps)
+  proved require agree_with_gaps(stretches, gaps)
   proved require every _, steps in levels { are_in_order(steps) }
   proved require are_totals_of(stretches, levels)
   proved require are_in_time_order(trades) and volume_of(trades) <= Int.max_value()
