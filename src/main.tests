@@ -1,20 +1,13 @@
 // These tests run the real main on a simulated machine.
 import server/scenarios { CommandResult, check_all_or_nothing, read_file, run_command, write_file }
-
-const log = """
-  1 09:30:00 add b1 buy 100 50
-  2 09:30:00 add s1 sell 102 40
-  3 09:30:05 fill s1 sell 102 30
-  4 09:30:10 add s2 sell 103 60
-
-  """
-
-fn with_tool(scene: fn()) {
-  scenarios.run(main, autostart: false, files: [("log", log), ("old.svg", "old")], scene)
+import ./test_commands {
+  crossing_log, cut_warning, failure, first_snapshot, listed, log, quietly_drawn, run_odd,
+  thinning_log, warning,
 }
 
-fn failure(exit_code: u8, message: Str) -> CommandResult {
-  CommandResult { exit_code, stderr: "depth: {message}\n" }
+// Other files' tests run the commands through this too, since only this file can see main.
+pub fn with_tool(scene: fn()) {
+  scenarios.run(main, autostart: false, files: [("log", log), ("old.svg", "old")], scene)
 }
 
 test "the same picture is printed or saved, from a file or from standard input" with scenarios {
@@ -96,13 +89,6 @@ test "options narrow the view, and the book still has what came before" with sce
   })
 }
 
-// The picture that's saved for a log, which has to be drawn without a word.
-fn quietly_drawn(text: Str) -> Text {
-  write_file("s.log", text)
-  expect run_command("draw s.log -o s.svg") == CommandResult {}
-  read_file("s.svg") else panic("the picture was saved")
-}
-
 // It starts empty, and `first` is canceled while it fills. It usually has 1,000.
 fn filling_log(first: Int) -> Text {
   """
@@ -177,10 +163,6 @@ test "a book with no bars at the dashed line says what waits above and below" wi
   })
 }
 
-fn cut_warning(line_number: Int) -> Text {
-  "depth: warning: line {line_number} has no line break, so the log may have been cut off\n"
-}
-
 test "a log that's cut inside a number is drawn, with a warning" with scenarios {
   with_tool(() => {
     cut = "1 09:30:00 add a buy 100 500\n2 09:30:01 fill a buy 100 25"
@@ -217,14 +199,6 @@ test "a view with nothing in it is refused" with scenarios {
 
 test "whatever fails, a saved picture is the old one or the new one" with scenarios {
   with_tool(() => check_all_or_nothing("draw log -o old.svg"))
-}
-
-fn listed(text: Str, options: Str = "") -> List<Text> {
-  write_file("s.log", text + "\n")
-  ran = run_command("odd s.log {options}".trim())
-  expect ran.exit_code == 0 and ran.stderr == ""
-  expect ran.stdout.is_empty() or ran.stdout.ends_with("\n")
-  ran.stdout.lines().map(line => "{line}")
 }
 
 test "gaps and conflicts are listed, and not warned of" with scenarios {
@@ -297,16 +271,12 @@ test "a fill on the wrong side and an add of a waiting order still change the bo
 
 test "the list is refused just as the picture is, and warns of a cut log" with scenarios {
   with_tool(() => {
-    write_file(
-      "s.log",
-      """
-        1 09:30:00 add a buy 100 500
-        2 09:30:01 fill a buy 101 10
-        3 09:30:00 cancel a
-
-        """,
-    )
-    expect run_command("odd s.log") == failure(1, "line 3: the time is before the last message's")
+    expect run_odd("""
+      1 09:30:00 add a buy 100 500
+      2 09:30:01 fill a buy 101 10
+      3 09:30:00 cancel a
+      """)
+      == failure(1, "line 3: the time is before the last message's")
     for rest in [
       "missing",
       "log --from 10:00:00",
@@ -361,23 +331,6 @@ test "a fill's turn goes by its order's price, and none is judged after a loss" 
     ]
   })
 }
-
-const crossing_log = """
-  1 09:30:00 snapshot 2
-  order a buy 100 200
-  order b sell 102 200
-  2 09:30:01 add c buy 102 50
-  3 09:30:01 fill b sell 102 50
-  4 09:30:01 cancel c
-  5 09:30:02 add d buy 102 100
-  6 09:30:02 add e sell 105 50
-  7 09:30:03 change d buy 104 100
-  8 09:30:04.001 cancel d
-  9 09:30:05 add f sell 100 10
-  10 09:30:05.000001 cancel f
-  11 09:30:06 fill e sell 105 10
-  12 09:30:08 add g sell 99 10
-  """
 
 test "a crossed book is listed, however briefly it lasts, unless it takes no time" with scenarios {
   with_tool(() => {
@@ -442,22 +395,6 @@ test "a wide period's greatest spread leaves out a state that lasted no time" wi
       == ["09:30:00 1 wide until 09:30:04, by up to 11", "09:30:02 3 gap until 09:30:02, 2 lost"]
   })
 }
-
-const thinning_log = """
-  1 09:30:00 add a buy 100 500
-  2 09:30:01 add s sell 150 10
-  3 09:30:02 add b sell 102 500
-  4 09:35:00 fill b sell 102 500
-  5 09:35:01 fill s sell 150 10
-  6 09:35:02 cancel a
-  7 09:35:03 add c buy 100 500
-  8 09:35:04 add d sell 110 500
-  9 09:35:05 change d sell 109 500
-  10 09:39:00 add e buy 99 10
-  11 09:40:00 cancel d
-  12 09:40:01 cancel e
-  13 09:40:02 cancel c
-  """
 
 test "a wide or one-sided book is listed, except in the opening and the close" with scenarios {
   with_tool(() => {
@@ -545,23 +482,15 @@ test "an --at outside the log or the times shown is refused, and saves nothing" 
   })
 }
 
-const first_snapshot = "1 09:30:00 snapshot 2\norder a buy 100 200\norder b sell 102 200\n"
-
-// Lists a log whose fourth line is the first of `rest`.
-fn odd_after_snapshot(rest: Str, options: Str = "") -> CommandResult {
-  write_file("s.log", "{first_snapshot}{rest}\n")
-  run_command("odd s.log {options}".trim())
-}
-
-fn warning(message: Str) -> Text { "depth: warning: {message}\n" }
-
 test "a message that's resent at once is skipped, with a warning" with scenarios {
   with_tool(() => {
-    expect odd_after_snapshot("""
-      2 09:30:01 fill a buy 101 150
-      2 09:30:01 fill a buy 101 150
-      3 09:30:02 fill a buy 100 10
-      """)
+    expect run_odd(
+      first_snapshot + """
+        2 09:30:01 fill a buy 101 150
+        2 09:30:01 fill a buy 101 150
+        3 09:30:02 fill a buy 100 10
+        """
+    )
       == CommandResult {
         stdout: "09:30:01 2 off-price order a at 100, filled at 101\n",
         stderr: warning("skipped 1 resent message, starting at line 5"),
@@ -572,7 +501,7 @@ test "a message that's resent at once is skipped, with a warning" with scenarios
 test "a resent run is skipped, though its times go back" with scenarios {
   with_tool(() => {
     run = "2 09:30:01 add c buy 103 50\n3 09:30:02 cancel c\n4 09:30:03 add d sell 104 50\n"
-    expect odd_after_snapshot("{run}# reconnected\n{run}5 09:30:04 fill d sell 104 10")
+    expect run_odd(first_snapshot + "{run}# reconnected\n{run}5 09:30:04 fill d sell 104 10")
       == CommandResult {
         stdout: "09:30:01 2 crossed until 09:30:02, by up to 1\n"
           + "09:30:04 5 out-of-turn order d at 104, best was 102\n",
@@ -584,7 +513,7 @@ test "a resent run is skipped, though its times go back" with scenarios {
 test "a resent snapshot is one message, on its first line" with scenarios {
   with_tool(() => {
     for again in ["{first_snapshot}", first_snapshot.replace("\n", "\n\n# a comment\n")] {
-      expect odd_after_snapshot("2 09:30:01 cancel b\n{again}3 09:30:05 add c sell 103 200")
+      expect run_odd(first_snapshot + "2 09:30:01 cancel b\n{again}3 09:30:05 add c sell 103 200")
         == CommandResult {
           stdout: "09:30:01 2 no-sell until 09:30:05\n",
           stderr: warning("skipped 1 resent message, starting at line 5"),
@@ -613,7 +542,7 @@ test "the warning of resent messages covers the whole log" with scenarios {
       4 09:30:05 add d buy 98 10
       3 09:30:04 add c sell 99 10
       """
-    expect odd_after_snapshot(rest, "--from 09:30:03") == CommandResult {
+    expect run_odd(first_snapshot + rest, "--from 09:30:03") == CommandResult {
       stdout: "09:30:04 3 crossed until the end, by up to 1\n",
       stderr: warning("skipped 2 resent messages, starting at line 5"),
     }
@@ -622,39 +551,42 @@ test "the warning of resent messages covers the whole log" with scenarios {
 
 test "a new message's time is compared with that of the last one kept" with scenarios {
   with_tool(() => {
-    expect odd_after_snapshot("""
-      2 09:30:01 fill a buy 100 25
-      3 09:30:05 add c buy 99 10
-      2 09:30:01 fill a buy 100 25
-      4 09:30:03 cancel c
-      """)
-      == failure(1, "line 7: the time is before the last message's")
+    expect run_odd(
+      first_snapshot + """
+        2 09:30:01 fill a buy 100 25
+        3 09:30:05 add c buy 99 10
+        2 09:30:01 fill a buy 100 25
+        4 09:30:03 cancel c
+        """
+    ) == failure(1, "line 7: the time is before the last message's")
   })
 }
 
 test "a badly formed line or snapshot is refused, whatever its number" with scenarios {
   with_tool(() => {
     fill = "2 09:30:01 fill a buy 100 25\n"
-    expect odd_after_snapshot("{fill}{fill}2 09:30:01 fill a buy 100")
+    expect run_odd(first_snapshot + "{fill}{fill}2 09:30:01 fill a buy 100")
       == failure(1, "line 6: expected ID SIDE PRICE QUANTITY")
 
     half = "1 09:30:00 snapshot 2\norder a buy 100 200"
-    expect odd_after_snapshot(half)
+    expect run_odd(first_snapshot + half)
       == failure(1, "line 5: the snapshot has fewer orders than it announced")
-    expect odd_after_snapshot("{half}\norder a buy 100 200")
+    expect run_odd(first_snapshot + "{half}\norder a buy 100 200")
       == failure(1, "line 6: the snapshot lists this order twice")
-    expect odd_after_snapshot("{first_snapshot}order c buy 99 1")
+    expect run_odd(first_snapshot + "{first_snapshot}order c buy 99 1")
       == failure(1, "line 7: this order isn't one that a snapshot announced")
   })
 }
 
 test "a resent snapshot ends no gap, and a copy may be spelled another way" with scenarios {
   with_tool(() => {
-    expect odd_after_snapshot("""
-      3 09:30:01 fill a buy 100 25
-      {first_snapshot}3  09:30:01.000  fill a buy 100 25
-      4 09:30:02 fill b sell 102 5
-      """)
+    expect run_odd(
+      first_snapshot + """
+        3 09:30:01 fill a buy 100 25
+        {first_snapshot}3  09:30:01.000  fill a buy 100 25
+        4 09:30:02 fill b sell 102 5
+        """
+    )
       == CommandResult {
         stdout: "09:30:00 2 gap until the end, 1 lost\n",
         stderr: warning("skipped 2 resent messages, starting at line 5"),
@@ -679,13 +611,14 @@ test "resending is warned of after gaps and conflicts, and before a cut log" wit
 
 test "a snapshot whose time goes back is reported on the line that says snapshot" with scenarios {
   with_tool(() => {
-    expect odd_after_snapshot("""
-      2 09:30:05 fill a buy 100 25
-      3 09:30:04 snapshot 2
-      order a buy 100 175
-      order b sell 102 200
-      """)
-      == failure(1, "line 5: the time is before the last message's")
+    expect run_odd(
+      first_snapshot + """
+        2 09:30:05 fill a buy 100 25
+        3 09:30:04 snapshot 2
+        order a buy 100 175
+        order b sell 102 200
+        """
+    ) == failure(1, "line 5: the time is before the last message's")
   })
 }
 
@@ -713,7 +646,7 @@ fn not_a_copy(line_number: Int) -> CommandResult {
 
 test "another trade with an old number refuses the log, in both commands" with scenarios {
   with_tool(() => {
-    expect odd_after_snapshot("2 09:30:01 fill a buy 100 25\n2 09:30:02 fill b sell 102 70")
+    expect run_odd(first_snapshot + "2 09:30:01 fill a buy 100 25\n2 09:30:02 fill b sell 102 70")
       == not_a_copy(5)
     expect run_command("draw s.log -o s.svg") == not_a_copy(5)
     expect read_file("s.svg") is none
@@ -723,27 +656,30 @@ test "another trade with an old number refuses the log, in both commands" with s
 test "an old number is what's reported, whatever the time, even below the first" with scenarios {
   with_tool(() => {
     for start in ["0 09:00:00", "0 10:00:00", "1 09:00:00", "1 10:00:00"] {
-      expect odd_after_snapshot("{start} cancel a\n2 09:30:01 fill a buy 100 25") == not_a_copy(4)
+      expect run_odd(first_snapshot + "{start} cancel a\n2 09:30:01 fill a buy 100 25")
+        == not_a_copy(4)
     }
   })
 }
 
 test "a lost message that comes late refuses the log" with scenarios {
   with_tool(() => {
-    expect odd_after_snapshot("""
-      3 09:30:02 fill b sell 102 5
-      3 09:30:02 fill b sell 102 5
-      2 09:30:01 fill a buy 100 25
-      4 09:30:03 cancel a
-      """)
-      == not_a_copy(6)
+    expect run_odd(
+      first_snapshot + """
+        3 09:30:02 fill b sell 102 5
+        3 09:30:02 fill b sell 102 5
+        2 09:30:01 fill a buy 100 25
+        4 09:30:03 cancel a
+        """
+    ) == not_a_copy(6)
   })
 }
 
 test "so does a new snapshot with an old number, or a copy that's cut short" with scenarios {
   with_tool(() => {
     fill = "2 09:30:01 fill a buy 100 25\n"
-    expect odd_after_snapshot(fill + first_snapshot.replace("100 200", "100 175")) == not_a_copy(5)
+    expect run_odd(first_snapshot + fill + first_snapshot.replace("100 200", "100 175"))
+      == not_a_copy(5)
     expect run_command("odd -", input: "{first_snapshot}{fill}{fill.trim_suffix("5\n")}")
       == not_a_copy(5)
   })
@@ -751,16 +687,12 @@ test "so does a new snapshot with an old number, or a copy that's cut short" wit
 
 test "a copy may spell its numbers another way, but not its ID" with scenarios {
   with_tool(() => {
-    write_file(
-      "s.log",
-      """
-        1 09:30:00 add 7 buy 100 50
-        01 09:30:00.0 add 7 buy 0100 050
-        1 09:30:00 add 007 buy 100 50
-
-        """,
-    )
-    expect run_command("odd s.log") == not_a_copy(3)
+    expect run_odd("""
+      1 09:30:00 add 7 buy 100 50
+      01 09:30:00.0 add 7 buy 0100 050
+      1 09:30:00 add 007 buy 100 50
+      """)
+      == not_a_copy(3)
   })
 }
 
