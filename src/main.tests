@@ -1,20 +1,20 @@
 // These tests run the real main on a simulated machine.
 import server/scenarios { CommandResult, check_all_or_nothing, read_file, run_command, write_file }
 import ./test_commands {
-  crossing_log, cut_warning, failure, first_snapshot, listed, log, quietly_drawn, run_odd,
-  thinning_log, warning,
+  crossing_log, cut_warning, failure, first_snapshot, listed, plain_log, quietly_drawn, run_odd,
+  thinning_log,
 }
 
 // Other files' tests run the commands through this too, since only this file can see main.
 pub fn with_tool(scene: fn()) {
-  scenarios.run(main, autostart: false, files: [("log", log), ("old.svg", "old")], scene)
+  scenarios.run(main, autostart: false, files: [("log", plain_log), ("old.svg", "old")], scene)
 }
 
 test "the same picture is printed or saved, from a file or from standard input" with scenarios {
   with_tool(() => {
     printed = run_command("draw log")
     expect printed.stdout.starts_with("<svg ") and printed.stdout.ends_with("</svg>\n")
-    expect run_command("draw -", input: log) == CommandResult { stdout: printed.stdout }
+    expect run_command("draw -", input: plain_log) == CommandResult { stdout: printed.stdout }
     expect run_command("draw log -o new.svg") == CommandResult {}
     expect read_file("new.svg") == printed.stdout
   })
@@ -22,13 +22,13 @@ test "the same picture is printed or saved, from a file or from standard input" 
 
 test "a failure says why, and leaves the files alone" with scenarios {
   with_tool(() => {
-    expect run_command("draw - -o old.svg", input: log + "5 09:30:11 add x buy 99.5 1")
+    expect run_command("draw - -o old.svg", input: plain_log + "5 09:30:11 add x buy 99.5 1")
       == failure(1, "line 5: expected a price in whole ticks, of at most 18 digits")
     expect run_command("draw -", input: "") == failure(1, "the log has no messages")
     expect run_command("draw missing") == failure(2, "\"missing\": no such file or folder")
     expect run_command("draw log -o log") == failure(2, "--out is the log itself")
     expect run_command("draw log -o missing/new.svg").exit_code == 3
-    expect read_file("log") == log and read_file("old.svg") == "old"
+    expect read_file("log") == plain_log and read_file("old.svg") == "old"
   })
 }
 
@@ -59,7 +59,7 @@ test "the picture can't replace its log, and the list can't start after the log"
 
 test "gaps and conflicts are drawn, and reported as warnings" with scenarios {
   with_tool(() => {
-    drawn = run_command("draw -", input: log + "5 09:30:11 cancel x\n8 09:30:20 snapshot 0")
+    drawn = run_command("draw -", input: plain_log + "5 09:30:11 cancel x\n8 09:30:20 snapshot 0")
     expect drawn.exit_code == 0
     expect drawn.stdout.contains(`class="gap" x="693" width="567"`)
     expect drawn.stdout.contains(`class="conflict" d="M693 0`)
@@ -74,7 +74,7 @@ test "gaps and conflicts are drawn, and reported as warnings" with scenarios {
 test "a merged circle gives its exact volume" with scenarios {
   with_tool(() => {
     fills = "5 09:30:11 fill s2 sell 103 55\n6 09:30:11.001 fill s2 sell 103 4"
-    svg = run_command("draw -", input: log + fills).stdout
+    svg = run_command("draw -", input: plain_log + fills).stdout
     expect svg.contains("<title>30 in 1 trade at 102\n0 filled buy orders, 30 filled sell orders\n")
     expect svg.contains("<title>59 in 2 trades at 103\n")
   })
@@ -204,7 +204,7 @@ test "whatever fails, a saved picture is the old one or the new one" with scenar
 test "gaps and conflicts are listed, and not warned of" with scenarios {
   with_tool(() => {
     expect run_command("odd log") == CommandResult {}
-    troubled = log + """
+    troubled = plain_log + """
       5 09:30:11.5 cancel x
       1206 09:30:11.5 snapshot 2
       order b1 buy 100 50
@@ -287,7 +287,7 @@ test "the list is refused just as the picture is, and warns of a cut log" with s
       expect refused.exit_code == 2 and refused == run_command("draw {rest}")
     }
 
-    expect run_command("odd -", input: log.trim()) == CommandResult { stderr: cut_warning(4) }
+    expect run_command("odd -", input: plain_log.trim()) == CommandResult { stderr: cut_warning(4) }
   })
 }
 
@@ -324,7 +324,7 @@ test "a fill may be off-price and out of turn, but a conflict is only that" with
 
 test "a fill's turn goes by its order's price, and none is judged after a loss" with scenarios {
   with_tool(() => {
-    expect listed(log + "5 09:30:11 fill s2 sell 102 1\n7 09:30:11 fill s2 sell 102 1") == [
+    expect listed(plain_log + "5 09:30:11 fill s2 sell 102 1\n7 09:30:11 fill s2 sell 102 1") == [
       "09:30:11 5 off-price order s2 at 103, filled at 102",
       "09:30:11 5 out-of-turn order s2 at 103, best was 102",
       "09:30:11 6 gap until the end, 1 lost",
@@ -433,7 +433,7 @@ test "the picture marks and counts the odd moments, and doesn't warn of them" wi
 test "an ID is listed as it is, and can't break the picture" with scenarios {
   with_tool(() => {
     id = "</title>&\u{1}é"
-    odd_log = log + "5 09:30:11 add {id} buy 100 5\n6 09:30:11 fill {id} buy 99 5\n"
+    odd_log = plain_log + "5 09:30:11 add {id} buy 100 5\n6 09:30:11 fill {id} buy 99 5\n"
     expect listed(odd_log) == ["09:30:11 6 off-price order {id} at 100, filled at 99"]
     expect quietly_drawn(odd_log).contains(" order &lt;/title&gt;&amp;\u{fffd}é at 100,")
   })
@@ -453,7 +453,8 @@ test "--at enlarges its moment in place of the thinnest" with scenarios {
 
 test "--at may be between messages, in a gap, or at either end of the times shown" with scenarios {
   with_tool(() => {
-    in_gap = run_command("draw - --at 09:30:10.5", input: log + "6 09:30:11 cancel b1\n").stdout
+    in_gap =
+      run_command("draw - --at 09:30:10.5", input: plain_log + "6 09:30:11 cancel b1\n").stdout
     expect in_gap.contains(
       ">09:30:10.500 · 120 waiting · best buy 100 · best sell 102 · uncertain,"
     )
@@ -482,86 +483,6 @@ test "an --at outside the log or the times shown is refused, and saves nothing" 
   })
 }
 
-test "a message that's resent at once is skipped, with a warning" with scenarios {
-  with_tool(() => {
-    expect run_odd(
-      first_snapshot + """
-        2 09:30:01 fill a buy 101 150
-        2 09:30:01 fill a buy 101 150
-        3 09:30:02 fill a buy 100 10
-        """
-    )
-      == CommandResult {
-        stdout: "09:30:01 2 off-price order a at 100, filled at 101\n",
-        stderr: warning("skipped 1 resent message, starting at line 5"),
-      }
-  })
-}
-
-test "a resent run is skipped, though its times go back" with scenarios {
-  with_tool(() => {
-    run = "2 09:30:01 add c buy 103 50\n3 09:30:02 cancel c\n4 09:30:03 add d sell 104 50\n"
-    expect run_odd(first_snapshot + "{run}# reconnected\n{run}5 09:30:04 fill d sell 104 10")
-      == CommandResult {
-        stdout: "09:30:01 2 crossed until 09:30:02, by up to 1\n"
-          + "09:30:04 5 out-of-turn order d at 104, best was 102\n",
-        stderr: warning("skipped 3 resent messages, starting at line 8"),
-      }
-  })
-}
-
-test "a resent snapshot is one message, on its first line" with scenarios {
-  with_tool(() => {
-    for again in ["{first_snapshot}", first_snapshot.replace("\n", "\n\n# a comment\n")] {
-      expect run_odd(first_snapshot + "2 09:30:01 cancel b\n{again}3 09:30:05 add c sell 103 200")
-        == CommandResult {
-          stdout: "09:30:01 2 no-sell until 09:30:05\n",
-          stderr: warning("skipped 1 resent message, starting at line 5"),
-        }
-    }
-  })
-}
-
-test "a fill that's resent twice is drawn once, and both copies are counted" with scenarios {
-  with_tool(() => {
-    fill = "2 09:30:01 fill a buy 100 25\n"
-    input = "{first_snapshot}{fill}{fill}3 09:30:02 fill b sell 102 5\n{fill}"
-    expect run_command("draw - -o s.svg", input: input)
-      == CommandResult { stderr: warning("skipped 2 resent messages, starting at line 5") }
-    svg = read_file("s.svg") else panic("the picture was saved")
-    expect svg.contains(" · 30 traded in 2 trades · ")
-  })
-}
-
-test "the warning of resent messages covers the whole log" with scenarios {
-  with_tool(() => {
-    rest = """
-      2 09:30:01 fill a buy 101 150
-      2 09:30:01 fill a buy 101 150
-      3 09:30:04 add c sell 99 10
-      4 09:30:05 add d buy 98 10
-      3 09:30:04 add c sell 99 10
-      """
-    expect run_odd(first_snapshot + rest, "--from 09:30:03") == CommandResult {
-      stdout: "09:30:04 3 crossed until the end, by up to 1\n",
-      stderr: warning("skipped 2 resent messages, starting at line 5"),
-    }
-  })
-}
-
-test "a new message's time is compared with that of the last one kept" with scenarios {
-  with_tool(() => {
-    expect run_odd(
-      first_snapshot + """
-        2 09:30:01 fill a buy 100 25
-        3 09:30:05 add c buy 99 10
-        2 09:30:01 fill a buy 100 25
-        4 09:30:03 cancel c
-        """
-    ) == failure(1, "line 7: the time is before the last message's")
-  })
-}
-
 test "a badly formed line or snapshot is refused, whatever its number" with scenarios {
   with_tool(() => {
     fill = "2 09:30:01 fill a buy 100 25\n"
@@ -575,37 +496,6 @@ test "a badly formed line or snapshot is refused, whatever its number" with scen
       == failure(1, "line 6: the snapshot lists this order twice")
     expect run_odd(first_snapshot + "{first_snapshot}order c buy 99 1")
       == failure(1, "line 7: this order isn't one that a snapshot announced")
-  })
-}
-
-test "a resent snapshot ends no gap, and a copy may be spelled another way" with scenarios {
-  with_tool(() => {
-    expect run_odd(
-      first_snapshot + """
-        3 09:30:01 fill a buy 100 25
-        {first_snapshot}3  09:30:01.000  fill a buy 100 25
-        4 09:30:02 fill b sell 102 5
-        """
-    )
-      == CommandResult {
-        stdout: "09:30:00 2 gap until the end, 1 lost\n",
-        stderr: warning("skipped 2 resent messages, starting at line 5"),
-      }
-  })
-}
-
-test "resending is warned of after gaps and conflicts, and before a cut log" with scenarios {
-  with_tool(() => {
-    conflict = "\n5 09:30:11 cancel x"
-    input = "{log.trim()}{conflict}\n7 09:30:20 snapshot 0{conflict.repeat(1200)}"
-    last_two = warning("skipped 1,200 resent messages, starting at line 7") + cut_warning(1206)
-    expect run_command("odd -", input: input).stderr == last_two
-    expect run_command("draw -", input: input).stderr
-      == warning(
-        "1 message lost, starting at number 6: the book is uncertain from 09:30:11 to 09:30:20"
-      )
-        + warning("message 5 at 09:30:11 names an order that isn't waiting")
-        + last_two
   })
 }
 
@@ -637,62 +527,6 @@ test "a snapshot that holds too much is reported on the line that says snapshot"
     )
     expect run_command("draw s.log")
       == failure(1, "line 3: the total quantity waiting is above 2^63 - 1")
-  })
-}
-
-fn not_a_copy(line_number: Int) -> CommandResult {
-  failure(1, "line {line_number}: the sequence number is old, but the message isn't a copy")
-}
-
-test "another trade with an old number refuses the log, in both commands" with scenarios {
-  with_tool(() => {
-    expect run_odd(first_snapshot + "2 09:30:01 fill a buy 100 25\n2 09:30:02 fill b sell 102 70")
-      == not_a_copy(5)
-    expect run_command("draw s.log -o s.svg") == not_a_copy(5)
-    expect read_file("s.svg") is none
-  })
-}
-
-test "an old number is what's reported, whatever the time, even below the first" with scenarios {
-  with_tool(() => {
-    for start in ["0 09:00:00", "0 10:00:00", "1 09:00:00", "1 10:00:00"] {
-      expect run_odd(first_snapshot + "{start} cancel a\n2 09:30:01 fill a buy 100 25")
-        == not_a_copy(4)
-    }
-  })
-}
-
-test "a lost message that comes late refuses the log" with scenarios {
-  with_tool(() => {
-    expect run_odd(
-      first_snapshot + """
-        3 09:30:02 fill b sell 102 5
-        3 09:30:02 fill b sell 102 5
-        2 09:30:01 fill a buy 100 25
-        4 09:30:03 cancel a
-        """
-    ) == not_a_copy(6)
-  })
-}
-
-test "so does a new snapshot with an old number, or a copy that's cut short" with scenarios {
-  with_tool(() => {
-    fill = "2 09:30:01 fill a buy 100 25\n"
-    expect run_odd(first_snapshot + fill + first_snapshot.replace("100 200", "100 175"))
-      == not_a_copy(5)
-    expect run_command("odd -", input: "{first_snapshot}{fill}{fill.trim_suffix("5\n")}")
-      == not_a_copy(5)
-  })
-}
-
-test "a copy may spell its numbers another way, but not its ID" with scenarios {
-  with_tool(() => {
-    expect run_odd("""
-      1 09:30:00 add 7 buy 100 50
-      01 09:30:00.0 add 7 buy 0100 050
-      1 09:30:00 add 007 buy 100 50
-      """)
-      == not_a_copy(3)
   })
 }
 

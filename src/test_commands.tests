@@ -2,7 +2,7 @@
 import server/scenarios { CommandResult, read_file, run_command, write_file }
 
 // `with_tool` saves this in the file "log".
-pub const log = """
+pub const plain_log = """
   1 09:30:00 add b1 buy 100 50
   2 09:30:00 add s1 sell 102 40
   3 09:30:05 fill s1 sell 102 30
