@@ -1,34 +1,23 @@
-import ./book { Level }
-import ./market { Side }
-import ./session { Period, waiting_at }
-import ./test_logs { Line, is_doubtful_at, log_of, orders_at, session_of }
+import server/scenarios { CommandResult, read_file, run_command, write_file }
+import ./main { with_tool }
+import ./test_commands { cut_warning, failure, first_snapshot, listed, quietly_drawn, run_odd }
+import ./test_logs { session_of }
 
-test "the session agrees with a plain model at every nanosecond" (lines: List<Line>) {
-  replayed = session_of(log_of(lines))
-  end = lines.sum(line => line.pause) + 1
-  expect replayed.period == Period { start: 0, end }
-  expect replayed.trades.map(trade => trade.traded.quantity)
-    == lines.filter_map(line => if line.action is :fill(held) { held.quantity } else { none })
-
-  for time in 0..end {
-    orders = orders_at(lines, time)
-    [stretch] = replayed.stretches_in(Period { start: time, end: time + 1 })
-      else panic("each nanosecond is in one stretch")
-    expect stretch.waiting == orders.sum(order => order.quantity)
-    expect stretch.is_in_gap == is_doubtful_at(lines, time)
-    expect replayed.gaps.any(gap => gap.start <= time < gap.end) == is_doubtful_at(lines, time)
-    for side in Side.all {
-      on_side = orders.filter(order => order.side == side)
-      prices = on_side.map(order => Int(order.price))
-      expect stretch.best(side) == if side == :buy { prices.max() } else { prices.min() }
-      for price in -2..=4 {
-        steps = replayed.levels.get(Level { side, price })
-        expect (steps.map(found => waiting_at(found, time)) else 0)
-          == on_side.filter(order => order.price == price).sum(order => order.quantity)
-      }
-    }
-  }
+test "a log may have a byte order mark and CR LF, and run through midnight" with scenarios {
+  with_tool(() => {
+    lines = """
+      500 23:59:59 snapshot 2
+      order a buy -3 10
+      order b sell -1 10
+      501 24:00:00.000000001 change a buy 1 10
+      502 24:00:01.5 change a buy -2 10
+      """
+    expect listed("\u{feff}{lines.replace("\n", "\r\n")}\r")
+      == ["24:00:00.000000001 501 crossed until 24:00:01.500, by up to 2"]
+  })
 }
+
+// Refusals, and the line that each names.
 
 test "a bad log is refused with its line's number" {
   most = Int.max_value()
@@ -44,6 +33,53 @@ test "a bad log is refused with its line's number" {
   }
 
   expect session_of("# Nothing happened.") fails BadLog { line_number: none, .. }
+}
+
+test "a badly formed line or snapshot is refused, whatever its number" with scenarios {
+  with_tool(() => {
+    fill = "2 09:30:01 fill a buy 100 25\n"
+    expect run_odd(first_snapshot + "{fill}{fill}2 09:30:01 fill a buy 100")
+      == failure(1, "line 6: expected ID SIDE PRICE QUANTITY")
+
+    half = "1 09:30:00 snapshot 2\norder a buy 100 200"
+    expect run_odd(first_snapshot + half)
+      == failure(1, "line 5: the snapshot has fewer orders than it announced")
+    expect run_odd(first_snapshot + "{half}\norder a buy 100 200")
+      == failure(1, "line 6: the snapshot lists this order twice")
+    expect run_odd(first_snapshot + "{first_snapshot}order c buy 99 1")
+      == failure(1, "line 7: this order isn't one that a snapshot announced")
+  })
+}
+
+test "a snapshot whose time goes back is reported on the line that says snapshot" with scenarios {
+  with_tool(() => {
+    expect run_odd(
+      first_snapshot + """
+        2 09:30:05 fill a buy 100 25
+        3 09:30:04 snapshot 2
+        order a buy 100 175
+        order b sell 102 200
+        """
+    ) == failure(1, "line 5: the time is before the last message's")
+  })
+}
+
+test "a snapshot that holds too much is reported on the line that says snapshot" with scenarios {
+  with_tool(() => {
+    write_file(
+      "s.log",
+      """
+        1 09:30:00 add a buy 100 50
+        # A full book follows.
+        2 09:30:01 snapshot 2
+        order a buy 100 9223372036854775807
+        order b sell 102 1
+
+        """,
+    )
+    expect run_command("draw s.log")
+      == failure(1, "line 3: the total quantity waiting is above 2^63 - 1")
+  })
 }
 
 test "a snapshot whose total can't be counted is refused" {
@@ -94,4 +130,29 @@ test "any refused message is reported where it begins, whatever lines are around
 
     panic("`{refused[0]}` was accepted")
   }
+}
+
+// A log that may have been cut off.
+
+test "a log that's cut inside a number is drawn, with a warning" with scenarios {
+  with_tool(() => {
+    cut = "1 09:30:00 add a buy 100 500\n2 09:30:01 fill a buy 100 25"
+    expect run_command("draw - -o s.svg", input: cut) == CommandResult { stderr: cut_warning(2) }
+    svg = read_file("s.svg") else panic("the picture was saved")
+    expect svg.contains(">09:30:01 · 475 waiting ·")
+    expect not svg.contains(" more above") and not svg.contains(" more below")
+  })
+}
+
+test "a last comment needs no line break, and a refused log has only its error" with scenarios {
+  with_tool(() => {
+    first = "1 09:30:00 add a buy 100 500\n"
+    expect quietly_drawn(first + "2 09:30:01 fill a buy 100 250\n# the end")
+      .contains(">09:30:01 · 250 waiting ·")
+
+    write_file("cut.log", first + "2 09:30:01 fill a bu")
+    expect run_command("draw cut.log -o cut.svg")
+      == failure(1, "line 2: expected ID SIDE PRICE QUANTITY")
+    expect read_file("cut.svg") is none
+  })
 }

@@ -1,8 +1,7 @@
 // These tests run the real main on a simulated machine.
 import server/scenarios { CommandResult, check_all_or_nothing, read_file, run_command, write_file }
 import ./test_commands {
-  crossing_log, cut_warning, failure, first_snapshot, listed, plain_log, quietly_drawn, run_odd,
-  thinning_log,
+  crossing_log, cut_warning, failure, listed, plain_log, quietly_drawn, run_odd, thinning_log,
 }
 
 // Other files' tests run the commands through this too, since only this file can see main.
@@ -29,20 +28,6 @@ test "a failure says why, and leaves the files alone" with scenarios {
     expect run_command("draw log -o log") == failure(2, "--out is the log itself")
     expect run_command("draw log -o missing/new.svg").exit_code == 3
     expect read_file("log") == plain_log and read_file("old.svg") == "old"
-  })
-}
-
-test "a log may have a byte order mark and CR LF, and run through midnight" with scenarios {
-  with_tool(() => {
-    lines = """
-      500 23:59:59 snapshot 2
-      order a buy -3 10
-      order b sell -1 10
-      501 24:00:00.000000001 change a buy 1 10
-      502 24:00:01.5 change a buy -2 10
-      """
-    expect listed("\u{feff}{lines.replace("\n", "\r\n")}\r")
-      == ["24:00:00.000000001 501 crossed until 24:00:01.500, by up to 2"]
   })
 }
 
@@ -160,29 +145,6 @@ test "a book with no bars at the dashed line says what waits above and below" wi
     expect svg.contains(">09:35:00 · 2,000 waiting ·")
     expect not svg.contains(" to buy at ") and not svg.contains(" to sell at ")
     expect svg.contains(">1,300 more above<") and svg.contains(">700 more below<")
-  })
-}
-
-test "a log that's cut inside a number is drawn, with a warning" with scenarios {
-  with_tool(() => {
-    cut = "1 09:30:00 add a buy 100 500\n2 09:30:01 fill a buy 100 25"
-    expect run_command("draw - -o s.svg", input: cut) == CommandResult { stderr: cut_warning(2) }
-    svg = read_file("s.svg") else panic("the picture was saved")
-    expect svg.contains(">09:30:01 · 475 waiting ·")
-    expect not svg.contains(" more above") and not svg.contains(" more below")
-  })
-}
-
-test "a last comment needs no line break, and a refused log has only its error" with scenarios {
-  with_tool(() => {
-    first = "1 09:30:00 add a buy 100 500\n"
-    expect quietly_drawn(first + "2 09:30:01 fill a buy 100 250\n# the end")
-      .contains(">09:30:01 · 250 waiting ·")
-
-    write_file("cut.log", first + "2 09:30:01 fill a bu")
-    expect run_command("draw cut.log -o cut.svg")
-      == failure(1, "line 2: expected ID SIDE PRICE QUANTITY")
-    expect read_file("cut.svg") is none
   })
 }
 
@@ -480,53 +442,6 @@ test "an --at outside the log or the times shown is refused, and saves nothing" 
 
     expect run_command("draw log --at noon") == failure(2, "--at needs a time such as 09:36:20.5")
     expect read_file("old.svg") == "old"
-  })
-}
-
-test "a badly formed line or snapshot is refused, whatever its number" with scenarios {
-  with_tool(() => {
-    fill = "2 09:30:01 fill a buy 100 25\n"
-    expect run_odd(first_snapshot + "{fill}{fill}2 09:30:01 fill a buy 100")
-      == failure(1, "line 6: expected ID SIDE PRICE QUANTITY")
-
-    half = "1 09:30:00 snapshot 2\norder a buy 100 200"
-    expect run_odd(first_snapshot + half)
-      == failure(1, "line 5: the snapshot has fewer orders than it announced")
-    expect run_odd(first_snapshot + "{half}\norder a buy 100 200")
-      == failure(1, "line 6: the snapshot lists this order twice")
-    expect run_odd(first_snapshot + "{first_snapshot}order c buy 99 1")
-      == failure(1, "line 7: this order isn't one that a snapshot announced")
-  })
-}
-
-test "a snapshot whose time goes back is reported on the line that says snapshot" with scenarios {
-  with_tool(() => {
-    expect run_odd(
-      first_snapshot + """
-        2 09:30:05 fill a buy 100 25
-        3 09:30:04 snapshot 2
-        order a buy 100 175
-        order b sell 102 200
-        """
-    ) == failure(1, "line 5: the time is before the last message's")
-  })
-}
-
-test "a snapshot that holds too much is reported on the line that says snapshot" with scenarios {
-  with_tool(() => {
-    write_file(
-      "s.log",
-      """
-        1 09:30:00 add a buy 100 50
-        # A full book follows.
-        2 09:30:01 snapshot 2
-        order a buy 100 9223372036854775807
-        order b sell 102 1
-
-        """,
-    )
-    expect run_command("draw s.log")
-      == failure(1, "line 3: the total quantity waiting is above 2^63 - 1")
   })
 }
 
