@@ -1,3 +1,7 @@
+import server/scenarios
+import ./main { with_tool }
+import ./test_commands { listed }
+
 // Each message is a sequence number, a time and whether it's a snapshot.
 fn gaps_in(messages: [(Int, Time, Bool)]) -> List<Gap> {
   var tracker = Tracker.new(messages[0].0, messages[0].1, messages[0].2)
@@ -38,4 +42,11 @@ test "a log that joins late starts in a gap, unless it begins with a snapshot" {
 
 test "a message whose time goes back is refused" {
   expect gaps_in([(1, 10, false), (2, 9, false)]) fails TimeWentBack {}
+}
+
+test "a gap that the last message ends has that message's time" with scenarios {
+  with_tool(() => {
+    expect listed("4 09:30:00 cancel a\n5 09:30:01 snapshot 2\norder a buy 1 1\norder b sell 2 1")
+      == ["09:30:00 1 gap until 09:30:01, 3 lost"]
+  })
 }

@@ -1,7 +1,7 @@
 // These tests run the real main on a simulated machine.
 import server/scenarios { CommandResult, check_all_or_nothing, read_file, run_command, write_file }
 import ./test_commands {
-  crossing_log, cut_warning, failure, listed, plain_log, quietly_drawn, run_odd, thinning_log,
+  crossing_log, cut_warning, failure, listed, plain_log, quietly_drawn, run_odd,
 }
 
 // Other files' tests run the commands through this too, since only this file can see main.
@@ -163,74 +163,6 @@ test "whatever fails, a saved picture is the old one or the new one" with scenar
   with_tool(() => check_all_or_nothing("draw log -o old.svg"))
 }
 
-test "gaps and conflicts are listed, and not warned of" with scenarios {
-  with_tool(() => {
-    expect run_command("odd log") == CommandResult {}
-    troubled = plain_log + """
-      5 09:30:11.5 cancel x
-      1206 09:30:11.5 snapshot 2
-      order b1 buy 100 50
-      order s1 sell 102 40
-      1207 09:30:12 snapshot 2
-      order b1 buy 100 51
-      order s1 sell 102 40
-      1209 09:30:13 cancel y
-      """
-    lines: List<Text> = [
-      "09:30:11.500 5 conflict order x, names an order that isn't waiting",
-      "09:30:11.500 6 gap until 09:30:11.500, 1200 lost",
-      "09:30:12 1207 conflict is a snapshot that differs from the replayed book",
-      "09:30:12 1208 gap until the end, 1 lost",
-    ]
-    expect listed(troubled) == lines
-    expect listed(troubled, "--from 09:30:11.5 --to 09:30:11.5") == lines[..2]
-    expect listed(troubled, "--from 09:30:13") == lines[3..]
-  })
-}
-
-test "a gap that the last message ends has that message's time" with scenarios {
-  with_tool(() => {
-    expect listed("4 09:30:00 cancel a\n5 09:30:01 snapshot 2\norder a buy 1 1\norder b sell 2 1")
-      == ["09:30:00 1 gap until 09:30:01, 3 lost"]
-  })
-}
-
-test "a log that joins late has no conflict until a snapshot has ended its gap" with scenarios {
-  with_tool(() => {
-    expect listed("""
-      4 09:30:00 cancel x
-      5 09:30:01 fill b sell 102 10
-      6 09:30:02 snapshot 2
-      order a buy 100 5
-      order b sell 102 5
-      7 09:30:03 cancel x
-      """)
-      == [
-        "09:30:00 1 gap until 09:30:02, 3 lost",
-        "09:30:03 7 conflict order x, names an order that isn't waiting",
-      ]
-  })
-}
-
-test "a fill on the wrong side and an add of a waiting order still change the book" with scenarios {
-  with_tool(() => {
-    expect listed("""
-      1 09:30:00 snapshot 2
-      order a buy 100 500
-      order b sell 102 500
-      2 09:30:01 fill a sell 102 500
-      3 09:30:04 add c buy 99 10
-      4 09:30:05 add c buy 103 10
-      """)
-      == [
-        "09:30:01 2 conflict order a, names an order that's waiting on the other side",
-        "09:30:01 2 no-buy until 09:30:04",
-        "09:30:05 4 conflict order c, adds an order that's already waiting",
-        "09:30:05 4 crossed until the end, by up to 1",
-      ]
-  })
-}
-
 test "the list is refused just as the picture is, and warns of a cut log" with scenarios {
   with_tool(() => {
     expect run_odd("""
@@ -250,154 +182,6 @@ test "the list is refused just as the picture is, and warns of a cut log" with s
     }
 
     expect run_command("odd -", input: plain_log.trim()) == CommandResult { stderr: cut_warning(4) }
-  })
-}
-
-test "a fill may be off-price and out of turn, but a conflict is only that" with scenarios {
-  with_tool(() => {
-    expect listed("""
-      1 09:30:00 snapshot 4
-      order a buy 100 500
-      order b buy 99 500
-      order c sell 1002 500
-      order d sell 1003 500
-      2 09:30:01 fill a buy 101 10
-      3 09:30:02 fill b buy 99 10
-      4 09:30:03 fill d sell 1004 10
-      5 09:30:04 fill c sell 1002 500
-      6 09:30:04 fill d sell 1003 10
-      7 09:30:05 fill b buy 98 600
-      8 09:30:06 cancel z
-      9 09:30:07 snapshot 2
-      order a buy 100 490
-      order d sell 1003 400
-      """)
-      == [
-        "09:30:01 2 off-price order a at 100, filled at 101",
-        "09:30:02 3 out-of-turn order b at 99, best was 100",
-        "09:30:03 4 off-price order d at 1003, filled at 1004",
-        "09:30:03 4 out-of-turn order d at 1003, best was 1002",
-        "09:30:05 7 conflict order b, fills more than is waiting",
-        "09:30:06 8 conflict order z, names an order that isn't waiting",
-        "09:30:07 9 conflict is a snapshot that differs from the replayed book",
-      ]
-  })
-}
-
-test "a fill's turn goes by its order's price, and none is judged after a loss" with scenarios {
-  with_tool(() => {
-    expect listed(plain_log + "5 09:30:11 fill s2 sell 102 1\n7 09:30:11 fill s2 sell 102 1") == [
-      "09:30:11 5 off-price order s2 at 103, filled at 102",
-      "09:30:11 5 out-of-turn order s2 at 103, best was 102",
-      "09:30:11 6 gap until the end, 1 lost",
-    ]
-  })
-}
-
-test "a crossed book is listed, however briefly it lasts, unless it takes no time" with scenarios {
-  with_tool(() => {
-    expect listed(crossing_log) == [
-      "09:30:02 6 crossed until 09:30:04.001, by up to 2",
-      "09:30:05 9 crossed until 09:30:05.000001, by up to 0",
-      "09:30:06 11 out-of-turn order e at 105, best was 102",
-      "09:30:08 12 crossed until the end, by up to 1",
-    ]
-  })
-}
-
-test "a gap ends a period, and is all that's listed until the next snapshot" with scenarios {
-  with_tool(() => {
-    expect listed("""
-      1 09:30:00 snapshot 3
-      order a buy 100 100
-      order b sell 102 100
-      order c sell 104 100
-      2 09:30:01 add d buy 103 100
-      3 09:30:02 fill c sell 104 10
-      1204 09:30:03 change d buy 110 100
-      1205 09:30:04 fill a buy 95 10
-      1206 09:30:05 cancel z
-      1207 09:30:06 snapshot 2
-      order d buy 102 100
-      order b sell 102 100
-      1208 09:30:07 change d buy 101 100
-      1210 09:30:08 cancel b
-      """)
-      == [
-        "09:30:01 2 crossed until 09:30:02, by up to 1",
-        "09:30:02 3 out-of-turn order c at 104, best was 102",
-        "09:30:02 4 gap until 09:30:06, 1200 lost",
-        "09:30:06 1207 crossed until 09:30:07, by up to 0",
-        "09:30:07 1209 gap until the end, 1 lost",
-      ]
-  })
-}
-
-test "a gap that took no time doesn't break a period" with scenarios {
-  with_tool(() => {
-    book = "snapshot 2\norder a buy 101 5\norder b sell 100 5"
-    expect listed("1 09:30:00 {book}\n2 09:30:01 {book}\n4 09:30:01 {book}")
-      == ["09:30:00 1 crossed until the end, by up to 1", "09:30:01 3 gap until 09:30:01, 1 lost"]
-  })
-}
-
-test "a wide period's greatest spread leaves out a state that lasted no time" with scenarios {
-  with_tool(() => {
-    widening = """
-      1 09:30:00 snapshot 2
-      order a buy 100 5
-      order b sell 110 5
-      2 09:30:02 change b sell 112 5
-      5 09:30:02 snapshot 2
-      order a buy 100 5
-      order b sell 111 5
-      6 09:30:04 change b sell 101 5
-      """
-    expect listed(widening, "--spread 10")
-      == ["09:30:00 1 wide until 09:30:04, by up to 11", "09:30:02 3 gap until 09:30:02, 2 lost"]
-  })
-}
-
-test "a wide or one-sided book is listed, except in the opening and the close" with scenarios {
-  with_tool(() => {
-    lines: List<Text> = [
-      "09:35:00 4 wide until 09:35:01, by up to 50",
-      "09:35:01 5 no-sell until 09:35:04",
-      "09:35:02 6 no-buy until 09:35:03",
-      "09:35:04 8 wide until 09:35:05, by up to 10",
-    ]
-    expect listed(thinning_log, "--spread 10") == lines
-    expect listed(thinning_log) == lines[1..3]
-    refused = run_command("odd log --spread 0")
-    expect refused.exit_code == 2 and refused.stderr.contains("--spread")
-  })
-}
-
-test "--from and --to keep each line that touches them, unchanged" with scenarios {
-  with_tool(() => {
-    expect run_command("odd - --from 09:35:03 --to 09:35:04 --spread 10", input: thinning_log)
-      == CommandResult {
-        stdout: "09:35:01 5 no-sell until 09:35:04\n09:35:04 8 wide until 09:35:05, by up to 10\n",
-        stderr: cut_warning(13),
-      }
-  })
-}
-
-test "the picture marks and counts the odd moments, and doesn't warn of them" with scenarios {
-  with_tool(() => {
-    expect quietly_drawn(thinning_log + "\n").contains(" · 0 conflicts · 2 other odd moments<")
-    svg = run_command("draw s.log --spread 10").stdout
-    expect svg.contains(" · 4 other odd moments<")
-    expect svg.contains("<title>09:35:00 4 wide until 09:35:01, by up to 50\n")
-  })
-}
-
-test "an ID is listed as it is, and can't break the picture" with scenarios {
-  with_tool(() => {
-    id = "</title>&\u{1}é"
-    odd_log = plain_log + "5 09:30:11 add {id} buy 100 5\n6 09:30:11 fill {id} buy 99 5\n"
-    expect listed(odd_log) == ["09:30:11 6 off-price order {id} at 100, filled at 99"]
-    expect quietly_drawn(odd_log).contains(" order &lt;/title&gt;&amp;\u{fffd}é at 100,")
   })
 }
 

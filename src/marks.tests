@@ -1,3 +1,6 @@
+import server/scenarios { run_command }
+import ./main { with_tool }
+import ./test_commands { quietly_drawn, thinning_log }
 import ./test_panels { test_panel }
 
 fn crossed(time: Time, until: Time?) -> OddMoment {
@@ -28,4 +31,13 @@ test "a mark shows its first five lines, and how many more it has" {
   drawn = draw(arrange(List.filled_by(8, n => crossed(1000 + n, none)), test_panel)).into_text()
   expect drawn.count("<rect") == 1 and drawn.count("crossed") == 5
   expect drawn.contains(" 1004 crossed until the end, by up to 1\nand 3 more<")
+}
+
+test "the picture marks and counts the odd moments, and doesn't warn of them" with scenarios {
+  with_tool(() => {
+    expect quietly_drawn(thinning_log + "\n").contains(" · 0 conflicts · 2 other odd moments<")
+    svg = run_command("draw s.log --spread 10").stdout
+    expect svg.contains(" · 4 other odd moments<")
+    expect svg.contains("<title>09:35:00 4 wide until 09:35:01, by up to 50\n")
+  })
 }

@@ -1,3 +1,6 @@
+import server/scenarios { CommandResult, run_command }
+import ./main { with_tool }
+import ./test_commands { cut_warning, listed, plain_log, quietly_drawn, thinning_log }
 import ./test_lists { lines_in }
 import ./test_logs { Held, Line, orders_at, session_of }
 import ./test_scenes { Lines, Scene }
@@ -32,7 +35,7 @@ fn orderly(lines: [Line]) -> List<Line> {
   kept
 }
 
-test "so is the list of a log with no gaps, and fills that fit their orders" (scene: Scene) {
+test "with no gaps, and fills that fit their orders, the list is a plain model's" (scene: Scene) {
   check(Scene { ..scene, lines: orderly(scene.lines) })
 }
 
@@ -70,4 +73,48 @@ test "whichever messages are lost, nothing but the gaps is listed that didn't ha
       }
     }
   }
+}
+
+test "gaps and conflicts are listed, and not warned of" with scenarios {
+  with_tool(() => {
+    expect run_command("odd log") == CommandResult {}
+    troubled = plain_log + """
+      5 09:30:11.5 cancel x
+      1206 09:30:11.5 snapshot 2
+      order b1 buy 100 50
+      order s1 sell 102 40
+      1207 09:30:12 snapshot 2
+      order b1 buy 100 51
+      order s1 sell 102 40
+      1209 09:30:13 cancel y
+      """
+    lines: List<Text> = [
+      "09:30:11.500 5 conflict order x, names an order that isn't waiting",
+      "09:30:11.500 6 gap until 09:30:11.500, 1200 lost",
+      "09:30:12 1207 conflict is a snapshot that differs from the replayed book",
+      "09:30:12 1208 gap until the end, 1 lost",
+    ]
+    expect listed(troubled) == lines
+    expect listed(troubled, "--from 09:30:11.5 --to 09:30:11.5") == lines[..2]
+    expect listed(troubled, "--from 09:30:13") == lines[3..]
+  })
+}
+
+test "--from and --to keep each line that touches them, unchanged" with scenarios {
+  with_tool(() => {
+    expect run_command("odd - --from 09:35:03 --to 09:35:04 --spread 10", input: thinning_log)
+      == CommandResult {
+        stdout: "09:35:01 5 no-sell until 09:35:04\n09:35:04 8 wide until 09:35:05, by up to 10\n",
+        stderr: cut_warning(13),
+      }
+  })
+}
+
+test "an ID is listed as it is, and can't break the picture" with scenarios {
+  with_tool(() => {
+    id = "</title>&\u{1}é"
+    odd_log = plain_log + "5 09:30:11 add {id} buy 100 5\n6 09:30:11 fill {id} buy 99 5\n"
+    expect listed(odd_log) == ["09:30:11 6 off-price order {id} at 100, filled at 99"]
+    expect quietly_drawn(odd_log).contains(" order &lt;/title&gt;&amp;\u{fffd}é at 100,")
+  })
 }
