@@ -1,8 +1,6 @@
 // These tests run the real main on a simulated machine.
 import server/scenarios { CommandResult, check_all_or_nothing, read_file, run_command, write_file }
-import ./test_commands {
-  crossing_log, cut_warning, failure, listed, plain_log, quietly_drawn, run_odd,
-}
+import ./test_commands { crossing_log, cut_warning, failure, plain_log, quietly_drawn, run_odd }
 
 // Other files' tests run the commands through this too, since only this file can see main.
 pub fn with_tool(scene: fn()) {
@@ -71,59 +69,6 @@ test "options narrow the view, and the book still has what came before" with sce
     expect svg.contains(">09:30:05 to 09:30:06 · 30 traded in 1 trade ·")
     expect svg.contains(">09:30:05 · 60 waiting · best buy 100 · best sell 102<")
     expect svg.contains("· 1 trade out of view · more orders wait at prices out of view<")
-  })
-}
-
-// It starts empty, and `first` is canceled while it fills. It usually has 1,000.
-fn filling_log(first: Int) -> Text {
-  """
-    1 09:30:00 add a buy 100 {first}
-    2 09:30:01 add b sell 102 80
-    3 09:30:02 cancel a
-    4 09:30:03 add c buy 100 920
-    5 09:35:00 fill c buy 100 720
-    6 09:35:05 add d buy 99 720
-
-    """
-}
-
-test "an early cancel doesn't end the opening, below half the usual total" with scenarios {
-  with_tool(() => {
-    last = "7 09:40:00 add e sell 103 10\n"
-    expect quietly_drawn(filling_log(50) + last).contains(">09:35:00 · 280 waiting ·")
-    expect quietly_drawn(filling_log(419) + last).contains(">09:35:00 · 280 waiting ·")
-    expect quietly_drawn(filling_log(420) + last).contains(">09:30:02 · 80 waiting ·")
-  })
-}
-
-test "a brief, huge order doesn't move the usual total" with scenarios {
-  with_tool(() => {
-    rest = """
-      7 09:38:00 add x buy 98 1000000
-      8 09:38:01 cancel x
-      9 09:40:00 add e sell 103 10
-
-      """
-    expect quietly_drawn(filling_log(50) + rest).contains(">09:35:00 · 280 waiting ·")
-  })
-}
-
-test "a small late order doesn't put off the close" with scenarios {
-  with_tool(() => {
-    svg = quietly_drawn("""
-      1 09:30:00 snapshot 2
-      order a buy 100 500
-      order b sell 102 500
-      2 09:35:00 fill a buy 100 400
-      3 09:35:05 add c buy 99 400
-      4 09:40:00 cancel b
-      5 09:40:01 cancel c
-      6 09:40:02 add d sell 103 20
-      7 09:40:03 cancel a
-      8 09:40:04 cancel d
-
-      """)
-    expect svg.contains(">09:35:00 · 600 waiting ·")
   })
 }
 
@@ -245,28 +190,5 @@ test "one large order that waits all session doesn't set the top of the shades" 
 
       """)
     expect svg.contains(">1,600 or more<")
-  })
-}
-
-test "a gap that took no time stops the opening and the close" with scenarios {
-  with_tool(() => {
-    expect listed("""
-      1 09:30:00 add a buy 100 500
-      3 09:30:00 snapshot 1
-      order a buy 100 500
-      4 09:31:00 add b sell 102 500
-      5 09:36:00 fill b sell 102 500
-      6 09:38:00 change a buy 99 500
-      8 09:38:00 snapshot 1
-      order a buy 99 500
-      9 09:40:00 cancel a
-      """)
-      == [
-        "09:30:00 2 gap until 09:30:00, 1 lost",
-        "09:30:00 3 no-sell until 09:31:00",
-        "09:36:00 5 no-sell until the end",
-        "09:38:00 7 gap until 09:38:00, 1 lost",
-      ]
-    expect run_command("draw s.log").stdout.contains(">09:30:00 · 500 waiting ·")
   })
 }

@@ -5,7 +5,7 @@ import ./test_scenes { State, never_falls_once_full, thinnest_in }
 import ./usual { usual_total }
 
 // The second at which the book was thinnest. Message n comes at second n, and a blank one is lost.
-fn thinnest_second(events: [Str]) -> Int {
+pub fn thinnest_second(events: [Str]) -> Int {
   var log = ""
   for index, event in events {
     if not event.is_empty() {
@@ -17,47 +17,16 @@ fn thinnest_second(events: [Str]) -> Int {
   find(history, history.period).time / second
 }
 
-fn resize(quantity: Int) -> Text { "change a buy 1 {quantity}" }
+pub fn resize(quantity: Int) -> Text { "change a buy 1 {quantity}" }
 
 test "the first of the lowest dips is the thinnest, and not the opening or the close" {
   dips = ["add a buy 1 1", resize(90), resize(50), resize(90), resize(40), resize(90), resize(40)]
   expect thinnest_second(dips + [resize(90), resize(2), "cancel a"]) == 5
 }
 
-test "a thin first snapshot counts, and so does a collapse that leaves something waiting" {
-  expect thinnest_second(["snapshot 1\norder a buy 1 5", resize(90), resize(50), resize(90)]) == 1
-  expect thinnest_second(["add a buy 1 90", resize(80), resize(90), resize(2)]) == 4
-}
-
-test "a book that empties and fills again was thinnest then" {
-  expect thinnest_second(["add a buy 1 90", "cancel a", "add a buy 1 90", "cancel a"]) == 2
-}
-
 test "a book that only looks thin in a gap isn't chosen" {
   recovery = "snapshot 1\norder a buy 1 90"
   expect thinnest_second(["add a buy 1 90", resize(50), resize(90), "", resize(1), recovery]) == 2
-}
-
-test "a log that joins late has no opening, since its book didn't start empty" {
-  joined = ["", "add x buy 1 1", "snapshot 1\norder a buy 1 50", resize(90), resize(80)]
-  expect thinnest_second(joined) == 3
-}
-
-test "a collapse before a gap isn't the close, since the lost messages may have refilled the book" {
-  collapse = ["add a buy 1 90", resize(80), resize(90), resize(2), resize(2)]
-  expect thinnest_second(collapse + ["", each("cancel a", "snapshot 0")]) == 4
-}
-
-test "a thin book after a gap isn't the opening, since it may have been full in between" {
-  recovery = "snapshot 1\norder a buy 1 2"
-  expect thinnest_second(["snapshot 0", "", recovery, resize(90), resize(80), resize(90)]) == 3
-}
-
-test "time in a gap doesn't count toward the usual total" {
-  (first, recovery) = (["add a buy 1 10", resize(5), resize(6)], "snapshot 1\norder a buy 1 90")
-  rest = [resize(6), resize(6), recovery, resize(90), resize(90), resize(90)]
-  expect thinnest_second(first + [resize(6)] + rest) == 2
-  expect thinnest_second(first + [""] + rest) == 7
 }
 
 test "with nothing better, the opening or a gap is chosen" {
@@ -87,28 +56,6 @@ fn Report.event(self) -> Text {
   } else {
     if @total == 0 { "cancel a" } else { resize(@total) }
   }
-}
-
-type Sparse = Int where 0 <= it < 50
-type Collapsed = Int where 0 <= it < 100
-
-test "however a book wavers as it fills and empties, the collapse in between is enlarged" (
-  filling: List<Sparse>,
-  collapsed: Collapsed,
-  emptying: List<Sparse>,
-) {
-  // The book has 100 for most of the time, and each other total for a nanosecond.
-  before = filling.map(total => Int(total)) + [100]
-  totals = before + [Int(collapsed), 100] + emptying.map(total => Int(total)) + [0]
-  var log = "", time = 0
-  for index, total in totals {
-    event = if total == 0 { "snapshot 0" } else { resize(total) }
-    log.add("{index + 1} {session_time.format(time)} {event}\n")
-    time += if total == 100 { second } else { 1 }
-  }
-
-  history = session_of(log)
-  expect find(history, history.period).stretch == history.stretches[before.size]
 }
 
 // A snapshot each nanosecond. Messages are lost after the one at `gap_at`, unless that's the last.

@@ -21,7 +21,7 @@ test "the usual total is the lower median of the nanoseconds outside gaps" (spel
   expect usual_of(spells) == if totals.is_empty() { 0 } else { totals[(totals.size - 1) / 2] }
 }
 
-test "it's exact among neighboring totals, at the edge of a band or of an Int" {
+test "the usual total is exact among neighboring totals, at the edge of a band or of an Int" {
   least = each(0, 1022, 65_534, 65_535, 65_536, (1 << 32) - 1, Int.max_value() - 2)
   usual = each(0..3)
   spells = List.filled_by(3, n => Spell {
