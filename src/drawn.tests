@@ -1,14 +1,19 @@
 // Measures what's in the SVG, and compares it with a plain model of the log. Two things are taken
 // from the program: which times and prices each chart covers, and the list of conflicts.
 import math { tau }
+import ./drawn/areas { Area, area_of }
+import ./drawn/axes {
+  check_frame, check_framing, check_moment_line, check_price_axis, check_time_axis,
+}
+import ./drawn/plots { Plot, figures_in, first_figure, is_blue, position_of }
+import ./drawn/steps { check_best_prices, check_total }
 import ./framing { View }
-import ./market { PriceRange, Side }
+import ./market { Side }
 import ./odd
-import ./panel { Panel }
 import ./picture
 import ./session { Conflict, Trade }
 import ./session_time { second }
-import ./test_lists { Listed, is_in_state, lines_in }
+import ./test_lists { Listed, is_in_state }
 import ./test_logs { Lots, session_of }
 import ./test_scenes {
   Figures, Outage, Pace, Percent, Scene, State, eventful, states_in, thinnest_in,
@@ -21,49 +26,6 @@ test "an eventful session is drawn truly at every scale, whole or in part" {
   whole = Scene { lines: eventful(), pace: each(Pace.all), figures: each(Figures.all), width: 3 }
   check(each(whole, Scene { ..whole, times: (10, 60), prices: (0, 2) }, Scene { ..whole, at: 83 }))
 }
-
-// One part of the picture, with the states of the book that it has to show.
-data Plot {
-  group: Element,
-  width: Int,
-  height: Int,
-  start: Int,
-  end: Int,
-  prices: PriceRange,
-  states: List<State>,
-}
-
-fn Plot.new(take group: Element, panel: Panel, states: [State]) -> Plot {
-  background = group.only("rect.plot")
-  Plot {
-    group,
-    width: background.whole("width"),
-    height: background.whole("height"),
-    start: panel.period.start,
-    end: panel.period.end,
-    prices: panel.prices,
-    states: states_in(states, panel.period.start, panel.period.end),
-  }
-}
-
-fn Plot.x(self, time: Int) -> F64 { F64(@width) * F64(time - @start) / F64(@end - @start) }
-
-// The nearest whole pixel in the plot, worked out exactly.
-fn Plot.column(self, time: Int) -> Int {
-  length = @end - @start
-  (2 * (time.clamp(@start, @end) - @start) * @width + length) / (2 * length)
-}
-
-fn Plot.tick_height(self) -> F64 { F64(@height) / F64(@prices.high - @prices.low + 1) }
-
-// The middle of the price's band.
-fn Plot.y(self, price: Int) -> F64 {
-  F64(@height) - (F64(price - @prices.low) + 0.5) * @tick_height()
-}
-
-fn Plot.top(self, price: Int) -> F64 { @y(price) - @tick_height() / 2.0 }
-
-fn Plot.bottom(self, price: Int) -> F64 { @y(price) + @tick_height() / 2.0 }
 
 fn check(scene: Scene) {
   (history, view, states) = (session_of(scene.log()), scene.view(), scene.states())
@@ -117,131 +79,6 @@ fn check(scene: Scene) {
   check_book_caption(zoom.group.only("text.facts").text, enlarged)
 }
 
-fn check_price_axis(plot: Plot) {
-  labels = plot.group.all("text.price")
-  notches =
-    plot.group.all("path.rule").map(rule => rule.strokes()[0]).filter(notch => notch[0].x < 0.0)
-  expect labels.size >= min(plot.prices.ticks(), 2) and notches.size == labels.size
-  for index, label in labels {
-    price = label.text.to_int() else panic("a price is a whole number of ticks")
-    expect plot.prices.has(price) and is_near(label.number("y"), plot.y(price))
-    expect passes_through(notches[index], [(-4.0, plot.y(price)), (0.0, plot.y(price))])
-  }
-}
-
-fn check_time_axis(plot: Plot) {
-  labels = plot.group.all("text.time")
-  notches =
-    plot.group.all("path.rule").map(rule => rule.strokes()[0]).filter(notch => notch[0].x >= 0.0)
-  expect labels.size >= min(plot.end - plot.start, 2) and notches.size == labels.size
-  for index, label in labels {
-    time = session_time.parse(label.text) else panic("a label is a time")
-    (x, bottom) = (plot.x(time), F64(plot.height))
-    expect plot.start <= time < plot.end and is_near(label.number("x"), x)
-    expect passes_through(notches[index], [(x, bottom), (x, bottom + 4.0)])
-  }
-}
-
-fn check_moment_line(plot: Plot, moment: Int) {
-  expect plot.start <= moment < plot.end
-  [line] = plot.group.only("path.moment").strokes() else panic("there's one dashed line")
-  expect passes_through(line, [(plot.x(moment), 0.0), (plot.x(moment), F64(plot.height))])
-}
-
-// The frame on the main chart is around just what's enlarged.
-fn check_frame(main: Plot, zoom: Plot) {
-  expect main.start <= zoom.start and zoom.end <= main.end
-  expect zoom.end - zoom.start <= max((main.end - main.start) / 8, 1)
-  expect main.prices.has(zoom.prices.low) and main.prices.has(zoom.prices.high)
-
-  (left, right) = (main.x(zoom.start), main.x(zoom.end))
-  (top, bottom) = (main.top(zoom.prices.high), main.bottom(zoom.prices.low))
-  [frame] = main.group.only("path.zoom-frame").strokes() else panic("there's one frame")
-  expect passes_through(frame, [(left, top), (right, top), (right, bottom), (left, bottom)])
-}
-
-// Unless the user chooses the prices, a chart shows its trades and any best price that held for
-// over 2% of the time. The enlarged view leaves out the best prices that the main chart does.
-fn check_framing(plot: Plot, main: Plot, all_trades: [Trade]) {
-  expect plot.trades(all_trades).all(trade => plot.prices.has(trade.traded.price))
-  for side in Side.all {
-    quoted = plot.states.filter(state => state.best(side) is not none)
-    for price in quoted.filter_map(state => state.best(side)) {
-      held = quoted.filter(state => state.best(side) == price).sum(state => state.end - state.start)
-      is_usual = held * 50 > quoted.sum(state => state.end - state.start)
-      if is_usual and (plot.start, plot.end) == (main.start, main.end) {
-        expect plot.prices.has(price)
-      } else if is_usual {
-        expect plot.prices.has(price) == main.prices.has(price)
-      }
-    }
-  }
-}
-
-fn check_best_prices(plot: Plot) {
-  // The inner svg clips the prices that are out of view.
-  clipped = plot.group.only("svg")
-  expect (clipped.whole("width"), clipped.whole("height")) == (plot.width, plot.height)
-  for side in Side.all {
-    check_steps(plot, clipped, "path.best {side.name}", state => {
-      plot.y(try state.best(side)).clamp(-10.0, F64(plot.height) + 10.0)
-    })
-  }
-}
-
-fn check_total(strip: Plot) {
-  most = strip.states.map(state => state.total()).max() else panic("there's a state")
-  expect strip.group.only("text.small").text == "Total waiting, from 0 to {most.with_commas()}"
-  check_steps(strip, strip.group, "path.total", state => {
-    share = if most == 0 { 0.0 } else { F64(state.total()) / F64(most) }
-    F64(strip.height) - share * F64(strip.height - 4)
-  })
-}
-
-data Segment { from: Point, to: Point }
-
-fn segments(path: Element) -> List<Segment> {
-  path.strokes().flat_map(stroke => {
-    List.filled_by(stroke.size - 1, index => Segment { from: stroke[index], to: stroke[index + 1] })
-  })
-}
-
-// It has to be level or upright.
-fn Segment.touches(self, x: F64, y: F64) -> Bool {
-  is_near(x, x.clamp(min(@from.x, @to.x), max(@from.x, @to.x)))
-    and is_near(y, y.clamp(min(@from.y, @to.y), max(@from.y, @to.y)))
-}
-
-fn check_steps(plot: Plot, parent: Element, selector: Str, height_of: fn(State) -> F64?) {
-  line = segments(parent.only(selector))
-  spikes = segments(parent.only("{selector} spikes"))
-  expect line.all(part => part.from.x == part.to.x or part.from.y == part.to.y)
-  expect spikes.all(spike => spike.from.x == spike.to.x)
-
-  for state in plot.states {
-    (left, right) = (F64(plot.column(state.start)), F64(plot.column(state.end)))
-    across = line.filter(part => max(part.from.x, left) < min(part.to.x, right))
-    if height_of(state) is some(y) {
-      expect across.all(part => is_near(part.from.y, y))
-      expect across.sum(part => min(part.to.x, right) - max(part.from.x, left)) == right - left
-
-      // However brief it was, it shows.
-      expect (line + spikes).any(part => part.touches(left, y))
-    } else {
-      expect across.is_empty()
-    }
-  }
-
-  // No corner is at a height that the value didn't have there.
-  for corner in (line + spikes).flat_map(part => [part.from, part.to]) {
-    expect plot.states.any(state => {
-      F64(plot.column(state.start)) <= corner.x <= F64(plot.column(state.end))
-        and height_of(state) is some(y)
-        and is_near(corner.y, y)
-    })
-  }
-}
-
 fn check_hatching(plot: Plot, outages: [Outage]) {
   var hatched = List.filled(plot.width, false)
   for band in plot.group.all("rect.gap") {
@@ -285,10 +122,6 @@ fn check_conflicts(plot: Plot, conflicts: [Conflict]) {
   tips = plot.group.all("path.conflict").map(marker => marker.strokes()[0][0])
   expect tips.all(tip => columns.has(tip.x) and tip.y == 0.0)
   expect columns.all(column => tips.any(tip => 0.0 <= column - tip.x < 10.0))
-}
-
-fn Plot.marked_lines(self, scene: Scene) -> List<Listed> {
-  lines_in(scene, @start, @end).filter(line => line.kind != "gap" and line.kind != "conflict")
 }
 
 // From left to right, the marks' titles give each line once. A mark is just as wide as its lines'
@@ -338,10 +171,6 @@ fn check_marks_are_clear(svg: Element) {
   }
 }
 
-fn Plot.trades(self, all: [Trade]) -> List<Trade> {
-  all.filter(trade => @start <= trade.time < @end)
-}
-
 // A circle, with the figures that a user gets by pointing at it.
 data Bubble {
   center: Point,
@@ -371,8 +200,6 @@ fn read_bubble(group: Element) -> Bubble {
     times: period.words().filter_map(word => session_time.parse(word)),
   }
 }
-
-fn figures_in(text: Str) -> List<Int> { text.words().filter_map(word => word.to_int()) }
 
 // `ends` is one figure, or the first and the last.
 fn spans(ends: [Int], figure: Int) -> Bool { ends[0] <= figure <= ends[ends.size - 1] }
@@ -452,20 +279,6 @@ test "a circle that spans times and prices is drawn at its largest trade" {
   expect bubble.prices == [49, 51] and bubble.times == [49_500_000_000, 50_500_000_000]
 }
 
-// As few ticks to a row as leave the rows 4 pixels tall, counted from the lowest price.
-fn Plot.rows(self) -> List<PriceRange> {
-  ticks = @prices.ticks().ceil_div(@height / 4)
-  var rows = List<PriceRange>(), low = Int(@prices.low)
-  while low <= @prices.high {
-    rows.push(PriceRange { low, high: min(low + ticks - 1, @prices.high) })
-    low += ticks
-  }
-
-  rows
-}
-
-fn Plot.row_top(self, row: PriceRange) -> F64 { min(@top(row.high), @bottom(row.low) - 4.0) }
-
 // Slices are 4 pixels wide, or else one nanosecond.
 fn Plot.edges(self) -> List<Int> {
   count = min(@width / 4, @end - @start)
@@ -496,10 +309,6 @@ fn Plot.cells(self) -> Map<(Int, Int), Cell> {
   }
 
   cells
-}
-
-fn position_of(drawn: F64, places: [F64]) -> Int {
-  places.find_where(place => is_near(drawn, place)) else panic("{drawn} isn't at a cell's edge")
 }
 
 // The color of each cell that's painted, by its slice and row.
@@ -641,51 +450,12 @@ fn check_beyond(ladder: Element, zoom: Plot, book: State) {
   }
 }
 
-fn first_figure(text: Str) -> Int { figures_in(text.replace(",", ""))[0] }
-
 // Nothing that waits at the dashed line is left out, or counted twice.
 fn check_book_adds_up(svg: Element) {
   ladder = svg.group("ladder")
   in_bars = ladder.all("rect").sum(bar => first_figure(bar.only("title").text))
   in_lines = ladder.all("text.beyond").sum(line => first_figure(line.text))
   expect in_bars + in_lines == first_figure(svg.group("enlarged").only("text.facts").text)
-}
-
-data Area { left: F64, top: F64, right: F64, bottom: F64 }
-
-fn Area.meets(self, other: Area) -> Bool {
-  @left < other.right and other.left < @right and @top < other.bottom and other.top < @bottom
-}
-
-// The room that a rectangle or a text takes in the picture, allowing for a wide font.
-fn area_of(shape: Element, group: Element) -> Area {
-  x = group.origin().x + (shape.get("x").to_float() else 0.0)
-  y = group.origin().y + ["y", "dy"].filter_map(name => shape.get(name).to_float()).sum()
-  if shape.tag == "rect" {
-    return Area {
-      left: x,
-      top: y,
-      right: x + shape.number("width"),
-      bottom: y + shape.number("height"),
-    }
-  }
-
-  class = shape.get("class")
-  size = match class[..] {
-    "heading" => 17.0
-    "facts" => 14.0
-    "small" => 10.0
-    else => 12.0
-  }
-
-  width = 0.6 * size * F64(shape.text.char_count())
-  left = match class[..] {
-    "price" => x - width
-    "time" => x - width / 2.0
-    else => x
-  }
-
-  Area { left, top: y - size, right: left + width, bottom: y + size / 4.0 }
 }
 
 // The "more" lines are on the page and cover nothing, and nor does the title that moves up for one.
@@ -786,10 +556,6 @@ test "a gap's label moves out of the way of its neighbor's, and of a circle" {
     == ["1 message lost", "1 message lost", "1,200 messages lost"]
 }
 
-fn Area.grown(self, by: F64) -> Area {
-  Area { left: @left - by, top: @top - by, right: @right + by, bottom: @bottom + by }
-}
-
 // A band that's wide enough has its label at the top, unless something would come within 3 pixels
 // of it there. Each band has to be a single gap.
 fn check_clear_gap_labels_stay(chart: Element) {
@@ -861,8 +627,6 @@ test "what waits in a top row of just one tick can be seen" {
   boxes = svg.group("session").only("g.heat").children.flat_map(path => path.strokes())
   expect boxes.size == 2 and boxes.all(box => box[2].y - box[0].y >= 3.9)
 }
-
-fn is_blue(color: Str) -> Bool { color[5..7] > color[1..3] }
 
 fn lightness(color: Str) -> Int {
   [1, 3, 5].sum(at => Int(color[at..at + 2].parse_digits(16) else panic("it's hexadecimal")))
