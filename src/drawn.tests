@@ -1,10 +1,12 @@
 // Measures what's in the SVG, and compares it with a plain model of the log. Two things are taken
 // from the program: which times and prices each chart covers, and the list of conflicts.
-import math { tau }
 import ./drawn/areas { Area, area_of }
 import ./drawn/axes {
   check_frame, check_framing, check_moment_line, check_price_axis, check_time_axis,
 }
+import ./drawn/circles { check_circles, read_bubble }
+import ./drawn/gaps { check_gap_labels_are_clear, check_hatching }
+import ./drawn/marks { check_conflicts, check_marks, check_marks_are_clear }
 import ./drawn/plots { Plot, figures_in, first_figure, is_blue, position_of }
 import ./drawn/steps { check_best_prices, check_total }
 import ./framing { View }
@@ -12,12 +14,10 @@ import ./market { Side }
 import ./odd
 import ./picture
 import ./session { Conflict, Trade }
-import ./session_time { second }
-import ./test_lists { Listed, is_in_state }
-import ./test_logs { Lots, session_of }
-import ./test_scenes {
-  Figures, Outage, Pace, Percent, Scene, State, eventful, states_in, thinnest_in,
-}
+import ./session_time
+import ./test_lists { is_in_state }
+import ./test_logs { session_of }
+import ./test_scenes { Figures, Pace, Scene, State, eventful, states_in, thinnest_in }
 import ./test_svg { Element, Point, is_near, passes_through }
 
 test "the picture shows what a plain model of the log does" (scene: Scene) { check(scene) }
@@ -77,206 +77,6 @@ fn check(scene: Scene) {
   check_marks_are_clear(svg)
   check_overview(svg.only("g").only("text.facts").text, main, scene, history.conflicts)
   check_book_caption(zoom.group.only("text.facts").text, enlarged)
-}
-
-fn check_hatching(plot: Plot, outages: [Outage]) {
-  var hatched = List.filled(plot.width, false)
-  for band in plot.group.all("rect.gap") {
-    (left, width) = (band.whole("x"), band.whole("width"))
-    expect band.get("y") == "" and band.whole("height") == plot.height
-    for column in left..left + width { hatched[column] = true }
-  }
-
-  var doubted = List.filled(plot.width, false)
-  for state in plot.states.filter(state => state.is_doubtful) {
-    for column in plot.column(state.start)..plot.column(state.end) { doubted[column] = true }
-  }
-
-  // A brief gap is widened to 3 pixels.
-  shown = outages.filter(outage => outage.is_in(plot.start, plot.end))
-  for outage in shown {
-    left = min(plot.column(outage.start), plot.width - 3)
-    for column in left..left + 3 { doubted[column] = true }
-  }
-
-  expect hatched == doubted
-
-  // A label is on its band, and counts all that was lost there.
-  for label in plot.group.all("text.gap-label") {
-    [band] = plot.group.all("rect.gap").filter(band => covers(band, label.whole("x")))
-      else panic("a label is on one band")
-    on_band = shown.filter(outage => covers(band, min(plot.column(outage.start), plot.width - 1)))
-    expect label.text
-      == "{on_band.sum(outage => outage.lost).with_noun("message", "messages")} lost"
-  }
-}
-
-fn covers(band: Element, column: Int) -> Bool {
-  0 <= column - band.whole("x") < band.whole("width")
-}
-
-// Each marker points at a conflict, and may stand for others in the next 10 pixels.
-fn check_conflicts(plot: Plot, conflicts: [Conflict]) {
-  shown = conflicts.filter(conflict => plot.start <= conflict.time < plot.end)
-  columns = shown.map(conflict => F64(plot.column(conflict.time)))
-  tips = plot.group.all("path.conflict").map(marker => marker.strokes()[0][0])
-  expect tips.all(tip => columns.has(tip.x) and tip.y == 0.0)
-  expect columns.all(column => tips.any(tip => 0.0 <= column - tip.x < 10.0))
-}
-
-// From left to right, the marks' titles give each line once. A mark is just as wide as its lines'
-// marks would be together, and it has several lines only if those would overlap.
-fn check_marks(plot: Plot, lines: [Listed]) {
-  var done = 0, edge = 0.0
-  for mark in plot.group.all("rect.odd") {
-    shown = mark.only("title").text.lines()
-    count = if shown.size > 5 { 5 + first_figure(shown[5]) } else { shown.size }
-    own = lines[done..done + count]
-    var expected = own.first_items(5).map(line => line.text())
-    if count > 5 { expected.push("and {count - 5} more") }
-    expect count > 0 and mark.only("title").text == expected.join("\n")
-
-    (left, width) = (mark.number("x"), mark.number("width"))
-    expect width >= 3.0 and left >= edge - 0.001
-    var reach = 0.0
-    for index, line in own {
-      from = plot.x(line.time).clamp(0.0, F64(plot.width - 3))
-      if index == 0 { expect is_near(left, from) } else { expect from < reach + 0.001 }
-      reach = max(reach, max(plot.x(max(line.until, line.time + 1).clamp(0, plot.end)), from + 3.0))
-    }
-
-    edge = left + width
-    expect is_near(edge, reach)
-    done += count
-  }
-
-  expect done == lines.size
-}
-
-// The marks are just above their chart, and clear of all the text and of the conflicts' markers.
-fn check_marks_are_clear(svg: Element) {
-  groups = ["session", "total", "enlarged", "ladder", "legend"].map(id => svg.group(id))
-  texts = groups.flat_map(group => {
-    group.children.filter(child => child.tag == "text").map(text => area_of(text, group))
-  })
-
-  for chart in [svg.group("session"), svg.group("enlarged")] {
-    corners = chart.all("path.conflict").flat_map(marker => marker.strokes()[0])
-    for mark in chart.all("rect.odd") {
-      (top, bottom) = (mark.number("y"), mark.number("y") + mark.number("height"))
-      expect -20.0 <= top and top + 3.0 <= bottom <= -4.0
-      expect corners.all(corner => corner.y >= bottom)
-      expect not texts.any(text => text.meets(area_of(mark, chart)))
-    }
-  }
-}
-
-// A circle, with the figures that a user gets by pointing at it.
-data Bubble {
-  center: Point,
-  radius: F64,
-  volume: Int,
-  count: Int,
-  buy: Int,
-  sell: Int,
-  prices: List<Int>,
-  times: List<Int>,
-}
-
-fn read_bubble(group: Element) -> Bubble {
-  [size, sides, period] =
-    group.only("title").text.replace(",", "").lines() else panic("a circle's title has three lines")
-  [volume, count, ..] = figures_in(size) else panic("it gives a volume and a count")
-  [buy, sell] = figures_in(sides) else panic("it gives each side's volume")
-  expect sides == "{buy} filled buy orders {sell} filled sell orders"
-  Bubble {
-    center: group.origin(),
-    radius: group.only(if buy >= sell { "circle.buy" } else { "circle.sell" }).number("r"),
-    volume,
-    count,
-    buy,
-    sell,
-    prices: figures_in(size)[2..],
-    times: period.words().filter_map(word => session_time.parse(word)),
-  }
-}
-
-// `ends` is one figure, or the first and the last.
-fn spans(ends: [Int], figure: Int) -> Bool { ends[0] <= figure <= ends[ends.size - 1] }
-
-fn Bubble.spans(self, trade: Trade) -> Bool {
-  spans(@times, trade.time) and spans(@prices, trade.traded.price)
-}
-
-fn volume_on(trades: [Trade], side: Side) -> Int {
-  trades.filter(trade => trade.traded.side == side).sum(trade => trade.traded.quantity)
-}
-
-fn check_circles(plot: Plot, all_trades: [Trade]) {
-  trades = plot.trades(all_trades).filter(trade => plot.prices.has(trade.traded.price))
-  groups = plot.group.all("g.trade")
-  bubbles = groups.map(group => read_bubble(group))
-  expect bubbles.sum(bubble => bubble.buy) == volume_on(trades, :buy)
-  expect bubbles.sum(bubble => bubble.sell) == volume_on(trades, :sell)
-  expect bubbles.sum(bubble => bubble.count) == trades.size
-  expect trades.all(trade => bubbles.any(bubble => bubble.spans(trade)))
-
-  largest = bubbles.map(bubble => bubble.volume).max() else return
-  for index, bubble in bubbles {
-    inside = trades.filter(trade => bubble.spans(trade))
-    expect bubble.volume == bubble.buy + bubble.sell
-    expect bubble.buy <= volume_on(inside, :buy) and bubble.sell <= volume_on(inside, :sell)
-    expect inside.any(trade => {
-      is_near(bubble.center.x, plot.x(trade.time))
-        and is_near(bubble.center.y, plot.y(trade.traded.price))
-    })
-
-    radius = max(13.0 * (F64(bubble.volume) / F64(largest)).sqrt(), 3.0)
-    expect is_near(bubble.radius, radius)
-    check_wedge(groups[index], bubble, radius)
-
-    // Six figures were rounded, which can bring two circles a quarter of a pixel closer.
-    for other in bubbles[..index] {
-      (dx, dy) = (bubble.center.x - other.center.x, bubble.center.y - other.center.y)
-      expect (dx * dx + dy * dy).sqrt() >= bubble.radius + other.radius - 0.25
-    }
-  }
-}
-
-// The smaller side has its share of the circle, clockwise from the top.
-fn check_wedge(group: Element, bubble: Bubble, radius: F64) {
-  smaller = min(bubble.buy, bubble.sell)
-  expect group.children.count(child => child.tag == "path") == if smaller == 0 { 0 } else { 1 }
-  if smaller == 0 { return }
-
-  wedge = group.only(if bubble.buy >= bubble.sell { "path.sell" } else { "path.buy" })
-  angle = tau * F64(smaller) / F64(bubble.volume)
-  end = (radius * angle.sin(), -radius * angle.cos())
-  expect passes_through(wedge.strokes()[0], [(0.0, 0.0), (0.0, -radius), end])
-}
-
-test "a tiny trade beside a huge one has the smallest circle that can be seen" {
-  svg = test_svg.parse(picture.draw(session_of("""
-    1 09:00:00 fill a buy 10 1000000
-    2 09:00:01 fill a buy 10 250000
-    3 09:00:02 fill a buy 10 1
-    """)))
-  radii = svg.group("session").all("g.trade").map(group => read_bubble(group).radius)
-  expect radii == [13.0, 6.5, 3.0]
-}
-
-test "a circle that spans times and prices is drawn at its largest trade" {
-  history = session_of("""
-    1 00:00:00 snapshot 0
-    2 00:00:49.5 fill a buy 49 1
-    3 00:00:50 fill a buy 50 100
-    4 00:00:50.5 fill a buy 51 1
-    5 00:01:39.999999999 snapshot 0
-    """)
-  svg = test_svg.parse(picture.draw(history, View { low: 0, high: 99 }))
-  bubble = read_bubble(svg.group("session").only("g.trade"))
-  expect bubble.center == Point { x: 630.0, y: 198.0 }
-  expect bubble.prices == [49, 51] and bubble.times == [49_500_000_000, 50_500_000_000]
 }
 
 // Slices are 4 pixels wide, or else one nanosecond.
@@ -502,117 +302,6 @@ test "the longest lines about what's out of view are clear of full bars and long
   expect svg.group("enlarged").all("text.time").any(label => label.number("x") > 785.0)
   check_book_adds_up(svg)
   check_beyond_is_clear(svg)
-}
-
-// The letters of a gap's label, by Arial's widths in thousandths of its size of 12 pixels.
-fn letters_of(label: Str, middle: F64, baseline: F64) -> Area {
-  width = 0.012 * F64(label.bytes.sum(letter => match letter {
-    'l' => 222
-    ' ' | ',' | 't' => 278
-    's' => 500
-    'm' => 833
-    else => 556
-  }))
-
-  (left, right) = (middle - width / 2.0, middle + width / 2.0)
-  Area { left, top: baseline - 9.0, right, bottom: baseline + 3.0 }
-}
-
-// Whether an area of the chart meets a circle, or any text but a gap's label.
-fn is_covered(area: Area, chart: Element) -> Bool {
-  unmoved = Element { tag: "g", attributes: Map.of_pairs([("transform", "translate(0 0)")]) }
-  texts = chart.children.filter(child => child.tag == "text" and child.get("class") != "gap-label")
-  texts.any(text => area_of(text, unmoved).meets(area)) or chart.all("g.trade").any(group => {
-    Bubble { center, radius, .. } = read_bubble(group)
-    dx = center.x - center.x.clamp(area.left, area.right)
-    dy = center.y - center.y.clamp(area.top, area.bottom)
-    (dx * dx + dy * dy).sqrt() < radius
-  })
-}
-
-fn check_gap_labels_are_clear(chart: Element) {
-  labels = chart.all("text.gap-label")
-  areas = labels.map(label => letters_of(label.text, label.number("x"), label.number("y")))
-  for index, area in areas {
-    expect 0.0 <= area.top and area.bottom <= chart.only("rect.plot").number("height")
-    expect not areas[..index].any(other => other.meets(area))
-    expect not is_covered(area, chart)
-  }
-}
-
-test "a gap's label moves out of the way of its neighbor's, and of a circle" {
-  book = "snapshot 2\norder a buy 100 500\norder b sell 130 500"
-  svg = test_svg.parse(picture.draw(session_of("""
-    1 09:30:00 {book}
-    3 09:30:30 {book}
-    5 09:31:00 {book}
-    6 09:32:00 change a buy 100 400
-    1207 09:32:11 fill b sell 130 100
-    1208 09:33:00 {book.replace("500", "400")}
-    1209 09:40:00 change a buy 100 500
-    """)))
-  check_gap_labels_are_clear(svg.group("session"))
-  expect svg.group("session").all("text.gap-label").map(label => label.text)
-    == ["1 message lost", "1 message lost", "1,200 messages lost"]
-}
-
-// A band that's wide enough has its label at the top, unless something would come within 3 pixels
-// of it there. Each band has to be a single gap.
-fn check_clear_gap_labels_stay(chart: Element) {
-  wanted = chart.all("rect.gap").filter_map(band => {
-    label = "{band.only("title").text.cut_text(", starting").0}"
-    if label.size * 6 > band.whole("width") + 24 { return none }
-    middle = band.whole("x") + band.whole("width") / 2
-    some((middle, letters_of(label, F64(middle), 16.0).grown(3.0)))
-  })
-
-  at_top = chart.all("text.gap-label").filter(label => label.whole("y") == 16)
-  for (middle, area) in wanted {
-    if wanted.count(((_, other)) => other.meets(area)) == 1 and not is_covered(area, chart) {
-      expect at_top.any(label => label.whole("x") == middle)
-    }
-  }
-}
-
-type Spare = Int where -2 <= it <= 40
-type Magnitude = Int where 0 <= it <= 6
-type Depth = Int where 0 <= it < 100
-
-// A gap that's about as wide as its label, with trades some way across it and down the chart.
-data Crowded { spare_pixels: Spare, magnitude: Magnitude, trades: List<(Percent, Depth, Lots)> }
-
-// The first `width` seconds of the log have these gaps, one after another, as far as they fit.
-fn crowded_log(all_gaps: [Crowded], width: Int, seconds: Int) -> Text {
-  var log = "1 00:00:00 snapshot 0\n", sequence = 1, start = 0
-  for gap in all_gaps {
-    lost = 10.pow(gap.magnitude)
-    length = 6 * "{lost.with_noun("message", "messages")} lost".size - 24 + gap.spare_pixels
-    if start + length >= width { break }
-
-    sequence += lost + 1
-    for (across, depth, lots) in gap.trades.sorted() {
-      time = session_time.format(start * second + length * second * across / 100)
-      log.add("{sequence} {time} fill a buy {100 - depth} {lots}\n")
-      sequence += 1
-    }
-
-    start += length
-    log.add("{sequence} {session_time.format(start * second)} snapshot 0\n")
-  }
-
-  log + "{sequence + 1} {session_time.format(seconds * second - 1)} snapshot 0"
-}
-
-test "among any gaps and trades, each label is clear, and only moves if it has to" (
-  all_gaps: List<Crowded>,
-) {
-  // In each of these charts, a second is a pixel.
-  for (id, width, seconds) in [("session", 1260, 1260), ("enlarged", 790, 8 * 790)] {
-    history = session_of(crowded_log(all_gaps, width, seconds))
-    chart = test_svg.parse(picture.draw(history, View { chosen: 0 })).group(id)
-    check_gap_labels_are_clear(chart)
-    check_clear_gap_labels_stay(chart)
-  }
 }
 
 test "what waits in a top row of just one tick can be seen" {

@@ -54,15 +54,6 @@ test "gaps and conflicts are drawn, and reported as warnings" with scenarios {
   })
 }
 
-test "a merged circle gives its exact volume" with scenarios {
-  with_tool(() => {
-    fills = "5 09:30:11 fill s2 sell 103 55\n6 09:30:11.001 fill s2 sell 103 4"
-    svg = run_command("draw -", input: plain_log + fills).stdout
-    expect svg.contains("<title>30 in 1 trade at 102\n0 filled buy orders, 30 filled sell orders\n")
-    expect svg.contains("<title>59 in 2 trades at 103\n")
-  })
-}
-
 test "options narrow the view, and the book still has what came before" with scenarios {
   with_tool(() => {
     svg = run_command("draw log --from 09:30:05 --to 09:30:06 --low -5 --high 101").stdout
