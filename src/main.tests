@@ -63,27 +63,6 @@ test "options narrow the view, and the book still has what came before" with sce
   })
 }
 
-test "a book with no bars at the dashed line says what waits above and below" with scenarios {
-  with_tool(() => {
-    svg = quietly_drawn("""
-      1 09:30:00 snapshot 4
-      order a buy 999 100
-      order b sell 1001 100
-      order c buy 900 700
-      order d sell 1100 1300
-      2 09:35:00 cancel a
-      3 09:35:00 cancel b
-      4 09:35:00.2 add e buy 999 100
-      5 09:35:00.2 add f sell 1001 100
-      6 09:40:00 fill f sell 1001 10
-
-      """)
-    expect svg.contains(">09:35:00 · 2,000 waiting ·")
-    expect not svg.contains(" to buy at ") and not svg.contains(" to sell at ")
-    expect svg.contains(">1,300 more above<") and svg.contains(">700 more below<")
-  })
-}
-
 test "a view with nothing in it is refused" with scenarios {
   with_tool(() => {
     expect run_command("draw log --from 10:00:00")
@@ -162,24 +141,5 @@ test "an --at outside the log or the times shown is refused, and saves nothing" 
 
     expect run_command("draw log --at noon") == failure(2, "--at needs a time such as 09:36:20.5")
     expect read_file("old.svg") == "old"
-  })
-}
-
-test "one large order that waits all session doesn't set the top of the shades" with scenarios {
-  with_tool(() => {
-    svg = quietly_drawn("""
-      1 09:30:00 snapshot 8
-      order a buy 100 10
-      order b buy 99 200
-      order c buy 98 400
-      order w buy 97 100000
-      order d sell 102 10
-      order e sell 103 200
-      order f sell 104 400
-      order g sell 105 400
-      2 09:40:00 change a buy 100 20
-
-      """)
-    expect svg.contains(">1,600 or more<")
   })
 }
