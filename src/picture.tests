@@ -1,14 +1,14 @@
 import ./log_reader { BadLog, LogReader }
 import ./market { Price, PriceRange }
 import ./test_logs { Line, log_of, session_of }
+import ./test_svg { Element }
 
-// The part of the picture from one group's start to the next's.
-fn part(svg: Str, id: Str) -> Str {
-  (_, some(rest)) = svg.cut_text("<g id=\"{id}\"") else panic("the picture has no {id}")
-  rest.cut_text("<g id=").0
+// What a user gets by pointing at each of these shapes.
+fn titles(group: Element, selector: Str) -> List<Text> {
+  group.all(selector).map(shape => shape.only("title").text)
 }
 
-const dip = """
+pub const dip = """
   1 09:00:00 snapshot 2
   order a buy 10 500
   order b sell 12 700
@@ -18,13 +18,10 @@ const dip = """
   """
 
 test "the enlarged view has the thinnest moment's trades and book, and not the others" {
-  svg = draw(session_of(dip))
-  expect part(svg, "session").count(`class="trade"`) == 2
-  expect part(svg, "enlarged").count(`class="trade"`) == 1
-  expect part(svg, "enlarged").contains("670 in 1 trade at 12")
-  expect part(svg, "ladder").count("<title>") == 2
-  expect part(svg, "ladder").contains(">500 to buy at 10<")
-  expect part(svg, "ladder").contains(">30 to sell at 12<")
+  svg = test_svg.parse(draw(session_of(dip)))
+  expect svg.group("session").all("g.trade").size == 2
+  expect svg.group("enlarged").only("g.trade").only("title").text.contains("670 in 1 trade at 12")
+  expect titles(svg.group("ladder"), "rect") == ["500 to buy at 10", "30 to sell at 12"]
 }
 
 test "the enlarged view shows what's left when the nearest orders are briefly pulled" {
@@ -34,7 +31,8 @@ test "the enlarged view shows what's left when the nearest orders are briefly pu
   for n in 0..12 { log.add("{14 + n} 09:05:00.2 add {n} buy {1000 - n} 5\n") }
   svg = draw(session_of(log + "26 09:10:00 change 0 buy 1000 5"))
   expect svg.contains(">09:05:00 · 90 waiting · best buy 988 ·")
-  for price in 985..=988 { expect part(svg, "ladder").contains(">5 to buy at {price}<") }
+  bars = titles(test_svg.parse(svg).group("ladder"), "rect")
+  for price in 985..=988 { expect bars.has("5 to buy at {price}") }
 }
 
 test "the enlarged view of a deep book has fewer prices than the main chart" {
@@ -76,22 +74,8 @@ test "the extremes of price, quantity and time can be drawn" {
     1 99:59:59.999999999 add b sell {price} 1
     {Int.max_value()} 99:59:59.999999999 fill b sell {price} {Int.max_value()}
     """))
-  expect part(svg, "session").contains("9,223,372,036,854,775,807 in 1 trade at {price}")
-}
-
-test "the captions give the session's totals and the thinnest book" {
-  svg = draw(session_of(dip))
-  expect svg.contains(
-    ">09:00:00 to 09:01:20 · 671 traded in 2 trades · 0 gaps · 0 conflicts · 0 other odd moments<"
-  )
-  expect svg.contains(">09:00:40 · 530 waiting · best buy 10 · best sell 12<")
-  expect part(svg, "session").contains(">Prices in ticks · the largest circle is 670<")
-}
-
-test "the captions say what's out of view or uncertain" {
-  svg = draw(session_of("5 09:00:00 add a buy 9000 1\n6 09:00:01 add b buy 1 1"))
-  expect part(svg, "session").contains("more orders wait at prices out of view")
-  expect svg.contains("no sell orders · uncertain, since messages were lost")
+  trades = titles(test_svg.parse(svg).group("session"), "g.trade")
+  expect trades.any(title => title.contains("9,223,372,036,854,775,807 in 1 trade at {price}"))
 }
 
 const example: [u8] = embed "../examples/small.log"

@@ -1,7 +1,7 @@
 // Checks the words and figures above each chart.
 import ../framing { View }
 import ../odd
-import ../picture
+import ../picture { dip }
 import ../session { Conflict, Trade }
 import ../session_time
 import ../test_lists { is_in_state }
@@ -53,6 +53,23 @@ pub fn check_book_caption(caption: Str, book: State) {
   expect parts[2] == (book.best(:buy).map(price => "best buy {price}") else "no buy orders")
   expect parts[3] == (book.best(:sell).map(price => "best sell {price}") else "no sell orders")
   expect parts.has("uncertain, since messages were lost") == book.is_doubtful
+}
+
+fn main_scales(svg: Str) -> Text { test_svg.parse(svg).group("session").only("text").text }
+
+test "the captions give the session's totals and the thinnest book" {
+  svg = picture.draw(session_of(dip))
+  expect svg.contains(
+    ">09:00:00 to 09:01:20 · 671 traded in 2 trades · 0 gaps · 0 conflicts · 0 other odd moments<"
+  )
+  expect svg.contains(">09:00:40 · 530 waiting · best buy 10 · best sell 12<")
+  expect main_scales(svg) == "Prices in ticks · the largest circle is 670"
+}
+
+test "the captions say what's out of view or uncertain" {
+  svg = picture.draw(session_of("5 09:00:00 add a buy 9000 1\n6 09:00:01 add b buy 1 1"))
+  expect main_scales(svg).contains("more orders wait at prices out of view")
+  expect svg.contains("no sell orders · uncertain, since messages were lost")
 }
 
 test "at each listed period's time, the chosen moment's book is in that state" (scene: Scene) {
