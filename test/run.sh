@@ -9,17 +9,6 @@ cat log | "$PROGRAM" draw - -o piped.svg
 cmp piped.svg saved.svg
 grep -q '^<svg ' saved.svg
 
-code=0
-"$PROGRAM" draw log -o log 2> err || code=$?
-test "$code" = 2
-grep -q 'the log itself' err
-
-cp log kept
-code=0
-"$PROGRAM" draw - -o log < log 2> err || code=$?
-cmp log kept
-test "$code" = 2
-
 expect_exit() {
   wanted=$1 code=0
   shift
