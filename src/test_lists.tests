@@ -1,7 +1,7 @@
 // A plain model of the list of odd moments, written from the table in README.md.
 import ./session_time
 import ./test_logs { Action, Held, is_doubtful_at, orders_at }
-import ./test_scenes { Scene, State, between_opening_and_close }
+import ./test_scenes { Scene, between_opening_and_close }
 
 // A line of the list. One for a single message has its own time as `until`.
 pub data Listed { time: Int, until: Int, sequence: Int, kind: Text, details: Text }
