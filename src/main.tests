@@ -1,10 +1,36 @@
 // These tests run the real main on a simulated machine.
 import server/scenarios { CommandResult, check_all_or_nothing, read_file, run_command, write_file }
-import ./test_commands { crossing_log, cut_warning, failure, plain_log, quietly_drawn, run_odd }
+import ./test_commands {
+  crossing_log, cut_warning, failure, listed, plain_log, quietly_drawn, run_odd,
+}
 
 // Other files' tests run the commands through this too, since only this file can see main.
 pub fn with_tool(scene: fn()) {
   scenarios.run(main, autostart: false, files: [("log", plain_log), ("old.svg", "old")], scene)
+}
+
+test "the example in README.md prints and draws what it says" with scenarios {
+  with_tool(() => {
+    expect listed("""
+      1 09:30:00 snapshot 2
+      order a buy 100 500
+      order b sell 102 500
+      2 09:30:05 fill b sell 102 500
+      3 09:30:08 add c sell 103 400
+      4 09:30:12 cancel x
+      7 09:30:15 snapshot 2
+      order a buy 100 500
+      order c sell 103 300
+      8 09:30:20 change a buy 101 500
+      """)
+      == [
+        "09:30:05 2 no-sell until 09:30:08",
+        "09:30:12 4 conflict order x, names an order that isn't waiting",
+        "09:30:12 5 gap until 09:30:15, 2 lost",
+      ]
+    expect run_command("draw s.log --at 09:30:05").stdout
+      .contains(">09:30:05 · 500 waiting · best buy 100 · no sell orders<")
+  })
 }
 
 test "the same picture is printed or saved, from a file or from standard input" with scenarios {

@@ -154,7 +154,7 @@ pub fn between_opening_and_close(states: [State]) -> List<State> {
   between
 }
 
-// The rule in NOTES.md for the thinnest moment, which is the start of the state that's returned.
+// The rule in README.md for the thinnest moment, which is the start of the state that's returned.
 pub fn thinnest_in(states: [State], start: Int, end: Int) -> State {
   choices = [
     between_opening_and_close(states).filter(state => not state.is_doubtful),
