@@ -12,8 +12,8 @@ fn lost_text(band: Band) -> Text {
 const letter_pixels = 6
 const line_pixels = 16
 
-// A label may stick out this far on each side of its band, and still be seen to belong to it. A
-// band that's narrower than that gets none.
+// A label may stick out this far on each side of its band, and still be seen to belong to it. One
+// that would stick out further is left out.
 const max_overhang_pixels = 12
 
 fn label_area(label: Str, middle: Int, baseline: Int) -> Area {
