@@ -55,14 +55,13 @@ test "a failure says why, and leaves the files alone" with scenarios {
   })
 }
 
-test "the picture can't replace its log, and the list can't start after the log" with scenarios {
+const one_second_log = "1 09:30:00 add a buy 100 50\n2 09:30:01 add b sell 102 40\n"
+
+test "the picture can't replace its log" with scenarios {
   with_tool(() => {
-    short = "1 09:30:00 add a buy 100 50\n2 09:30:01 add b sell 102 40\n"
-    write_file("s.log", short)
+    write_file("s.log", one_second_log)
     expect run_command("draw s.log -o s.log") == failure(2, "--out is the log itself")
-    expect read_file("s.log") == short
-    expect run_command("odd s.log --from 09:30:01.000000001")
-      == failure(2, "the log only covers 09:30:00 to 09:30:01")
+    expect read_file("s.log") == one_second_log
   })
 }
 
@@ -123,6 +122,14 @@ test "the list is refused just as the picture is, and warns of a cut log" with s
     }
 
     expect run_command("odd -", input: plain_log.trim()) == CommandResult { stderr: cut_warning(4) }
+  })
+}
+
+test "the list can't start even a nanosecond after the log's last message" with scenarios {
+  with_tool(() => {
+    write_file("s.log", one_second_log)
+    expect run_command("odd s.log --from 09:30:01.000000001")
+      == failure(2, "the log only covers 09:30:00 to 09:30:01")
   })
 }
 
